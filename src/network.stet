@@ -1,0 +1,106 @@
+// The layout that vehicles drive on: roads of side-by-side lanes, and the junctions between lanes.
+
+pub type Positive = Size where it >= 1
+
+// Only means something to the network that returned it.
+pub type RoadId = distinct Int
+
+// A road's lanes are numbered from 0.
+pub data Lane { road: RoadId, index: Size }
+
+// A lane's cells are numbered from 0, in the direction of travel.
+pub data Place { lane: Lane, cell: Size }
+
+pub fn RoadId.lane(self, index: Size) -> Lane { Lane { road: self, index } }
+
+pub fn Lane.at(self, cell: Size) -> Place { Place { lane: self, cell } }
+
+pub type LayoutError =
+  | unknown_road(RoadId)
+  | unknown_lane(Lane)
+  | already_joined(Lane)
+  | repeated_feeder(Lane)
+
+pub Lane is Shown {
+  fn text(self) -> Text { "lane {@index} of road {Int(@road)}" }
+}
+
+pub Place is Shown {
+  fn text(self) -> Text { "cell {@cell} in {@lane}" }
+}
+
+pub LayoutError is Shown {
+  fn text(self) -> Text {
+    match self {
+      :unknown_road(road) => "there's no road {Int(road)}"
+      :unknown_lane(lane) => "there's no {lane}"
+      :already_joined(lane) => "{lane} already starts at a junction"
+      :repeated_feeder(lane) => "{lane} is listed twice in one junction"
+    }
+  }
+}
+
+// A way out of a lane. `rank` is that lane's position in the junction's list, so 0 goes first.
+internal data Link { into: Lane, rank: Size, is_merge: Bool }
+
+type LaneEnds { is_fed: Bool = false, exits: List<Link> = [] }
+type Road { cells: Positive, speed_limit: Positive, lanes: List<LaneEnds> }
+
+pub type Network { roads: List<Road> }
+
+pub fn Network.new() -> Network { Network { roads: [] } }
+
+// Adds a one-way road. Its speed limit is in cells per tick.
+pub fn Network.add_road(
+  edit self,
+  cells: Positive,
+  speed_limit: Positive,
+  lanes: Positive = 1,
+) -> RoadId {
+  @roads.push(Road { cells, speed_limit, lanes: List.filled(lanes, LaneEnds {}) })
+  RoadId(@roads.size - 1)
+}
+
+// Joins the end of each feeder to the start of `into`. The feeders are in order of priority,
+// highest first, so one call has to name them all. To make a fork, name a lane as a feeder in
+// several calls.
+pub fn Network.join(edit self, feeders: [Lane], into: Lane) fails LayoutError {
+  claim if fails { identical(self, old self) }
+
+  @check_lane(into)
+  if @ends(into).is_fed { fail :already_joined(into) }
+  var seen = Set<Lane>()
+  for feeder in feeders {
+    @check_lane(feeder)
+    if seen.has(feeder) { fail :repeated_feeder(feeder) }
+    seen.add(feeder)
+  }
+
+  for rank, feeder in feeders {
+    @ends(feeder).exits.push(Link { into, rank, is_merge: feeders.size > 1 })
+    @ends(into).is_fed = true
+  }
+}
+
+fn Network.ends(self, lane: Lane) -> edit LaneEnds { @roads[Int(lane.road)].lanes[lane.index] }
+
+internal fn Network.cells(self, road: RoadId) -> Positive { @roads[Int(road)].cells }
+
+internal fn Network.speed_limit(self, road: RoadId) -> Positive { @roads[Int(road)].speed_limit }
+
+internal fn Network.lane_count(self, road: RoadId) -> Size { @roads[Int(road)].lanes.size }
+
+internal fn Network.exits(self, lane: Lane) -> [Link] { @ends(lane).exits }
+
+internal fn Network.leads_to(self, lane: Lane, road: RoadId) -> Bool {
+  @exits(lane).any(link => link.into.road == road)
+}
+
+internal fn Network.check_road(self, road: RoadId) fails LayoutError {
+  if not 0 <= Int(road) < @roads.size { fail :unknown_road(road) }
+}
+
+internal fn Network.check_lane(self, lane: Lane) fails LayoutError {
+  @check_road(lane.road)
+  if lane.index >= @lane_count(lane.road) { fail :unknown_lane(lane) }
+}
