@@ -104,3 +104,8 @@ internal fn Network.check_lane(self, lane: Lane) fails LayoutError {
   @check_road(lane.road)
   if lane.index >= @lane_count(lane.road) { fail :unknown_lane(lane) }
 }
+
+// Returns a table with this value for each cell, indexed by road, lane and cell.
+internal fn Network.cell_table<T: Copy + Owned>(self, value: T) -> List<List<List<T>>> {
+  @roads.map(road => List.filled(road.lanes.size, List.filled(road.cells, value)))
+}

@@ -1,0 +1,94 @@
+// Which vehicle is on which cell. This is the only record of where vehicles are, and it's kept in a
+// module of its own so that no other code can put two on one cell.
+
+import ./network { Network, Place, Positive }
+
+// Vehicles are numbered from 0, in the order that they arrive.
+pub type VehicleId = distinct Int
+
+// Indexed by road, lane and cell.
+type Grid = List<List<List<VehicleId?>>>
+
+// A body lists a vehicle's cells from its back to its front.
+internal type Occupancy { grid: Grid, bodies: Map<VehicleId, List<Place>> }
+  claim every id, body in @bodies {
+    every place in body { is_held_by(@grid, place, id) }
+  }
+  claim every _, body in @bodies {
+    every i in 0..body.size {
+      every j in 0..i { body[i] != body[j] }
+    }
+  }
+
+spec fn is_held_by(grid: Grid, place: Place, id: VehicleId) -> Bool {
+  road = Int(place.lane.road)
+  0 <= road < grid.size
+    and place.lane.index < grid[road].size
+    and place.cell < grid[road][place.lane.index].size
+    and grid[road][place.lane.index][place.cell] == id
+}
+
+internal proof fn no_cell_is_shared(occupancy: Occupancy, a: VehicleId, b: VehicleId) {
+  require occupancy.has(a), occupancy.has(b), a != b
+  claim every place in occupancy.body(a) { not occupancy.body(b).has(place) }
+}
+
+internal proof fn nobody_is_on_a_free_cell(occupancy: Occupancy, id: VehicleId) {
+  require occupancy.has(id)
+  claim every place in occupancy.body(id) { not occupancy.is_free(place) }
+}
+
+internal fn Occupancy.new(network: Network) -> Occupancy {
+  Occupancy { grid: network.cell_table<VehicleId?>(none), bodies: Map() }
+}
+
+internal fn Occupancy.holder(self, place: Place) -> VehicleId? {
+  @grid[Int(place.lane.road)][place.lane.index][place.cell]
+}
+
+internal fn Occupancy.is_free(self, place: Place) -> Bool { @holder(place) is none }
+
+internal fn Occupancy.has(self, id: VehicleId) -> Bool { @bodies.has(id) }
+
+internal fn Occupancy.body(self, id: VehicleId) -> [Place] { @bodies[id] }
+
+internal fn Occupancy.front(self, id: VehicleId) -> Place {
+  @bodies[id].last() else panic("a body has at least one cell")
+}
+
+// Moves a vehicle's front onto a free cell, and the rest follows in its tracks. A vehicle that's
+// still driving in from outside grows until it has its full length.
+internal fn Occupancy.advance(edit self, id: VehicleId, length: Positive, onto: Place) {
+  require @is_free(onto)
+  claim @has(id) and @front(id) == onto
+  claim every other: VehicleId {
+    other == id or @bodies.get(other) == (old @bodies).get(other)
+  }
+
+  edit body = @bodies.get_or_insert(id, [])
+  if body.size >= length { set_holder(edit @grid, body.remove(0), none) }
+  body.push(onto)
+  set_holder(edit @grid, onto, id)
+}
+
+internal fn Occupancy.remove(edit self, id: VehicleId) {
+  require @has(id)
+  claim not @has(id)
+  claim every other: VehicleId {
+    other == id or @bodies.get(other) == (old @bodies).get(other)
+  }
+
+  for place in @bodies[id] {
+    invariant every other, body in @bodies {
+      other == id or every kept in body { is_held_by(@grid, kept, other) }
+    }
+
+    set_holder(edit @grid, place, none)
+  }
+
+  @bodies.swap_remove(id)
+}
+
+fn set_holder(edit grid: Grid, place: Place, holder: VehicleId?) {
+  grid[Int(place.lane.road)][place.lane.index][place.cell] = holder
+}
