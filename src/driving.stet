@@ -1,0 +1,91 @@
+// The first three rules: speed up, brake and dawdle. They only read the roads, so every vehicle
+// plans from the same picture. The fourth rule, advancing, waits until the merges are settled.
+
+import ./network { Lane, Link, Network, Place, RoadId }
+import ./occupancy { Occupancy }
+
+// A bid to cross a merge, which is `distance` free cells ahead.
+internal data Bid { into: Lane, rank: Size, distance: Size }
+
+// One vehicle's plan for a tick. `path` has the cells that its front drives onto, in order. There
+// are `speed` of them, unless it drives off the end of its route.
+internal data Move { speed: Size, path: List<Place>, bid: Bid? }
+
+internal fn Move.finishes(self) -> Bool { @speed > @path.size }
+
+internal fn Move.slow_to(edit self, speed: Size) {
+  require speed <= @speed
+
+  @speed = speed
+  @path.truncate(speed)
+  if @bid is some(bid) and speed <= bid.distance { @bid = none }
+}
+
+// What a driver can see.
+internal data Scene { network: read Network, occupancy: read Occupancy }
+
+// `route` is what's left of it, starting with the road that `front` is on.
+internal data Driver { front: Place, route: [RoadId], speed: Size, top_speed: Size }
+
+internal fn plan(scene: Scene, driver: Driver, hesitates: Bool) -> Move {
+  claim result.speed <= driver.speed + 1 and result.speed <= driver.top_speed
+  claim every place in result.path { scene.occupancy.is_free(place) }
+
+  var move = brake(scene, driver.front, driver.route, speed_up(driver))
+  if hesitates { dawdle(edit move) }
+  move
+}
+
+internal fn speed_up(driver: Driver) -> Size { min(driver.speed + 1, driver.top_speed) }
+
+fn dawdle(edit move: Move) {
+  if move.speed > 0 { move.slow_to(move.speed - 1) }
+}
+
+// Returns the longest move at up to this speed that the way ahead allows.
+internal fn brake(scene: Scene, front: Place, route: [RoadId], speed: Size) -> Move {
+  claim result.speed <= speed
+  claim every place in result.path { scene.occupancy.is_free(place) }
+
+  roads = scene.network
+  var move = Move { speed: min(speed, roads.speed_limit(front.lane.road)), path: [], bid: none }
+  var here = front, leg = 0
+  while move.path.size < move.speed {
+    if here.cell + 1 < roads.cells(here.lane.road) {
+      here.cell += 1
+    } else {
+      leg += 1
+      if leg == route.size { return move }
+      link = choose_exit(roads, here.lane, route[leg..])
+      limit = roads.speed_limit(link.into.road)
+      if move.path.size >= limit { break }
+      if link.is_merge {
+        // With two bids each, three vehicles could each outrank the next, and no outcome would obey
+        // every junction. So a second merge waits for the next tick.
+        if move.bid is not none { break }
+        move.bid = Bid { into: link.into, rank: link.rank, distance: move.path.size }
+      }
+
+      move.speed = min(move.speed, limit)
+      here = link.into.at(0)
+    }
+
+    if not scene.occupancy.is_free(here) { break }
+    move.path.push(here)
+  }
+
+  move.slow_to(move.path.size)
+  move
+}
+
+// Chooses a way from a lane onto the first of the roads ahead. A lane that leads on to the second
+// is best, since it saves a lane change.
+fn choose_exit(roads: Network, lane: Lane, ahead: [RoadId]) -> Link {
+  exits = roads.exits(lane).filter(link => link.into.road == ahead[0])
+  best = exits.min_by(link => {
+    needs_change = ahead.size > 1 and not roads.leads_to(link.into, ahead[1])
+    (needs_change, link.into.index)
+  })
+
+  best else panic("a route is checked when its vehicle arrives")
+}
