@@ -1,0 +1,101 @@
+// Every vehicle that has arrived, as it goes from waiting to traveling to finished.
+
+import ./network { Lane, Positive, RoadId }
+import ./occupancy { VehicleId }
+
+pub type Chance = F64 where 0.0 <= it <= 1.0
+
+pub data Vehicle {
+  // The roads to drive, in order. Name a ring road once for each lap.
+  route: List<RoadId>,
+  // The lane that it starts in, on its first road.
+  lane: Size = 0,
+  // In cells.
+  length: Positive = 1,
+  // In cells per tick. By default, only the roads limit it.
+  top_speed: Positive = Size.largest(),
+  // How likely it is to hesitate in a tick.
+  dawdle: Chance = 0.25,
+}
+
+// A finished trip. Each time is the number of ticks that had been run by then.
+pub data Trip { id: VehicleId, arrived_at: Int, entered_at: Int, finished_at: Int }
+
+pub fn Trip.waiting_time(self) -> Int { @entered_at - @arrived_at }
+
+pub fn Trip.travel_time(self) -> Int { @finished_at - @entered_at }
+
+pub fn Trip.total_time(self) -> Int { @finished_at - @arrived_at }
+
+pub data Counts { arrived: Int, waiting: Int, traveling: Int, finished: Int }
+
+type Arrival { id: VehicleId, vehicle: Vehicle, at: Int }
+
+// `leg` is the position in the route of the road that its front is on.
+internal data Traveler {
+  vehicle: Vehicle,
+  arrived_at: Int,
+  entered_at: Int,
+  speed: Size,
+  leg: Size = 0,
+}
+
+internal fn Traveler.route_left(self) -> [RoadId] { @vehicle.route[@leg..] }
+
+fn Traveler.is_done(self) -> Bool { @leg == @vehicle.route.size }
+
+internal type Fleet {
+  arrived: Int = 0,
+  queues: Map<Lane, Deque<Arrival>> = Map(),
+  // In the order that they got on the road.
+  pub readonly travelers: Map<VehicleId, Traveler> = Map(),
+  finished: Int = 0,
+}
+  claim @arrived == @queues.values().sum(queue => queue.size) + @travelers.size + @finished
+
+internal fn Fleet.new() -> Fleet { Fleet {} }
+
+internal fn Fleet.counts(self) -> Counts {
+  claim result.arrived == result.waiting + result.traveling + result.finished
+
+  waiting = @queues.map((_, queue) => queue.size).sum()
+  Counts { arrived: @arrived, waiting, traveling: @travelers.size, finished: @finished }
+}
+
+internal fn Fleet.enqueue(edit self, lane: Lane, take vehicle: Vehicle, now: Int) -> VehicleId {
+  id = VehicleId(@arrived)
+  @arrived += 1
+  @queues.get_or_insert(lane, Deque()).push_back(Arrival { id, vehicle, at: now })
+  id
+}
+
+internal fn Fleet.lanes_with_queues(self) -> List<Lane> {
+  @queues.filter_map((lane, queue) => if queue.is_empty() { none } else { lane })
+}
+
+// Starts the first vehicle in a lane's queue. Driving onto the first cell is a move of one cell.
+internal fn Fleet.admit(edit self, lane: Lane, now: Int) -> VehicleId {
+  Arrival { id, vehicle, at } = @queues[lane].pop_front() else panic("nobody is waiting there")
+  if @travelers.has(id) { panic("a vehicle enters only once") }
+  @travelers[id] = Traveler { vehicle, arrived_at: at, entered_at: now, speed: 1 }
+  id
+}
+
+internal fn Fleet.record_move(edit self, id: VehicleId, speed: Size, roads_left_behind: Size) {
+  edit traveler = @travelers[id]
+  traveler.speed = speed
+  traveler.leg += roads_left_behind
+}
+
+// Removes the vehicles that have left their last road behind.
+internal fn Fleet.retire(edit self, now: Int) -> List<Trip> {
+  claim @finished == old @finished + result.size
+
+  trips = @travelers.filter((_, traveler) => traveler.is_done()).map((id, traveler) => {
+    Trip { id, arrived_at: traveler.arrived_at, entered_at: traveler.entered_at, finished_at: now }
+  })
+
+  @travelers.retain((_, traveler) => not traveler.is_done())
+  @finished += trips.size
+  trips
+}
