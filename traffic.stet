@@ -2,7 +2,10 @@
 
 pub module
 
+import ./src/fleet
 import ./src/network
+import ./src/occupancy
+import ./src/simulation
 
 pub type Network = network.Network
 pub type RoadId = network.RoadId
@@ -10,3 +13,14 @@ pub type Lane = network.Lane
 pub type Place = network.Place
 pub type Positive = network.Positive
 pub type LayoutError = network.LayoutError
+
+pub type Vehicle = fleet.Vehicle
+pub type VehicleId = occupancy.VehicleId
+pub type Chance = fleet.Chance
+pub type Trip = fleet.Trip
+pub type Counts = fleet.Counts
+
+pub type Simulation = simulation.Simulation
+pub type Position = simulation.Position
+pub type Report = simulation.Report
+pub type BadRandomNumber = simulation.BadRandomNumber

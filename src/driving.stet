@@ -56,7 +56,7 @@ internal fn brake(scene: Scene, front: Place, route: [RoadId], speed: Size) -> M
     } else {
       leg += 1
       if leg == route.size { return move }
-      link = choose_exit(roads, here.lane, route[leg..])
+      link = choose_exit(roads, here.lane, route[leg..]) else break
       limit = roads.speed_limit(link.into.road)
       if move.path.size >= limit { break }
       if link.is_merge {
@@ -80,12 +80,10 @@ internal fn brake(scene: Scene, front: Place, route: [RoadId], speed: Size) -> M
 
 // Chooses a way from a lane onto the first of the roads ahead. A lane that leads on to the second
 // is best, since it saves a lane change.
-fn choose_exit(roads: Network, lane: Lane, ahead: [RoadId]) -> Link {
+fn choose_exit(roads: Network, lane: Lane, ahead: [RoadId]) -> Link? {
   exits = roads.exits(lane).filter(link => link.into.road == ahead[0])
-  best = exits.min_by(link => {
+  exits.min_by(link => {
     needs_change = ahead.size > 1 and not roads.leads_to(link.into, ahead[1])
     (needs_change, link.into.index)
   })
-
-  best else panic("a route is checked when its vehicle arrives")
 }

@@ -20,6 +20,8 @@ pub type LayoutError =
   | unknown_lane(Lane)
   | already_joined(Lane)
   | repeated_feeder(Lane)
+  | empty_route
+  | not_joined(RoadId, RoadId)
 
 pub Lane is Shown {
   fn text(self) -> Text { "lane {@index} of road {Int(@road)}" }
@@ -36,6 +38,8 @@ pub LayoutError is Shown {
       :unknown_lane(lane) => "there's no {lane}"
       :already_joined(lane) => "{lane} already starts at a junction"
       :repeated_feeder(lane) => "{lane} is listed twice in one junction"
+      :empty_route => "a route needs at least one road"
+      :not_joined(from, to) => "road {Int(from)} doesn't lead to road {Int(to)}"
     }
   }
 }
@@ -90,6 +94,10 @@ internal fn Network.speed_limit(self, road: RoadId) -> Positive { @roads[Int(roa
 
 internal fn Network.lane_count(self, road: RoadId) -> Size { @roads[Int(road)].lanes.size }
 
+internal fn Network.lanes(self, road: RoadId) -> List<Lane> {
+  List.filled_by(@lane_count(road), index => road.lane(index))
+}
+
 internal fn Network.exits(self, lane: Lane) -> [Link] { @ends(lane).exits }
 
 internal fn Network.leads_to(self, lane: Lane, road: RoadId) -> Bool {
@@ -103,6 +111,15 @@ internal fn Network.check_road(self, road: RoadId) fails LayoutError {
 internal fn Network.check_lane(self, lane: Lane) fails LayoutError {
   @check_road(lane.road)
   if lane.index >= @lane_count(lane.road) { fail :unknown_lane(lane) }
+}
+
+internal fn Network.check_route(self, route: [RoadId]) fails LayoutError {
+  if route.is_empty() { fail :empty_route }
+  for road in route { @check_road(road) }
+  for leg in 1..route.size {
+    (from, to) = (route[leg - 1], route[leg])
+    if not @lanes(from).any(lane => @leads_to(lane, to)) { fail :not_joined(from, to) }
+  }
 }
 
 // Returns a table with this value for each cell, indexed by road, lane and cell.

@@ -1,0 +1,155 @@
+// Runs the rules over a network, one tick at a time.
+
+import ./driving { Driver, Move, Scene }
+import ./fleet { Counts, Fleet, Traveler, Trip, Vehicle }
+import ./merges { settle_merges }
+import ./network { Lane, LayoutError, Network, Place }
+import ./occupancy { Occupancy, VehicleId }
+
+pub type Simulation {
+  network: Network,
+  occupancy: Occupancy,
+  fleet: Fleet = Fleet(),
+  // The number of ticks that have been run.
+  pub readonly now: Size = 0,
+}
+
+pub data Position {
+  id: VehicleId,
+  front: Place,
+  // The cells that it covers, from its back to its front. They may be in several lanes, and there
+  // are fewer than its length while it's still driving in.
+  cells: List<Place>,
+  // How many cells it moved forward in the last tick.
+  speed: Size,
+}
+
+// What happened in one tick. The simulation keeps no history, so save what you need.
+pub data Report { trips: List<Trip> }
+
+pub data BadRandomNumber { number: F64 }
+
+pub BadRandomNumber is Shown {
+  fn text(self) -> Text {
+    "a random number has to be at least 0 and less than 1, not {@number}"
+  }
+}
+
+pub fn Simulation.new(take network: Network) -> Simulation {
+  Simulation { occupancy: Occupancy(network), network }
+}
+
+// Puts a vehicle at the back of the queue for its first lane.
+pub fn Simulation.arrive(edit self, take vehicle: Vehicle) -> ignorable VehicleId
+    fails LayoutError {
+  claim if fails { identical(self, old self) }
+  claim if succeeds { @counts().arrived == (old self).counts().arrived + 1 }
+
+  lane = @first_lane(vehicle)
+  @fleet.enqueue(lane, vehicle, @now)
+}
+
+fn Simulation.first_lane(self, vehicle: Vehicle) -> Lane fails LayoutError {
+  @network.check_route(vehicle.route)
+  lane = vehicle.route[0].lane(vehicle.lane)
+  @network.check_lane(lane)
+  lane
+}
+
+// Runs one tick. `random` is called once for each traveling vehicle, in the order of `positions()`,
+// and returns a number that's at least 0 and less than 1. The vehicle hesitates if that's below its
+// `dawdle`.
+pub fn Simulation.tick(edit self, random: fn(VehicleId) -> F64) -> ignorable Report
+    fails BadRandomNumber {
+  // The numbers are all drawn first, so that a bad one changes nothing.
+  hesitations = @fleet.travelers.map((id, traveler) => {
+    number = random(id)
+    if not 0.0 <= number < 1.0 { fail BadRandomNumber { number } }
+    number < traveler.vehicle.dawdle
+  })
+
+  @run_tick(hesitations)
+}
+
+// `hesitations` and the moves made from it are in the order of the fleet's travelers.
+fn Simulation.run_tick(edit self, hesitations: [Bool]) -> Report {
+  claim @counts().arrived == (old self).counts().arrived
+  claim @counts().finished == (old self).counts().finished + result.trips.size
+
+  var moves = @plan_moves(hesitations)
+  settle_merges(edit moves)
+  entrances = @open_entrances(moves)
+
+  @now += 1
+  for at, move in moves { @advance(@fleet.travelers.key_at(at), move) }
+  for lane in entrances { @drive_onto(@fleet.admit(lane, @now), lane.at(0)) }
+  Report { trips: @fleet.retire(@now) }
+}
+
+fn Simulation.scene(self) -> Scene { Scene { network: @network, occupancy: @occupancy } }
+
+fn Simulation.driver(self, id: VehicleId) -> Driver {
+  traveler = @fleet.travelers[id]
+  Driver {
+    front: @occupancy.front(id),
+    route: traveler.route_left(),
+    speed: traveler.speed,
+    top_speed: traveler.vehicle.top_speed,
+  }
+}
+
+fn Simulation.plan_moves(self, hesitations: [Bool]) -> List<Move> {
+  List.filled_by(hesitations.size, at => {
+    driving.plan(@scene(), @driver(@fleet.travelers.key_at(at)), hesitations[at])
+  })
+}
+
+// Returns the lanes where a waiting vehicle can enter. It gives way to all that are on the road.
+fn Simulation.open_entrances(self, moves: [Move]) -> List<Lane> {
+  var taken = Set<Lane>()
+  for move in moves {
+    for place in move.path {
+      if place.cell == 0 { taken.add(place.lane) }
+    }
+  }
+
+  @fleet.lanes_with_queues().filter(lane => @occupancy.is_free(lane.at(0)) and not taken.has(lane))
+}
+
+fn Simulation.advance(edit self, id: VehicleId, move: Move) {
+  for place in move.path { @drive_onto(id, place) }
+  if move.finishes() { @occupancy.remove(id) }
+  junctions = move.path.count(place => place.cell == 0)
+  @fleet.record_move(id, move.speed, junctions + Int(move.finishes()))
+}
+
+fn Simulation.drive_onto(edit self, id: VehicleId, place: Place) {
+  @occupancy.advance(id, @fleet.travelers[id].vehicle.length, place)
+}
+
+pub fn Simulation.counts(self) -> Counts {
+  claim result.arrived == result.waiting + result.traveling + result.finished
+
+  @fleet.counts()
+}
+
+// Returns the traveling vehicles, in the order that they got on the road.
+pub fn Simulation.positions(self) -> List<Position> {
+  @fleet.travelers.map((id, traveler) => @describe(id, traveler))
+}
+
+// Returns none unless the vehicle is traveling.
+pub fn Simulation.position(self, id: VehicleId) -> Position? {
+  @describe(id, try @fleet.travelers.get(id))
+}
+
+fn Simulation.describe(self, id: VehicleId, traveler: Traveler) -> Position {
+  Position { id, front: @occupancy.front(id), cells: @occupancy.body(id), speed: traveler.speed }
+}
+
+pub proof fn positions_never_overlap(simulation: Simulation, a: VehicleId, b: VehicleId) {
+  require a != b
+  claim if simulation.position(a) is some(first) and simulation.position(b) is some(second) {
+    every place in first.cells { not second.cells.has(place) }
+  }
+}
