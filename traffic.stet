@@ -24,3 +24,4 @@ pub type Simulation = simulation.Simulation
 pub type Position = simulation.Position
 pub type Report = simulation.Report
 pub type BadRandomNumber = simulation.BadRandomNumber
+pub type CellTaken = simulation.CellTaken

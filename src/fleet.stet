@@ -76,9 +76,22 @@ internal fn Fleet.lanes_with_queues(self) -> List<Lane> {
 // Starts the first vehicle in a lane's queue. Driving onto the first cell is a move of one cell.
 internal fn Fleet.admit(edit self, lane: Lane, now: Int) -> VehicleId {
   Arrival { id, vehicle, at } = @queues[lane].pop_front() else panic("nobody is waiting there")
-  if @travelers.has(id) { panic("a vehicle enters only once") }
-  @travelers[id] = Traveler { vehicle, arrived_at: at, entered_at: now, speed: 1 }
+  add_new(edit @travelers, id, Traveler { vehicle, arrived_at: at, entered_at: now, speed: 1 })
   id
+}
+
+// Adds a vehicle that's already on the road, standing still.
+internal fn Fleet.add_standing(edit self, take vehicle: Vehicle, now: Int) -> VehicleId {
+  id = VehicleId(@arrived)
+  @arrived += 1
+  add_new(edit @travelers, id, Traveler { vehicle, arrived_at: now, entered_at: now, speed: 0 })
+  id
+}
+
+fn add_new(edit travelers: Map<VehicleId, Traveler>, id: VehicleId, take traveler: Traveler) {
+  require not travelers.has(id)
+
+  travelers[id] = traveler
 }
 
 internal fn Fleet.record_move(edit self, id: VehicleId, speed: Size, roads_left_behind: Size) {

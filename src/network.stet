@@ -18,6 +18,7 @@ pub fn Lane.at(self, cell: Size) -> Place { Place { lane: self, cell } }
 pub type LayoutError =
   | unknown_road(RoadId)
   | unknown_lane(Lane)
+  | unknown_cell(Place)
   | already_joined(Lane)
   | repeated_feeder(Lane)
   | empty_route
@@ -36,6 +37,7 @@ pub LayoutError is Shown {
     match self {
       :unknown_road(road) => "there's no road {Int(road)}"
       :unknown_lane(lane) => "there's no {lane}"
+      :unknown_cell(place) => "there's no {place}"
       :already_joined(lane) => "{lane} already starts at a junction"
       :repeated_feeder(lane) => "{lane} is listed twice in one junction"
       :empty_route => "a route needs at least one road"
@@ -111,6 +113,11 @@ internal fn Network.check_road(self, road: RoadId) fails LayoutError {
 internal fn Network.check_lane(self, lane: Lane) fails LayoutError {
   @check_road(lane.road)
   if lane.index >= @lane_count(lane.road) { fail :unknown_lane(lane) }
+}
+
+internal fn Network.check_place(self, place: Place) fails LayoutError {
+  @check_lane(place.lane)
+  if place.cell >= @cells(place.lane.road) { fail :unknown_cell(place) }
 }
 
 internal fn Network.check_route(self, route: [RoadId]) fails LayoutError {

@@ -35,6 +35,12 @@ pub BadRandomNumber is Shown {
   }
 }
 
+pub data CellTaken { place: Place }
+
+pub CellTaken is Shown {
+  fn text(self) -> Text { "there's already a vehicle on {@place}" }
+}
+
 pub fn Simulation.new(take network: Network) -> Simulation {
   Simulation { occupancy: Occupancy(network), network }
 }
@@ -47,6 +53,26 @@ pub fn Simulation.arrive(edit self, take vehicle: Vehicle) -> ignorable VehicleI
 
   lane = @first_lane(vehicle)
   @fleet.enqueue(lane, vehicle, @now)
+}
+
+// Stands a vehicle in its first lane, with its front on this cell, and counts it as arrived. Any of
+// it that doesn't fit behind that cell is still driving in from outside.
+pub fn Simulation.place(edit self, take vehicle: Vehicle, cell: Size) -> ignorable VehicleId
+    fails LayoutError | CellTaken {
+  claim if fails { identical(self, old self) }
+  claim if succeeds { @counts().arrived == (old self).counts().arrived + 1 }
+
+  lane = @first_lane(vehicle)
+  @network.check_place(lane.at(cell))
+  back = max(cell + 1 - vehicle.length, 0)
+  body = List.filled_by(cell + 1 - back, at => lane.at(back + at))
+  if body.first_where(place => not @occupancy.is_free(place)) is some(place) {
+    fail CellTaken { place }
+  }
+
+  id = @fleet.add_standing(vehicle, @now)
+  for place in body { @drive_onto(id, place) }
+  id
 }
 
 fn Simulation.first_lane(self, vehicle: Vehicle) -> Lane fails LayoutError {

@@ -1,4 +1,4 @@
-import traffic { BadRandomNumber, Counts, Network, RoadId, Simulation, Trip, Vehicle }
+import traffic { BadRandomNumber, CellTaken, Counts, Network, RoadId, Simulation, Trip, Vehicle }
 import ./helpers { run }
 
 test "a lone vehicle speeds up to the limit and finishes" {
@@ -84,4 +84,28 @@ test "a bad random number changes nothing" {
   bad = each(-0.1, 1.0, 0.0 / 0.0)
   expect sim.tick(id => if id == first { 0.5 } else { bad }) fails BadRandomNumber { .. }
   expect sim.now == 3 and sim.positions() == before
+}
+
+test "a vehicle can be placed only where all its cells are free" {
+  var network = Network()
+  road = network.add_road(9, 5)
+  var sim = Simulation(network)
+  truck = Vehicle { route: [road], length: 3 }
+  half_in = sim.place(truck, 1)
+  expect sim.position(half_in)?.cells == [road.lane(0).at(0), road.lane(0).at(1)]
+  expect sim.place(truck, 3) fails CellTaken { .. }
+  expect sim.place(truck, 9) fails traffic.LayoutError(:unknown_cell(_))
+  sim.place(truck, 4)
+  expect sim.counts() == Counts { arrived: 2, waiting: 0, traveling: 2, finished: 0 }
+}
+
+test "vehicles move together, so a queue pulls away one at a time" {
+  var network = Network()
+  road = network.add_road(20, 5)
+  var sim = Simulation(network)
+  for cell in [2, 1, 0] { sim.place(Vehicle { route: [road] }, cell) }
+  for speeds in [[1, 0, 0], [2, 1, 0], [3, 2, 1]] {
+    run(edit sim, 1)
+    expect sim.positions().map(position => position.speed) == speeds
+  }
 }
