@@ -5,6 +5,7 @@ pub module
 import ./src/fleet
 import ./src/network
 import ./src/occupancy
+import ./src/signal
 import ./src/simulation
 
 pub type Network = network.Network
@@ -13,6 +14,8 @@ pub type Lane = network.Lane
 pub type Place = network.Place
 pub type Positive = network.Positive
 pub type LayoutError = network.LayoutError
+pub type Signal = signal.Signal
+pub type Cycle = signal.Cycle
 
 pub type Vehicle = fleet.Vehicle
 pub type VehicleId = occupancy.VehicleId

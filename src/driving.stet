@@ -3,6 +3,7 @@
 
 import ./network { Lane, Link, Network, Place, RoadId }
 import ./occupancy { Occupancy }
+import ./signal { Signal }
 
 // A bid to cross a merge, which is `distance` free cells ahead.
 internal data Bid { into: Lane, rank: Size, distance: Size }
@@ -22,7 +23,17 @@ internal fn Move.slow_to(edit self, speed: Size) {
 }
 
 // What a driver can see.
-internal data Scene { network: read Network, occupancy: read Occupancy }
+internal data Scene {
+  network: read Network,
+  occupancy: read Occupancy,
+  signals: read Map<Lane, Signal>,
+  now: Size,
+}
+
+internal fn Scene.is_green(self, lane: Lane) -> Bool {
+  signal = @signals.get(lane) else return true
+  signal.is_green(@now)
+}
 
 // `route` is what's left of it, starting with the road that `front` is on.
 internal data Driver { front: Place, route: [RoadId], speed: Size, top_speed: Size }
@@ -54,6 +65,7 @@ internal fn brake(scene: Scene, front: Place, route: [RoadId], speed: Size) -> M
     if here.cell + 1 < roads.cells(here.lane.road) {
       here.cell += 1
     } else {
+      if not scene.is_green(here.lane) { break }
       leg += 1
       if leg == route.size { return move }
       link = choose_exit(roads, here.lane, route[leg..]) else break

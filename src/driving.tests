@@ -14,7 +14,8 @@ fn Chain.plan(self, speed: Size, blocked_at: Size? = none, hesitates: Bool = fal
   var cells = Occupancy(@roads)
   if blocked_at is some(cell) { cells.advance(occupancy.VehicleId(9), 1, lane.at(cell)) }
   driver = Driver { front: lane.at(0), route: @route, speed, top_speed: 5 }
-  plan(Scene { network: @roads, occupancy: cells }, driver, hesitates)
+  signals = Map<Lane, Signal>()
+  plan(Scene { network: @roads, occupancy: cells, signals, now: 0 }, driver, hesitates)
 }
 
 test "a vehicle speeds up by one, as far as its top speed and the limit allow" {

@@ -5,11 +5,13 @@ import ./fleet { Counts, Fleet, Traveler, Trip, Vehicle }
 import ./merges { settle_merges }
 import ./network { Lane, LayoutError, Network, Place }
 import ./occupancy { Occupancy, VehicleId }
+import ./signal { Signal }
 
 pub type Simulation {
   network: Network,
   occupancy: Occupancy,
   fleet: Fleet = Fleet(),
+  signals: Map<Lane, Signal> = Map(),
   // The number of ticks that have been run.
   pub readonly now: Size = 0,
 }
@@ -82,6 +84,18 @@ fn Simulation.first_lane(self, vehicle: Vehicle) -> Lane fails LayoutError {
   lane
 }
 
+// Sets the signal at the end of a lane, from the next tick on. Every lane starts out green.
+pub fn Simulation.set_signal(edit self, lane: Lane, signal: Signal) fails LayoutError {
+  @network.check_lane(lane)
+  @signals[lane] = signal
+}
+
+// Says whether vehicles may leave this lane in the next tick.
+pub fn Simulation.is_green(self, lane: Lane) -> Bool fails LayoutError {
+  @network.check_lane(lane)
+  @scene().is_green(lane)
+}
+
 // Runs one tick. `random` is called once for each traveling vehicle, in the order of `positions()`,
 // and returns a number that's at least 0 and less than 1. The vehicle hesitates if that's below its
 // `dawdle`.
@@ -112,7 +126,9 @@ fn Simulation.run_tick(edit self, hesitations: [Bool]) -> Report {
   Report { trips: @fleet.retire(@now) }
 }
 
-fn Simulation.scene(self) -> Scene { Scene { network: @network, occupancy: @occupancy } }
+fn Simulation.scene(self) -> Scene {
+  Scene { network: @network, occupancy: @occupancy, signals: @signals, now: @now }
+}
 
 fn Simulation.driver(self, id: VehicleId) -> Driver {
   traveler = @fleet.travelers[id]

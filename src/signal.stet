@@ -1,0 +1,17 @@
+// The signal at the end of a lane.
+
+import ./network { Positive }
+
+// Green for `green` ticks and then red for `red`, over and over. One green starts at time `offset`.
+pub data Cycle { green: Positive, red: Size, offset: Size = 0 }
+
+pub type Signal = green | red | timed(Cycle)
+
+// Says whether vehicles may pass in the tick that starts at this time.
+pub fn Signal.is_green(self, now: Size) -> Bool {
+  match self {
+    :green => true
+    :red => false
+    :timed(cycle) => (now - cycle.offset).floor_mod(cycle.green + cycle.red) < cycle.green
+  }
+}
