@@ -2,6 +2,7 @@
 
 import ./driving { Driver, Move, Scene }
 import ./fleet { Counts, Fleet, Traveler, Trip, Vehicle }
+import ./flow { Flow }
 import ./merges { settle_merges }
 import ./network { Lane, LayoutError, Network, Place }
 import ./occupancy { Occupancy, VehicleId }
@@ -10,6 +11,7 @@ import ./signal { Signal }
 pub type Simulation {
   network: Network,
   occupancy: Occupancy,
+  flow: Flow,
   fleet: Fleet = Fleet(),
   signals: Map<Lane, Signal> = Map(),
   // The number of ticks that have been run.
@@ -44,7 +46,7 @@ pub CellTaken is Shown {
 }
 
 pub fn Simulation.new(take network: Network) -> Simulation {
-  Simulation { occupancy: Occupancy(network), network }
+  Simulation { occupancy: Occupancy(network), flow: Flow(network), network }
 }
 
 // Puts a vehicle at the back of the queue for its first lane.
@@ -159,8 +161,18 @@ fn Simulation.open_entrances(self, moves: [Move]) -> List<Lane> {
 }
 
 fn Simulation.advance(edit self, id: VehicleId, move: Move) {
-  for place in move.path { @drive_onto(id, place) }
-  if move.finishes() { @occupancy.remove(id) }
+  var front = @occupancy.front(id)
+  for place in move.path {
+    @flow.record(front)
+    @drive_onto(id, place)
+    front = place
+  }
+
+  if move.finishes() {
+    @flow.record(front)
+    @occupancy.remove(id)
+  }
+
   junctions = move.path.count(place => place.cell == 0)
   @fleet.record_move(id, move.speed, junctions + Int(move.finishes()))
 }
@@ -173,6 +185,12 @@ pub fn Simulation.counts(self) -> Counts {
   claim result.arrived == result.waiting + result.traveling + result.finished
 
   @fleet.counts()
+}
+
+// Returns how many vehicles have driven their fronts over the far edge of this cell so far.
+pub fn Simulation.flow_count(self, place: Place) -> Int fails LayoutError {
+  @network.check_place(place)
+  @flow.count(place)
 }
 
 // Returns the traveling vehicles, in the order that they got on the road.

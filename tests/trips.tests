@@ -109,3 +109,16 @@ test "vehicles move together, so a queue pulls away one at a time" {
     expect sim.positions().map(position => position.speed) == speeds
   }
 }
+
+test "each cell counts a vehicle once, however fast or long it is" {
+  var network = Network()
+  road = network.add_road(7, 5)
+  lane = road.lane(0)
+  var sim = Simulation(network)
+  sim.arrive(Vehicle { route: [road], length: each(1, 3, 99) })
+  run(edit sim, 3)
+  expect List.filled_by(7, cell => sim.flow_count(lane.at(cell))) == [1, 1, 1, 1, 1, 0, 0]
+  run(edit sim, 9)
+  expect List.filled_by(7, cell => sim.flow_count(lane.at(cell))) == [1; 7]
+  expect sim.flow_count(lane.at(7)) fails :unknown_cell(_)
+}
