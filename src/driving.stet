@@ -64,6 +64,7 @@ internal fn brake(scene: Scene, front: Place, route: [RoadId], speed: Size) -> M
   while move.path.size < move.speed {
     if here.cell + 1 < roads.cells(here.lane.road) {
       here.cell += 1
+      if must_hold_back(roads, here, route[leg..]) { break }
     } else {
       if not scene.is_green(here.lane) { break }
       leg += 1
@@ -88,6 +89,13 @@ internal fn brake(scene: Scene, front: Place, route: [RoadId], speed: Size) -> M
 
   move.slow_to(move.path.size)
   move
+}
+
+// A vehicle that needs a lower lane stays off the road's last cell. Otherwise it could end up
+// beside one that needs its lane, with neither able to move again.
+fn must_hold_back(roads: Network, place: Place, route: [RoadId]) -> Bool {
+  place.cell == roads.cells(place.lane.road) - 1
+    and roads.needed_lane(place.lane, route) < place.lane.index
 }
 
 // Chooses a way from a lane onto the first of the roads ahead. A lane that leads on to the second

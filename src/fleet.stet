@@ -16,6 +16,8 @@ pub data Vehicle {
   top_speed: Positive = Size.largest(),
   // How likely it is to hesitate in a tick.
   dawdle: Chance = 0.25,
+  // Whether it changes lanes to go faster. It always does when its route needs it to.
+  overtakes: Bool = true,
 }
 
 // A finished trip. Each time is the number of ticks that had been run by then.
@@ -69,8 +71,10 @@ internal fn Fleet.enqueue(edit self, lane: Lane, take vehicle: Vehicle, now: Int
   id
 }
 
+// Returns the lanes where vehicles are waiting, with the longest wait first.
 internal fn Fleet.lanes_with_queues(self) -> List<Lane> {
-  @queues.filter_map((lane, queue) => if queue.is_empty() { none } else { lane })
+  lanes = @queues.filter_map((lane, queue) => if queue.is_empty() { none } else { lane })
+  lanes.sorted_by(lane => Int(@queues[lane][0].id))
 }
 
 // Starts the first vehicle in a lane's queue. Driving onto the first cell is a move of one cell.

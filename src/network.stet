@@ -23,6 +23,7 @@ pub type LayoutError =
   | repeated_feeder(Lane)
   | empty_route
   | not_joined(RoadId, RoadId)
+  | too_short_to_change_lanes(RoadId)
 
 pub Lane is Shown {
   fn text(self) -> Text { "lane {@index} of road {Int(@road)}" }
@@ -42,6 +43,7 @@ pub LayoutError is Shown {
       :repeated_feeder(lane) => "{lane} is listed twice in one junction"
       :empty_route => "a route needs at least one road"
       :not_joined(from, to) => "road {Int(from)} doesn't lead to road {Int(to)}"
+      :too_short_to_change_lanes(road) => "road {Int(road)} needs two cells for a change of lane"
     }
   }
 }
@@ -106,6 +108,15 @@ internal fn Network.leads_to(self, lane: Lane, road: RoadId) -> Bool {
   @exits(lane).any(link => link.into.road == road)
 }
 
+// Returns the index of the nearest lane that goes the route's way, or of the lower of two as near.
+// `route` starts with the lane's own road. Any lane of the last road will do.
+internal fn Network.needed_lane(self, lane: Lane, route: [RoadId]) -> Size {
+  if route.size == 1 or @leads_to(lane, route[1]) { return lane.index }
+  through_lanes = @lanes(lane.road).filter(other => @leads_to(other, route[1]))
+  nearest = through_lanes.min_by(other => (other.index - lane.index).abs())
+  nearest?.index else panic("a route is checked when its vehicle arrives")
+}
+
 internal fn Network.check_road(self, road: RoadId) fails LayoutError {
   if not 0 <= Int(road) < @roads.size { fail :unknown_road(road) }
 }
@@ -125,7 +136,13 @@ internal fn Network.check_route(self, route: [RoadId]) fails LayoutError {
   for road in route { @check_road(road) }
   for leg in 1..route.size {
     (from, to) = (route[leg - 1], route[leg])
-    if not @lanes(from).any(lane => @leads_to(lane, to)) { fail :not_joined(from, to) }
+    through_lanes = @lanes(from).count(lane => @leads_to(lane, to))
+    if through_lanes == 0 { fail :not_joined(from, to) }
+
+    // On one cell, two vehicles that needed each other's lanes would block each other forever.
+    if through_lanes < @lane_count(from) and @cells(from) == 1 {
+      fail :too_short_to_change_lanes(from)
+    }
   }
 }
 

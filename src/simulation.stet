@@ -3,6 +3,7 @@
 import ./driving { Driver, Move, Scene }
 import ./fleet { Counts, Fleet, Traveler, Trip, Vehicle }
 import ./flow { Flow }
+import ./lane_changes { choose_change }
 import ./merges { settle_merges }
 import ./network { Lane, LayoutError, Network, Place }
 import ./occupancy { Occupancy, VehicleId }
@@ -118,6 +119,7 @@ fn Simulation.run_tick(edit self, hesitations: [Bool]) -> Report {
   claim @counts().arrived == (old self).counts().arrived
   claim @counts().finished == (old self).counts().finished + result.trips.size
 
+  @change_lanes()
   var moves = @plan_moves(hesitations)
   settle_merges(edit moves)
   entrances = @open_entrances(moves)
@@ -139,6 +141,16 @@ fn Simulation.driver(self, id: VehicleId) -> Driver {
     route: traveler.route_left(),
     speed: traveler.speed,
     top_speed: traveler.vehicle.top_speed,
+  }
+}
+
+// Vehicles take turns, so that two can't pick one cell, and a platoon doesn't swerve as one.
+fn Simulation.change_lanes(edit self) {
+  for id in @fleet.travelers.keys() {
+    overtakes = @fleet.travelers[id].vehicle.overtakes
+    if choose_change(@scene(), @fleet, @driver(id), overtakes) is some(side) {
+      @drive_onto(id, side)
+    }
   }
 }
 

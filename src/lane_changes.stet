@@ -1,0 +1,61 @@
+// Decides when a vehicle changes lanes. Its front steps sideways onto one free cell and the rest
+// follows in its tracks, so a long vehicle can nose into a queue, even from across a junction.
+
+import ./driving { Driver, Scene, brake, speed_up }
+import ./fleet { Fleet }
+import ./network { Place }
+
+// Returns the cell beside the vehicle's front that it should step onto, if any.
+internal fn choose_change(scene: Scene, fleet: Fleet, driver: Driver, overtakes: Bool) -> Place? {
+  claim if result is some(side) {
+    scene.occupancy.is_free(side)
+      and side.cell == driver.front.cell
+      and side.lane.road == driver.front.lane.road
+      and (side.lane.index - driver.front.lane.index).abs() == 1
+  }
+
+  lane = driver.front.lane
+  needed = scene.network.needed_lane(lane, driver.route)
+  if needed != lane.index {
+    return safe_side(scene, fleet, driver.front, if needed > lane.index { 1 } else { -1 })
+  }
+
+  if overtakes { faster_side(scene, fleet, driver) } else { none }
+}
+
+// Returns the side where the vehicle could go fastest, if that beats its own lane.
+fn faster_side(scene: Scene, fleet: Fleet, driver: Driver) -> Place? {
+  var best: Place? = none
+  for direction in [1, -1] {
+    side = safe_side(scene, fleet, driver.front, direction) else continue
+    if scene.network.needed_lane(side.lane, driver.route) != side.lane.index { continue }
+    if speed_from(scene, driver, side) > speed_from(scene, driver, best else driver.front) {
+      best = side
+    }
+  }
+
+  best
+}
+
+fn speed_from(scene: Scene, driver: Driver, front: Place) -> Size {
+  brake(scene, front, driver.route, speed_up(driver)).speed
+}
+
+fn safe_side(scene: Scene, fleet: Fleet, front: Place, direction: Int) -> Place? {
+  road = front.lane.road
+  index = front.lane.index + direction
+  if not 0 <= index < scene.network.lane_count(road) { return none }
+  side = road.lane(index).at(front.cell)
+  if scene.occupancy.is_free(side) and not cuts_off(scene, fleet, side) { side } else { none }
+}
+
+// Says whether the vehicle behind this cell, on the same road, would reach it at its present speed.
+fn cuts_off(scene: Scene, fleet: Fleet, side: Place) -> Bool {
+  for gap in 0..min(side.cell, scene.network.speed_limit(side.lane.road)) {
+    behind = side.lane.at(side.cell - gap - 1)
+    follower = scene.occupancy.holder(behind) else continue
+    return scene.occupancy.front(follower) == behind and fleet.travelers[follower].speed > gap
+  }
+
+  false
+}
