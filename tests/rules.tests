@@ -1,0 +1,75 @@
+// Checks the rules in NOTES.md from outside, and the flow against the known results for this model.
+
+import random
+import traffic { Network, Simulation, Vehicle, VehicleId }
+import ./worlds { random_world }
+
+test "no cell is shared, and no vehicle is lost or counted twice" (seed: u64) {
+  var rng = random.new(seed)
+  world = random_world(edit rng, true)
+  var sim = world.start(), waiting = Set<VehicleId>(), traveling = Set<VehicleId>()
+  var arrived = 0, finished = 0
+  for _ in 0..40 {
+    waiting.add(sim.arrive(world.random_vehicle(edit rng)))
+    arrived += 1
+    for trip in sim.tick(_ => rng.float()).trips {
+      expect traveling.has(trip.id)
+      traveling.swap_remove(trip.id)
+      finished += 1
+    }
+
+    positions = sim.positions()
+    for position in positions {
+      if waiting.has(position.id) { traveling.add(position.id) }
+      waiting.swap_remove(position.id)
+    }
+
+    expect Set.of(positions.map(position => position.id)) == traveling
+    expect sim.counts()
+      == traffic.Counts { arrived, waiting: waiting.size, traveling: traveling.size, finished }
+    cells = positions.flat_map(position => position.cells)
+    expect Set.of(cells).size == cells.size
+  }
+}
+
+test "without loops, everyone finishes" (seed: u64) {
+  var rng = random.new(seed)
+  world = random_world(edit rng, false)
+  var sim = world.start()
+  for _ in 0..30 { sim.arrive(world.random_vehicle(edit rng)) }
+  while sim.counts().finished < 30 {
+    sim.tick(_ => rng.float())
+    expect sim.now < 10_000
+  }
+}
+
+// Returns the vehicles per tick that pass a cell of a ring, once the traffic has settled.
+fn ring_flow(percent_full: Int, speed_limit: Int, dawdle: F64) -> F64 {
+  var network = Network()
+  ring = network.add_road(200, speed_limit)
+  network.join([ring.lane(0)], ring.lane(0))
+  var sim = Simulation(network), rng = random.new(1)
+  for cell in 0..percent_full * 2 {
+    sim.place(Vehicle { route: List.filled(40, ring), dawdle }, cell)
+  }
+
+  var totals = List<Int>()
+  for _ in 0..2 {
+    for _ in 0..700 { sim.tick(_ => rng.float()) }
+    totals.push(List.filled_by(200, cell => sim.flow_count(ring.lane(0).at(cell))).sum())
+  }
+
+  F64(totals[1] - totals[0]) / (200.0 * 700.0)
+}
+
+test "without dawdling, the flow is the lesser of density times speed and the share of free cells" {
+  percent = each(10, 30, 80, 100)
+  expect ring_flow(percent, 5, 0.0) == F64(min(percent * 5, 100 - percent)) / 100.0
+}
+
+test "at a limit of 1, the flow matches Schadschneider and Schreckenberg's exact solution" {
+  percent = each(20, 50, 80)
+  density = F64(percent) / 100.0
+  exact = (1.0 - (1.0 - 4.0 * 0.75 * density * (1.0 - density)).sqrt()) / 2.0
+  expect (ring_flow(percent, 1, 0.25) - exact).abs() < 0.005
+}
