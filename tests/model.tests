@@ -1,0 +1,206 @@
+// A slow, plain version of the rules in README.md and NOTES.md, to compare the package with.
+
+import random
+import traffic { Lane, Place, RoadId, Vehicle }
+import ./worlds { World, random_world }
+
+data Step { place: Place, leg: Int }
+data Car { id: Int, vehicle: Vehicle, cells: List<Place> = [], leg: Int = 0, speed: Int = 1 }
+
+data Model {
+  world: World,
+  now: Int = 0,
+  waiting: List<Car> = [],
+  cars: List<Car> = [],
+  flow: Map<Place, Int> = Map(),
+}
+
+fn Car.front(self) -> Step { Step { place: @cells[@cells.size - 1], leg: @leg } }
+
+fn Car.step_onto(edit self, step: Step) {
+  @cells.push(step.place)
+  if @cells.size > @vehicle.length { _ = @cells.remove(0) }
+  @leg = step.leg
+}
+
+fn Model.road(self, place: Place) -> worlds.Road { @world.roads[Int(place.lane.road)] }
+
+fn Model.is_free(self, place: Place) -> Bool { not @cars.any(car => car.cells.has(place)) }
+
+fn Model.exits(self, lane: Lane, road: RoadId) -> List<Lane> {
+  @world.junctions.filter((into, feeders) => into.road == road and feeders.has(lane)).keys()
+}
+
+fn Model.is_on_course(self, car: Car, lane: Lane, leg: Int) -> Bool {
+  next = car.vehicle.route.get(leg + 1) else return true
+  not @exits(lane, next).is_empty()
+}
+
+// Returns -1 or 1 if the route needs a lower or a higher lane, and otherwise 0.
+fn Model.pull(self, car: Car, at: Step) -> Int {
+  lane = at.place.lane
+  for shift in [0, -1, 1, -2, 2] {
+    index = lane.index + shift
+    if index >= 0 and @is_on_course(car, lane.road.lane(index), at.leg) { return shift.sign() }
+  }
+
+  panic("no lane goes that way")
+}
+
+// Returns the merges along a track, each with the priority that the track has there.
+fn Model.merges(self, track: [Step]) -> List<(Lane, Int)> {
+  var found = List<(Lane, Int)>()
+  for at in 1..track.size {
+    into = track[at].place
+    feeders = @world.junctions[into.lane]
+    if into.cell == 0
+        and feeders.size > 1
+        and feeders.find(track[at - 1].place.lane) is some(rank) {
+      found.push((into.lane, rank))
+    }
+  }
+
+  found
+}
+
+// Returns the start and every step of a move at exactly this speed, or none if that isn't allowed.
+fn Model.track(self, car: Car, start: Step, speed: Int) -> List<Step>? {
+  var track: List<Step> = [start]
+  for at in 0..speed {
+    Step { place, leg } = track[at]
+    last_cell = @road(place).cells - 1
+    if place.cell < last_cell {
+      if place.cell + 1 == last_cell and @pull(car, track[at]) < 0 { return none }
+      track.push(Step { place: place.lane.at(place.cell + 1), leg })
+      continue
+    }
+
+    if @world.signals.get(place.lane) is some(cycle) {
+      period = cycle.green + cycle.red
+      if (@now + cycle.offset * (period - 1)) % period >= cycle.green { return none }
+    }
+
+    next = car.vehicle.route.get(leg + 1) else break
+    exits = @exits(place.lane, next)
+    if exits.is_empty() { return none }
+    lane = exits.first_where(exit => @is_on_course(car, exit, leg + 1)) else exits[0]
+    track.push(Step { place: lane.at(0), leg: leg + 1 })
+  }
+
+  if track[1..].any(step => not @is_free(step.place)) { return none }
+  if track.any(step => speed > @road(step.place).limit) or @merges(track).size > 1 { return none }
+  track
+}
+
+fn Model.fastest(self, car: Car, start: Step) -> Int {
+  var speed = min(car.speed + 1, car.vehicle.top_speed)
+  while @track(car, start, speed) is none { speed -= 1 }
+  speed
+}
+
+fn Model.safe_side(self, car: Car, shift: Int) -> Step? {
+  front = car.front().place
+  if not 0 <= front.lane.index + shift < @road(front).lanes { return none }
+  side = front.lane.road.lane(front.lane.index + shift).at(front.cell)
+  for other in @cars {
+    var ahead = other.front().place
+    for _ in 0..other.speed {
+      ahead.cell += 1
+      if not @is_free(ahead) { break }
+      if ahead == side { return none }
+    }
+  }
+
+  if @is_free(side) { Step { place: side, leg: car.leg } } else { none }
+}
+
+fn Model.lane_change(self, car: Car) -> Step? {
+  pull = @pull(car, car.front())
+  if pull != 0 { return @safe_side(car, pull) }
+  if not car.vehicle.overtakes { return none }
+  sides = [1, -1].filter_map(shift => @safe_side(car, shift))
+  better = sides.filter(side => {
+    @is_on_course(car, side.place.lane, car.leg)
+      and @fastest(car, side) > @fastest(car, car.front())
+  })
+
+  better.min_by(side => -@fastest(car, side))
+}
+
+// Returns the ids of those that finished.
+fn Model.tick(edit self, numbers: [F64]) -> List<Int> {
+  for at in 0..@cars.size {
+    if @lane_change(@cars[at]) is some(side) { @cars[at].step_onto(side) }
+  }
+
+  speeds =
+    @cars.map(car => max(@fastest(car, car.front()) - Int(numbers[car.id] < car.vehicle.dawdle), 0))
+  tracks = List.filled_by(@cars.size, at => {
+    @track(@cars[at], @cars[at].front(), speeds[at]) else panic("a slower move is allowed too")
+  })
+
+  bids = tracks.flat_map(track => @merges(track))
+  var used = @cars.flat_map(car => car.cells), finished = List<Int>()
+  for at, track in tracks {
+    var speed = speeds[at]
+    for step in 1..track.size {
+      merges = @merges(track[step - 1..step + 1])
+      if merges.any(ours => bids.any(bid => bid.0 == ours.0 and bid.1 < ours.1)) {
+        speed = step - 1
+        break
+      }
+
+      // Nobody passes through anyone: a cell that's driven over has no other use in the tick.
+      expect not used.has(track[step].place)
+      used.push(track[step].place)
+      @flow.increment(track[step - 1].place)
+      @cars[at].step_onto(track[step])
+    }
+
+    @cars[at].speed = speed
+    if speed >= track.size {
+      @flow.increment(@cars[at].front().place)
+      finished.push(@cars[at].id)
+    }
+  }
+
+  @cars.retain(car => not finished.has(car.id))
+  for car in replace(edit @waiting, []) {
+    entrance = car.vehicle.route[0].lane(car.vehicle.lane).at(0)
+    if used.has(entrance) {
+      @waiting.push(car)
+    } else {
+      @cars.push(Car { ..car, cells: [entrance] })
+    }
+
+    used.push(entrance)
+  }
+
+  @now += 1
+  finished
+}
+
+test "the package agrees with the model on every tick" (seed: u64) {
+  var rng = random.new(seed)
+  world = random_world(edit rng, seed % 2 == 0)
+  var sim = world.start(), model = Model { world }, arrived = 0
+  for _ in 0..50 {
+    for _ in 0..rng.below(3) {
+      vehicle = world.random_vehicle(edit rng)
+      sim.arrive(vehicle)
+      model.waiting.push(Car { id: arrived, vehicle })
+      arrived += 1
+    }
+
+    numbers = List.filled_by(arrived, _ => rng.float())
+    expect sim.tick(id => numbers[Int(id)]).trips.map(trip => Int(trip.id)) == model.tick(numbers)
+    seen = sim.positions().map(position => (Int(position.id), position.cells, Int(position.speed)))
+    expect seen == model.cars.map(car => (car.id, car.cells, car.speed))
+  }
+
+  for lane, _ in world.junctions {
+    for cell in 0..model.road(lane.at(0)).cells {
+      expect sim.flow_count(lane.at(cell)) == (model.flow.get(lane.at(cell)) else 0)
+    }
+  }
+}
