@@ -100,7 +100,7 @@ fn must_hold_back(roads: Network, place: Place, route: [RoadId]) -> Bool {
 
 // Chooses a way from a lane onto the first of the roads ahead. A lane that leads on to the second
 // is best, since it saves a lane change.
-fn choose_exit(roads: Network, lane: Lane, ahead: [RoadId]) -> Link? {
+internal fn choose_exit(roads: Network, lane: Lane, ahead: [RoadId]) -> Link? {
   exits = roads.exits(lane).filter(link => link.into.road == ahead[0])
   exits.min_by(link => {
     needs_change = ahead.size > 1 and not roads.leads_to(link.into, ahead[1])
