@@ -2,7 +2,9 @@
 
 pub module
 
+import ./src/clusters
 import ./src/fleet
+import ./src/jams
 import ./src/network
 import ./src/occupancy
 import ./src/signal
@@ -28,3 +30,9 @@ pub type Position = simulation.Position
 pub type Report = simulation.Report
 pub type BadRandomNumber = simulation.BadRandomNumber
 pub type CellTaken = simulation.CellTaken
+
+pub type JamRule = clusters.JamRule
+pub type Jam = jams.Jam
+pub type JamId = jams.JamId
+pub type JamEvent = jams.JamEvent
+pub type JamChange = jams.JamChange

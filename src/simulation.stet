@@ -1,8 +1,10 @@
 // Runs the rules over a network, one tick at a time.
 
+import ./clusters { JamRule, find_clusters }
 import ./driving { Driver, Move, Scene }
 import ./fleet { Counts, Fleet, Traveler, Trip, Vehicle }
 import ./flow { Flow }
+import ./jams { Jam, JamEvent, JamTracker }
 import ./lane_changes { choose_change }
 import ./merges { settle_merges }
 import ./network { Lane, LayoutError, Network, Place }
@@ -15,6 +17,8 @@ pub type Simulation {
   flow: Flow,
   fleet: Fleet = Fleet(),
   signals: Map<Lane, Signal> = Map(),
+  jam_rule: JamRule,
+  jam_tracker: JamTracker = JamTracker(),
   // The number of ticks that have been run.
   pub readonly now: Size = 0,
 }
@@ -30,7 +34,7 @@ pub data Position {
 }
 
 // What happened in one tick. The simulation keeps no history, so save what you need.
-pub data Report { trips: List<Trip> }
+pub data Report { trips: List<Trip>, jam_events: List<JamEvent> }
 
 pub data BadRandomNumber { number: F64 }
 
@@ -46,8 +50,8 @@ pub CellTaken is Shown {
   fn text(self) -> Text { "there's already a vehicle on {@place}" }
 }
 
-pub fn Simulation.new(take network: Network) -> Simulation {
-  Simulation { occupancy: Occupancy(network), flow: Flow(network), network }
+pub fn Simulation.new(take network: Network, jam_rule: JamRule = JamRule {}) -> Simulation {
+  Simulation { occupancy: Occupancy(network), flow: Flow(network), network, jam_rule }
 }
 
 // Puts a vehicle at the back of the queue for its first lane.
@@ -127,7 +131,9 @@ fn Simulation.run_tick(edit self, hesitations: [Bool]) -> Report {
   @now += 1
   for at, move in moves { @advance(@fleet.travelers.key_at(at), move) }
   for lane in entrances { @drive_onto(@fleet.admit(lane, @now), lane.at(0)) }
-  Report { trips: @fleet.retire(@now) }
+  trips = @fleet.retire(@now)
+  crawling = find_clusters(@network, @occupancy, @fleet, @jam_rule)
+  Report { trips, jam_events: @jam_tracker.update(crawling, @now) }
 }
 
 fn Simulation.scene(self) -> Scene {
@@ -204,6 +210,9 @@ pub fn Simulation.flow_count(self, place: Place) -> Int fails LayoutError {
   @network.check_place(place)
   @flow.count(place)
 }
+
+// Returns the jams that there are now, oldest first.
+pub fn Simulation.jams(self) -> [Jam] { @jam_tracker.jams }
 
 // Returns the traveling vehicles, in the order that they got on the road.
 pub fn Simulation.positions(self) -> List<Position> {

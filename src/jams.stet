@@ -1,0 +1,153 @@
+// Follows jams from tick to tick. A jam's vehicles keep changing, as they leave at the front and
+// join at the back, so a cluster continues the jam that it shares the most vehicles with.
+
+import ./clusters { Cluster }
+import ./network { Place }
+import ./occupancy { VehicleId }
+
+// Jams are numbered from 0, in the order that they form.
+pub type JamId = distinct Int
+
+pub data Jam {
+  id: JamId,
+  formed_at: Int,
+  // Where its front was when it formed.
+  origin: Place,
+  front: Place,
+  // If it reaches back into several lanes, this is the end of the longest branch.
+  back: Place,
+  // The cells from its front to its back, including both.
+  length: Int,
+  // How many cells its front has moved backward since it formed. It's negative for forward.
+  drift: Int,
+  // From front to back.
+  vehicles: List<VehicleId>,
+  // The most vehicles that it has held at once.
+  peak: Size,
+}
+
+// Each jam begins with `formed` or `split_from`, and ends with `cleared` or `merged_into`.
+pub type JamChange = formed | split_from(JamId) | merged_into(JamId) | cleared
+
+// A jam that has ended is given as it was one tick earlier.
+pub data JamEvent { change: JamChange, jam: Jam }
+
+// Where a vehicle was in the last tick. `jam` is a position in the tracker's list.
+data Seat { jam: Size, depth: Int }
+
+// What a jam from the last tick has in common with a cluster. `drift` is how far the cluster's
+// front is behind the jam's.
+data Overlap { jam: Size, cluster: Size, drift: Int, vehicles: Int = 0 }
+
+internal type JamTracker {
+  // Oldest first.
+  pub readonly jams: List<Jam> = [],
+  seats: Map<VehicleId, Seat> = Map(),
+  next_id: Int = 0,
+}
+
+internal fn JamTracker.new() -> JamTracker { JamTracker {} }
+
+// Returns the jams that began, and then those that ended.
+internal fn JamTracker.update(edit self, clusters: [Cluster], now: Int) -> List<JamEvent> {
+  // Each jam and cluster gets its closest relative, and its best partner that's still unpaired.
+  var parents = Map<Size, Size>(), heirs = Map<Size, Size>()
+  var pairs = Map<Size, Overlap>(), paired_clusters = Set<Size>()
+  for overlap in @overlaps(clusters) {
+    _ = parents.get_or_insert(overlap.cluster, overlap.jam)
+    _ = heirs.get_or_insert(overlap.jam, overlap.cluster)
+    if pairs.has(overlap.jam) or paired_clusters.has(overlap.cluster) { continue }
+    pairs[overlap.jam] = overlap
+    paired_clusters.add(overlap.cluster)
+  }
+
+  // The new jams by cluster, oldest first.
+  var current = Map<Size, Jam>(), events = List<JamEvent>()
+  for at, jam in @jams {
+    pair = pairs.get(at) else continue
+    current[pair.cluster] = continued(jam, clusters[pair.cluster], pair.drift)
+  }
+
+  for at, cluster in clusters {
+    if paired_clusters.has(at) { continue }
+    jam = new_jam(JamId(@next_id), cluster, now)
+    @next_id += 1
+    change: JamChange = if parents.get(at) is some(parent) {
+      :split_from(@jams[parent].id)
+    } else {
+      :formed
+    }
+
+    events.push(JamEvent { change, jam })
+    current[at] = jam
+  }
+
+  for at, jam in @jams {
+    if pairs.has(at) { continue }
+    change: JamChange = if heirs.get(at) is some(heir) {
+      :merged_into(current[heir].id)
+    } else {
+      :cleared
+    }
+
+    events.push(JamEvent { change, jam })
+  }
+
+  @remember(current, clusters)
+  events
+}
+
+// Returns the largest overlap first. Ties go to the older jam, and then the cluster further ahead.
+fn JamTracker.overlaps(self, clusters: [Cluster]) -> List<Overlap> {
+  var found = Map<(Size, Size), Overlap>()
+  for at, cluster in clusters {
+    for member in cluster.members {
+      seat = @seats.get(member.id) else continue
+
+      // Measuring both fronts from a vehicle works across junctions and around rings.
+      drift = seat.depth - member.speed - member.depth
+      found.get_or_insert((seat.jam, at), Overlap {
+        jam: seat.jam,
+        cluster: at,
+        drift,
+      }).vehicles += 1
+    }
+  }
+
+  found.values().sorted_by(overlap => (-overlap.vehicles, overlap.jam, overlap.drift))
+}
+
+fn JamTracker.remember(edit self, take current: Map<Size, Jam>, clusters: [Cluster]) {
+  @jams.clear()
+  @seats.clear()
+  for (at, jam) in current.into_list() {
+    for member in clusters[at].members {
+      @seats[member.id] = Seat { jam: @jams.size, depth: member.depth }
+    }
+
+    @jams.push(jam)
+  }
+}
+
+fn new_jam(id: JamId, cluster: Cluster, formed_at: Int) -> Jam {
+  Jam {
+    id,
+    formed_at,
+    origin: cluster.front,
+    front: cluster.front,
+    back: cluster.back,
+    length: cluster.length,
+    drift: 0,
+    vehicles: cluster.members.map(member => member.id),
+    peak: cluster.members.size,
+  }
+}
+
+fn continued(jam: Jam, cluster: Cluster, drift: Int) -> Jam {
+  Jam {
+    ..new_jam(jam.id, cluster, jam.formed_at),
+    origin: jam.origin,
+    drift: jam.drift + drift,
+    peak: max(jam.peak, cluster.members.size),
+  }
+}

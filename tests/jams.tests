@@ -1,0 +1,110 @@
+import random
+import traffic { JamChange, JamId, JamRule, Network, RoadId, Simulation, Vehicle }
+import ./worlds { random_world }
+
+fn straight_road(rule: JamRule) -> (Simulation, RoadId) {
+  var network = Network()
+  road = network.add_road(60, 5)
+  (Simulation(network, rule), road)
+}
+
+fn changes(edit sim: Simulation, ticks: Int) -> List<(Int, JamChange)> {
+  var seen = List<(Int, JamChange)>()
+  for _ in 0..ticks {
+    for event in sim.tick(_ => 0.999).jam_events { seen.push((Int(event.jam.id), event.change)) }
+  }
+
+  seen
+}
+
+test "a queue at a signal stays put while it's red, then drifts backward and clears" {
+  var (sim, road) = straight_road(JamRule { crawl_speed: 0 })
+  lane = road.lane(0)
+  sim.set_signal(lane, :red)
+  ids = List.filled_by(6, _ => sim.arrive(Vehicle { route: [road], length: 2 }))
+  expect changes(edit sim, 60) == [(0, :formed)]
+  queue = sim.jams()[0]
+  expect queue.vehicles == ids and queue.length == 12 and queue.drift == 0
+  expect queue.front == lane.at(59) and queue.back == lane.at(48)
+
+  sim.set_signal(lane, :green)
+  for gone in 1..=3 {
+    expect changes(edit sim, 1).is_empty()
+    jam = sim.jams()[0]
+    expect jam.drift == 2 * gone and jam.front == lane.at(59 - 2 * gone)
+    expect jam.peak == 6 and jam.origin == lane.at(59) and jam.formed_at == queue.formed_at
+  }
+
+  expect changes(edit sim, 1) == [(0, :cleared)]
+  expect sim.jams().is_empty()
+}
+
+test "when two jams meet, the larger keeps its id" {
+  var (sim, road) = straight_road(JamRule { crawl_speed: 2 })
+  for cell in 20..23 { sim.place(Vehicle { route: [road], dawdle: 1.0 }, cell) }
+  for cell in 10..15 { sim.place(Vehicle { route: [road] }, cell) }
+  expect changes(edit sim, 2) == [(0, :formed), (1, :formed), (0, :merged_into(JamId(1)))]
+}
+
+test "when a jam splits, the larger part keeps its id" {
+  var (sim, road) = straight_road(JamRule { crawl_speed: 4, max_gap: 2 })
+  for cell in 0..4 { sim.place(Vehicle { route: [road], dawdle: 1.0 }, cell) }
+  for cell in [4, 7, 10] { sim.place(Vehicle { route: [road] }, cell) }
+  expect changes(edit sim, 2) == [(0, :formed), (1, :split_from(JamId(0)))]
+  expect sim.jams().map(jam => (jam.vehicles.size, jam.drift)) == [(4, 8), (3, 0)]
+}
+
+test "a wave outlives its vehicles, and travels backward around a ring at a cell a tick" {
+  var network = Network()
+  ring = network.add_road(60, 5)
+  network.join([ring.lane(0)], ring.lane(0))
+  var sim = Simulation(network)
+  for cell in 0..20 { sim.place(Vehicle { route: List.filled(20, ring) }, cell) }
+  expect changes(edit sim, 151) == [(0, :formed)]
+  expect sim.jams()[0].drift == 150
+}
+
+test "on a ring, a jam's drift and length agree with where its ends are" (seed: u64) {
+  var network = Network()
+  ring = network.add_road(50, 5, lanes: 2)
+  for index in 0..2 { network.join([ring.lane(index)], ring.lane(index)) }
+  var sim = Simulation(network), rng = random.new(seed)
+  for slot in 0..24 {
+    vehicle = Vehicle { route: List.filled(9, ring), lane: slot % 2, length: rng.between(1, 3) }
+    sim.place(vehicle, slot / 2 * 4 + 3)
+  }
+
+  for _ in 0..60 {
+    sim.tick(_ => rng.float())
+    for jam in sim.jams() {
+      expect (jam.origin.cell - jam.drift).floor_mod(50) == jam.front.cell
+      expect (jam.back.cell + jam.length - 1) % 50 == jam.front.cell
+    }
+  }
+}
+
+test "every jam begins once and ends once, and no vehicle is in two" (seed: u64) {
+  var rng = random.new(seed)
+  world = random_world(edit rng, seed % 2 == 0)
+  var sim = world.start(), live = List<JamId>(), begun = 0
+  for now in 0..80 {
+    if now < 40 { sim.arrive(world.random_vehicle(edit rng)) }
+    for event in sim.tick(_ => rng.float()).jam_events {
+      if event.change is :split_from(parent) { expect live.has(parent) }
+      if event.change is :merged_into(heir) { expect sim.jams().any(jam => jam.id == heir) }
+      if event.change is :formed | :split_from(_) {
+        expect event.jam.id == JamId(begun) and event.jam.formed_at == sim.now
+        live.push(event.jam.id)
+        begun += 1
+      } else {
+        expect live.has(event.jam.id)
+        live.retain(id => id != event.jam.id)
+      }
+    }
+
+    expect sim.jams().map(jam => jam.id) == live
+    jammed = sim.jams().flat_map(jam => jam.vehicles)
+    expect Set.of(jammed).size == jammed.size
+    expect jammed.all(id => sim.position(id) is some(position) and position.speed <= 1)
+  }
+}
