@@ -1,0 +1,40 @@
+import traffic { Counts, Cycle, JamRule, Network, Simulation, Vehicle }
+import ./helpers { run }
+
+test "a network with no roads still ticks" {
+  var sim = Simulation(Network())
+  expect run(edit sim, 2).is_empty() and sim.now == 2
+}
+
+test "the largest speeds, lengths and timings don't overflow" {
+  most = Size.largest()
+  var network = Network()
+  road = network.add_road(9, most, lanes: 2)
+  var sim =
+    Simulation(network, JamRule { crawl_speed: most, max_gap: most, min_vehicles: each(0, most) })
+  sim.set_signal(road.lane(0), :timed(Cycle { green: most, red: most, offset: 4 }))
+  for _ in 0..3 { sim.arrive(Vehicle { route: [road], length: most }) }
+  run(edit sim, 30)
+  expect sim.counts() == Counts { arrived: 3, waiting: 0, traveling: 0, finished: 3 }
+}
+
+test "a vehicle that's longer than a ring stops behind itself" {
+  var network = Network()
+  cells = each(1, 4)
+  ring = network.add_road(cells, 5)
+  network.join([ring.lane(0)], ring.lane(0))
+  var sim = Simulation(network, JamRule { min_vehicles: 1 })
+  id = sim.arrive(Vehicle { route: [ring, ring], length: 9 })
+  run(edit sim, 20)
+  expect sim.position(id)?.front == ring.lane(0).at(cells - 1)
+  expect sim.jams().map(jam => jam.length) == [cells]
+}
+
+test "a queue of fifty thousand is one jam" {
+  var network = Network()
+  road = network.add_road(50_000, 5)
+  var sim = Simulation(network)
+  for cell in 0..50_000 { sim.place(Vehicle { route: [road] }, cell) }
+  run(edit sim, 1)
+  expect sim.jams().map(jam => jam.vehicles.size) == [49_999]
+}
