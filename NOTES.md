@@ -12,3 +12,28 @@
 5. Nobody runs a red signal, breaks a speed limit or leaves their route.
 6. Where roads form no loop and signals turn green, everyone finishes once arrivals stop, unless they hesitate forever.
 7. A jam keeps its id from when it forms until it ends, and both are reported once.
+
+## Other rules
+Entering and finishing
+- Each lane has its own queue, first come, first served. A vehicle enters at speed 1, in a tick when the first cell is free after the lane changes and nobody drives onto it. So a lane takes at most about one vehicle every two ticks.
+- A vehicle finishes, and all its cells are freed, when its front drives off the end of any lane of its last road. A signal there still applies.
+- Entering takes a tick, so the shortest waiting time is 1, or 0 for a vehicle that was placed.
+
+Junctions
+- A move is no longer than the speed limit of any road that the front touches in it.
+- A vehicle crosses at most one merge in a tick, and brakes for a second. Junctions with one feeder don't count.
+- Only a vehicle that would cross a merge in this tick, after dawdling, wants it. Nobody gives way to one that's further off.
+- If a lane feeds several lanes of the next road, a vehicle takes the lowest that leads on along its route, or else the lowest.
+
+Lane changes
+- Vehicles choose in the order that they got on the road, and each sees the changes before it. Those that entered in one tick are in order of arrival.
+- The front steps sideways and the rest follows its track, so a long vehicle is in both lanes for a while. The step isn't counted in speeds or flows.
+- Nobody steps in front of a vehicle on the same road that would reach that cell at its present speed. One that's still behind a junction isn't seen, and brakes.
+- A vehicle heads for the nearest lane that leads to its next road as soon as it can, and for the lower of two as near. It overtakes on either side, but only into such lanes, prefers the higher of two as fast, and doesn't move back unless that's faster.
+- A vehicle that needs a lower lane waits before the road's last cell, so that two can't block each other for good. So a route is refused if it goes on from a one-cell road that has a lane that doesn't go its way.
+
+Jams
+- A jam follows lanes back through junctions, and may branch at a merge. Queues side by side are separate jams, unless a merge or a vehicle in both lanes links them. Waiting vehicles aren't in jams.
+- A vehicle at its top speed or the speed limit isn't in a jam, however slow that is.
+- From tick to tick, a jam's id goes with the most shared vehicles. Ties go to the older jam, and then to the part further ahead. A split or a merge can make its front, and so its drift, jump.
+- A jam has cleared when none of its vehicles is in a jam. One that goes all the way around a loop has an arbitrary front.
