@@ -24,13 +24,13 @@ fn main() {
   var trip_times = List<Int>()
   for _ in 0..350 {
     if rng.chance(0.3) { sim.arrive(Vehicle { route: [highway, bridge], lane: rng.below(2) }) }
-    if sim.now % 14 == 0 { sim.arrive(Vehicle { route: [ramp, bridge], length: 2, top_speed: 3 }) }
+    if sim.now % 8 == 0 { sim.arrive(Vehicle { route: [ramp, bridge], length: 2, top_speed: 3 }) }
 
     report = sim.tick(_ => rng.float())
     for trip in report.trips { trip_times.push(trip.total_time()) }
     for event in report.jam_events {
       if event.change is :cleared {
-        Console.print("a jam of {event.jam.peak} cleared, {event.jam.drift} cells further back")
+        Console.print("a jam of {event.jam.peak} cleared, with a drift of {event.jam.drift}")
       }
     }
   }

@@ -3,7 +3,7 @@
 // in a jam.
 
 import random
-import traffic { JamEvent, Network, Simulation, Vehicle }
+import traffic { JamEvent, JamRule, Network, Simulation, Vehicle }
 
 const cells = 72
 
@@ -33,7 +33,7 @@ fn main() {
   ring = network.add_road(cells, speed_limit: 5)
   network.join([ring.lane(0)], into: ring.lane(0))
 
-  var sim = Simulation(network), rng = random.new(3)
+  var sim = Simulation(network, JamRule { min_vehicles: 5 }), rng = random.new(3)
   for cell in 0..cells by 4 { sim.place(Vehicle { route: List.filled(2, ring) }, cell) }
   while sim.counts().traveling > 0 {
     report = sim.tick(_ => rng.float())
