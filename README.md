@@ -70,7 +70,7 @@ First, a vehicle may step one lane sideways, if its route needs that or it could
 3. **Dawdle,** slowing by one if their random number is below their `dawdle`.
 4. **Advance** together. Of those that would cross the same merge, the one with priority goes, and the others stop on the last cell before it.
 
-Waiting vehicles then enter where there's room. By default, a jam is at least 3 vehicles in a row, held to a speed of 1 or less, with gaps of at most 3 cells. NOTES.md has the finer rules.
+Waiting vehicles then enter where there's room. By default, a jam forms when 3 vehicles in a row are held to a speed of 1 or less, with gaps of at most 3 cells, and lasts while it holds 2. NOTES.md has the finer rules.
 
 A tick's time grows with the number of vehicles. bench/main.stet measured about 3 ms for 10,000, and 0.7 s and 500 MB for a million.
 

@@ -11,6 +11,8 @@ pub data JamRule {
   crawl_speed: Size = 1,
   // The most free cells that there can be between one crawling vehicle and the next in a jam.
   max_gap: Size = 3,
+  // How many it takes to form a jam. It then lasts while two remain, so that a wave that thins out
+  // for a moment keeps its id.
   min_vehicles: Size = 3,
 }
 
@@ -43,7 +45,7 @@ internal fn find_clusters(
     groups.get_or_insert(head.id, []).push(member)
   }
 
-  groups.retain((_, members) => members.size >= rule.min_vehicles)
+  groups.retain((_, members) => members.size >= min(rule.min_vehicles, 2))
   groups.map((_, members) => measure(occupancy, members.sorted_by(member => member.depth)))
 }
 

@@ -13,12 +13,12 @@ fn clusters_of(roads: Network, next: RoadId, bodies: [List<Place>]) -> List<Clus
 
 fn Cluster.depths(self) -> List<Int> { @members.map(member => member.depth) }
 
-test "a wide gap ends a cluster, and two vehicles aren't enough" {
+test "a wide gap ends a cluster, and one vehicle isn't enough" {
   var roads = Network()
   lane = roads.add_road(30, 5).lane(0)
-  bodies = [0, 5, 1, 10, 11].map(cell => List.filled(1, lane.at(cell)))
-  [cluster] = clusters_of(roads, lane.road, bodies) else panic("expected one cluster")
-  expect cluster.depths() == [0, 4, 5]
+  bodies = [0, 5, 1, 10, 11, 20].map(cell => List.filled(1, lane.at(cell)))
+  [cluster, pair] = clusters_of(roads, lane.road, bodies) else panic("expected two clusters")
+  expect cluster.depths() == [0, 4, 5] and pair.depths() == [0, 1]
   expect cluster.front == lane.at(5) and cluster.back == lane.at(0) and cluster.length == 6
 }
 

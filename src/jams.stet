@@ -49,7 +49,12 @@ internal type JamTracker {
 internal fn JamTracker.new() -> JamTracker { JamTracker {} }
 
 // Returns the jams that began, and then those that ended.
-internal fn JamTracker.update(edit self, clusters: [Cluster], now: Int) -> List<JamEvent> {
+internal fn JamTracker.update(
+  edit self,
+  clusters: [Cluster],
+  min_vehicles: Size,
+  now: Int,
+) -> List<JamEvent> {
   // Each jam and cluster gets its closest relative, and its best partner that's still unpaired.
   var parents = Map<Size, Size>(), heirs = Map<Size, Size>()
   var pairs = Map<Size, Overlap>(), paired_clusters = Set<Size>()
@@ -69,7 +74,7 @@ internal fn JamTracker.update(edit self, clusters: [Cluster], now: Int) -> List<
   }
 
   for at, cluster in clusters {
-    if paired_clusters.has(at) { continue }
+    if paired_clusters.has(at) or cluster.members.size < min_vehicles { continue }
     jam = new_jam(JamId(@next_id), cluster, now)
     @next_id += 1
     change: JamChange = if parents.get(at) is some(parent) {

@@ -133,7 +133,7 @@ fn Simulation.run_tick(edit self, hesitations: [Bool]) -> Report {
   for lane in entrances { @drive_onto(@fleet.admit(lane, @now), lane.at(0)) }
   trips = @fleet.retire(@now)
   crawling = find_clusters(@network, @occupancy, @fleet, @jam_rule)
-  Report { trips, jam_events: @jam_tracker.update(crawling, @now) }
+  Report { trips, jam_events: @jam_tracker.update(crawling, @jam_rule.min_vehicles, @now) }
 }
 
 fn Simulation.scene(self) -> Scene {

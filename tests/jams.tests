@@ -28,7 +28,7 @@ test "a queue at a signal stays put while it's red, then drifts backward and cle
   expect queue.front == lane.at(59) and queue.back == lane.at(48)
 
   sim.set_signal(lane, :green)
-  for gone in 1..=3 {
+  for gone in 1..=4 {
     expect changes(edit sim, 1).is_empty()
     jam = sim.jams()[0]
     expect jam.drift == 2 * gone and jam.front == lane.at(59 - 2 * gone)
@@ -37,6 +37,14 @@ test "a queue at a signal stays put while it's red, then drifts backward and cle
 
   expect changes(edit sim, 1) == [(0, :cleared)]
   expect sim.jams().is_empty()
+}
+
+test "two vehicles keep a jam going, but don't form one" {
+  var (sim, road) = straight_road(JamRule {})
+  for cell in [0, 1, 20, 21] { sim.place(Vehicle { route: [road], dawdle: 1.0 }, cell) }
+  sim.place(Vehicle { route: [road] }, 22)
+  expect changes(edit sim, 9) == [(0, :formed)]
+  expect sim.jams().map(jam => (jam.vehicles.size, jam.front.cell)) == [(2, 21)]
 }
 
 test "when two jams meet, the larger keeps its id" {
