@@ -72,3 +72,10 @@ test "a route that may need a change of lane within one cell is refused" {
   var (sim, road, exits) = weave(1, 2)
   expect sim.arrive(Vehicle { route: [road, exits[1]] }) fails :too_short_to_change_lanes(_)
 }
+
+test "placing two vehicles side by side at a fork doesn't freeze it" {
+  var (sim, road, exits) = weave(10, 2)
+  sim.place(Vehicle { route: [road, exits[1]], lane: 0 }, 9)
+  _ = sim.place(Vehicle { route: [road, exits[0]], lane: 1 }, 9) catch _ {}
+  expect run(edit sim, 100).size == sim.counts().arrived
+}
