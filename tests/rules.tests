@@ -43,6 +43,33 @@ test "without loops, everyone finishes" (seed: u64) {
   }
 }
 
+test "without loops, everyone who's accepted finishes, wherever they're placed" (seed: u64) {
+  var rng = random.new(seed)
+  world = random_world(edit rng, false)
+  var sim = world.start(), accepted = 0
+
+  // The first wave is placed on empty roads, and the others among moving traffic.
+  for _ in 0..4 {
+    for _ in 0..20 {
+      vehicle = world.random_vehicle(edit rng)
+      if rng.chance(0.1) {
+        sim.arrive(vehicle)
+      } else {
+        _ = sim.place(vehicle, world.random_cell(vehicle.route[0], edit rng)) catch _ { continue }
+      }
+
+      accepted += 1
+    }
+
+    for _ in 0..rng.below(20) { sim.tick(_ => rng.float()) }
+  }
+
+  while sim.counts().finished < accepted {
+    sim.tick(_ => rng.float())
+    expect sim.now < 10_000
+  }
+}
+
 // Returns the vehicles per tick that pass a cell of a ring, once the traffic has settled.
 fn ring_flow(percent_full: Int, speed_limit: Int, dawdle: F64) -> F64 {
   var network = Network()

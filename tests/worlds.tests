@@ -70,3 +70,9 @@ pub fn World.random_vehicle(self, edit rng: random.Rng) -> Vehicle {
     overtakes: rng.chance(0.8),
   }
 }
+
+// Favors the cells near the road's end, where there's the least room to change lanes.
+pub fn World.random_cell(self, road: RoadId, edit rng: random.Rng) -> Int {
+  cells = @roads[Int(road)].cells
+  cells - 1 - rng.below(if rng.chance(0.5) { min(cells, 2) } else { cells })
+}
