@@ -10,8 +10,9 @@
 3. The vehicles that arrived always equal those waiting, traveling and finished.
 4. When two want the same merge, the junction's priority decides, and the loser stops short of it.
 5. Nobody runs a red signal, breaks a speed limit or leaves their route.
-6. Where roads form no loop and signals turn green, everyone finishes once arrivals stop, unless they hesitate forever.
+6. Where roads form no loop and signals turn green, every accepted vehicle, queued or placed, finishes once arrivals stop, unless someone hesitates forever.
 7. A jam keeps its id from when it forms until it ends, and both are reported once.
+8. A refused call changes nothing.
 
 ## Other rules
 Entering and finishing
@@ -30,7 +31,7 @@ Lane changes
 - The front steps sideways and the rest follows its track, so a long vehicle is in both lanes for a while. The step isn't counted in speeds or flows.
 - Nobody steps in front of a vehicle on the same road that would reach that cell at its present speed. One that's still behind a junction isn't seen, and brakes.
 - A vehicle heads for the nearest lane that leads to its next road as soon as it can, and for the lower of two as near. It overtakes on either side, but only into such lanes, prefers the higher of two as fast, and doesn't move back unless that's faster.
-- A vehicle that needs a lower lane waits before the road's last cell, so that two can't block each other for good. So a route is refused if it goes on from a one-cell road that has a lane that doesn't go its way.
+- A vehicle that needs a lower lane waits before the road's last cell, so that two can't block each other for good. So it can't be placed on that cell, even on an empty road, and a route is refused if it goes on from a one-cell road that has a lane that doesn't go its way.
 
 Jams
 - A jam follows lanes back through junctions, and may branch at a merge. Queues side by side are separate jams, unless a merge or a vehicle in both lanes links them. Waiting vehicles aren't in jams.

@@ -51,7 +51,7 @@ demo/main.stet draws stop-and-go waves on a ring road. To see it, run `stet buil
 | `Simulation(network, jam_rule)` | Starts at `now` = 0, with empty roads. The `JamRule` is optional. |
 | `sim.set_signal(lane, signal)` | Sets the signal at a lane's end to `:green`, `:red` or `:timed(cycle)`, at any time. |
 | `sim.arrive(vehicle)` | Queues a vehicle at the start of its route, and returns its id. A `Vehicle` has a `route` of roads, and optionally a starting `lane` (0), `length` (1), `top_speed` (no limit), `dawdle` chance (0.25) and `overtakes` (true). |
-| `sim.place(vehicle, cell)` | Stands a vehicle directly on its first road. |
+| `sim.place(vehicle, cell)` | Stands a vehicle directly on its first road, with its front on that cell. On the road's last cell, it fails with the `LayoutError` `:too_late_to_change_lanes(place)` if its route needs a lower lane, since it could block a neighbor for good. The lane that it needs is the nearest that leads to its next road, or the lower of two as near. Any other refusal comes first. |
 | `sim.tick(random)` | Runs a tick, asking you for one number from 0 up to 1 for each traveling vehicle. Returns the `trips` that finished, and `jam_events` for the jams that began or ended. These aren't kept. |
 | `sim.positions()`, `sim.position(id)` | The cells and speed of each traveling vehicle, or of one. |
 | `sim.counts()` | How many have arrived, and are waiting, traveling and finished. |
@@ -59,7 +59,7 @@ demo/main.stet draws stop-and-go waves on a ring road. To see it, run `stet buil
 | `sim.is_green(lane)` | What a lane's signal shows for the next tick. |
 | `sim.jams()` | Each present jam's id, origin, front, back, length, vehicles, peak size and backward drift. |
 
-A call fails, and changes nothing, if it's given an unknown lane, a route that can't be driven, a taken cell or a bad random number. Sizes and chances have ranged types, so a length of 0 or a chance of 2 is a panic. Check outside input with `Positive.of` and `Chance.of`.
+A call fails, and changes nothing, if it's given an unknown lane, a route that can't be driven, a taken cell, a cell that's too late for a change of lane or a bad random number. Sizes and chances have ranged types, so a length of 0 or a chance of 2 is a panic. Check outside input with `Positive.of` and `Chance.of`.
 
 ## One tick
 

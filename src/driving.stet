@@ -93,7 +93,7 @@ internal fn brake(scene: Scene, front: Place, route: [RoadId], speed: Size) -> M
 
 // A vehicle that needs a lower lane stays off the road's last cell. Otherwise it could end up
 // beside one that needs its lane, with neither able to move again.
-fn must_hold_back(roads: Network, place: Place, route: [RoadId]) -> Bool {
+internal fn must_hold_back(roads: Network, place: Place, route: [RoadId]) -> Bool {
   place.cell == roads.cells(place.lane.road) - 1
     and roads.needed_lane(place.lane, route) < place.lane.index
 }

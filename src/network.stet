@@ -24,6 +24,7 @@ pub type LayoutError =
   | empty_route
   | not_joined(RoadId, RoadId)
   | too_short_to_change_lanes(RoadId)
+  | too_late_to_change_lanes(Place)
 
 pub Lane is Shown {
   fn text(self) -> Text { "lane {@index} of road {Int(@road)}" }
@@ -44,6 +45,8 @@ pub LayoutError is Shown {
       :empty_route => "a route needs at least one road"
       :not_joined(from, to) => "road {Int(from)} doesn't lead to road {Int(to)}"
       :too_short_to_change_lanes(road) => "road {Int(road)} needs two cells for a change of lane"
+      :too_late_to_change_lanes(place) =>
+        "{place} is the road's last cell, and the vehicle's route needs a lower lane before it"
     }
   }
 }

@@ -1,7 +1,7 @@
 // Runs the rules over a network, one tick at a time.
 
 import ./clusters { JamRule, find_clusters }
-import ./driving { Driver, Move, Scene }
+import ./driving { Driver, Move, Scene, must_hold_back }
 import ./fleet { Counts, Fleet, Traveler, Trip, Vehicle }
 import ./flow { Flow }
 import ./jams { Jam, JamEvent, JamTracker }
@@ -65,7 +65,8 @@ pub fn Simulation.arrive(edit self, take vehicle: Vehicle) -> ignorable VehicleI
 }
 
 // Stands a vehicle in its first lane, with its front on this cell, and counts it as arrived. Any of
-// it that doesn't fit behind that cell is still driving in from outside.
+// it that doesn't fit behind that cell is still driving in from outside. One whose route needs a
+// lower lane is refused on the road's last cell, where it would never drive.
 pub fn Simulation.place(edit self, take vehicle: Vehicle, cell: Size) -> ignorable VehicleId
     fails LayoutError | CellTaken {
   claim if fails { identical(self, old self) }
@@ -77,6 +78,10 @@ pub fn Simulation.place(edit self, take vehicle: Vehicle, cell: Size) -> ignorab
   body = List.filled_by(cell + 1 - back, at => lane.at(back + at))
   if body.first_where(place => not @occupancy.is_free(place)) is some(place) {
     fail CellTaken { place }
+  }
+
+  if must_hold_back(@network, lane.at(cell), vehicle.route) {
+    fail LayoutError.too_late_to_change_lanes(lane.at(cell))
   }
 
   id = @fleet.add_standing(vehicle, @now)
