@@ -1,11 +1,12 @@
 // A slow, plain version of the rules in README.md and NOTES.md, to compare the package with.
 
 import random
-import traffic { Lane, Place, RoadId, Vehicle }
+import traffic { CellTaken, Lane, LayoutError, Place, RoadId, Simulation, Vehicle }
 import ./worlds { World, random_world }
 
 data Step { place: Place, leg: Int }
 data Car { id: Int, vehicle: Vehicle, cells: List<Place> = [], leg: Int = 0, speed: Int = 1 }
+type Placing = accepted(Int) | taken(Place) | too_late(Place)
 
 data Model {
   world: World,
@@ -127,6 +128,20 @@ fn Model.lane_change(self, car: Car) -> Step? {
   better.min_by(side => -@fastest(car, side))
 }
 
+fn Model.place(edit self, id: Int, vehicle: Vehicle, cell: Int) -> Placing {
+  lane = vehicle.route[0].lane(vehicle.lane)
+  var car = Car { id, vehicle, speed: 0 }
+  for at in 0..=cell { car.step_onto(Step { place: lane.at(at), leg: 0 }) }
+  if car.cells.first_where(place => not @is_free(place)) is some(place) { return :taken(place) }
+  front = car.front()
+  if cell + 1 == @road(front.place).cells and @pull(car, front) < 0 {
+    return :too_late(front.place)
+  }
+
+  @cars.push(car)
+  :accepted(id)
+}
+
 // Returns the ids of those that finished.
 fn Model.tick(edit self, numbers: [F64]) -> List<Int> {
   for at in 0..@cars.size {
@@ -180,11 +195,32 @@ fn Model.tick(edit self, numbers: [F64]) -> List<Int> {
   finished
 }
 
+fn try_placing(edit sim: Simulation, vehicle: Vehicle, cell: Int) -> Placing {
+  id = sim.place(vehicle, cell) catch e {
+    return match e {
+      CellTaken(taken) => :taken(taken.place)
+      LayoutError(:too_late_to_change_lanes(place)) => :too_late(place)
+      else => panic("the world's routes and cells are all valid")
+    }
+  }
+
+  :accepted(Int(id))
+}
+
 test "the package agrees with the model on every tick" (seed: u64) {
   var rng = random.new(seed)
   world = random_world(edit rng, seed % 2 == 0)
   var sim = world.start(), model = Model { world }, arrived = 0
+  placings_per_tick = each(0, 1)
   for _ in 0..50 {
+    for _ in 0..placings_per_tick {
+      vehicle = world.random_vehicle(edit rng)
+      cell = world.random_cell(vehicle.route[0], edit rng)
+      placing = model.place(arrived, vehicle, cell)
+      expect try_placing(edit sim, vehicle, cell) == placing
+      if placing is :accepted(_) { arrived += 1 }
+    }
+
     for _ in 0..rng.below(3) {
       vehicle = world.random_vehicle(edit rng)
       sim.arrive(vehicle)
