@@ -79,6 +79,7 @@ A tick's time grows with the number of vehicles. bench/main.stet measured about 
 Proved, of calls that return:
 - No two vehicles' positions share a cell.
 - The count that arrived equals the counts waiting, traveling and finished. Each accepted vehicle adds one to the arrivals, a tick adds none, and a tick reports as many trips as it finishes.
+- A refused `join`, `arrive`, `place` or `set_signal` changes nothing, so it uses up no id. Nor does a refused `tick` change the simulation, though that's proved only for the `random` functions that this package passes it.
 - Every cell on a vehicle's planned path is free, and a lane change is planned only onto the free cell beside its front.
 - Given the vehicles' bids for merges, each that's outranked has its move cut short at the merge, and no other move is changed. Making those bids, and carrying out the moves, is only tested.
 

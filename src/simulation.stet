@@ -98,6 +98,8 @@ fn Simulation.first_lane(self, vehicle: Vehicle) -> Lane fails LayoutError {
 
 // Sets the signal at the end of a lane, from the next tick on. Every lane starts out green.
 pub fn Simulation.set_signal(edit self, lane: Lane, signal: Signal) fails LayoutError {
+  claim if fails { identical(self, old self) }
+
   @network.check_lane(lane)
   @signals[lane] = signal
 }
@@ -113,6 +115,8 @@ pub fn Simulation.is_green(self, lane: Lane) -> Bool fails LayoutError {
 // `dawdle`.
 pub fn Simulation.tick(edit self, random: fn(VehicleId) -> F64) -> ignorable Report
     fails BadRandomNumber {
+  claim if fails { identical(self, old self) }
+
   // The numbers are all drawn first, so that a bad one changes nothing.
   hesitations = @fleet.travelers.map((id, traveler) => {
     number = random(id)
