@@ -1,8 +1,7 @@
 # Notes
 
 ## Open questions
-- Should a merge's loser ever get a turn? SPEC.md says that priority decides, so it always does, and a busy main road can hold up a side road for as long as it stays busy.
-- Should gridlock be broken? A loop of roads that fills up stays full, since the only ways out are to drop a vehicle or to drive through one.
+None.
 
 ## Rules that must always hold
 1. No two vehicles ever share a cell.
@@ -24,6 +23,8 @@ Junctions
 - A move is no longer than the speed limit of any road that the front touches in it.
 - A vehicle crosses at most one merge in a tick, and brakes for a second. Junctions with one feeder don't count.
 - Only a vehicle that would cross a merge in this tick, after dawdling, wants it. Nobody gives way to one that's further off.
+- Priority is strict, so a busy main road can hold up a side road for as long as it stays busy.
+- A loop of roads that fills up stays gridlocked.
 - If a lane feeds several lanes of the next road, a vehicle takes the lowest that leads on along its route, or else the lowest.
 
 Lane changes

@@ -87,5 +87,6 @@ Checked at run time: each cell is still free at the moment that a vehicle drives
 
 Only tested:
 - That paths skip no cell and don't cross, so that nobody passes through anyone, and that vehicles obey routes, signals and speed limits. Every tick on random networks is compared with a plain model, as are the flow counts.
-- That the flow on a ring matches the known exact results, and that everyone finishes on networks without loops.
+- That the flow on a ring matches the known exact results, and that every accepted vehicle, queued or placed, finishes on networks without loops.
+- Which placements are refused, and for which reason. That's compared with the plain model too.
 - Trip times, and everything about jams.
