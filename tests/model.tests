@@ -28,21 +28,26 @@ fn Model.road(self, place: Place) -> worlds.Road { @world.roads[Int(place.lane.r
 
 fn Model.is_free(self, place: Place) -> Bool { not @cars.any(car => car.cells.has(place)) }
 
-fn Model.exits(self, lane: Lane, road: RoadId) -> List<Lane> {
-  @world.junctions.filter((into, feeders) => into.road == road and feeders.has(lane)).keys()
+fn Model.is_green(self, lane: Lane) -> Bool {
+  signal = @world.signals.get(lane) else return true
+  :timed(cycle) = signal else return signal is :green
+  period = cycle.green + cycle.red
+  (@now + cycle.offset * (period - 1)) % period < cycle.green
 }
 
 fn Model.is_on_course(self, car: Car, lane: Lane, leg: Int) -> Bool {
   next = car.vehicle.route.get(leg + 1) else return true
-  not @exits(lane, next).is_empty()
+  not @world.exits(lane, next).is_empty()
 }
 
 // Returns -1 or 1 if the route needs a lower or a higher lane, and otherwise 0.
 fn Model.pull(self, car: Car, at: Step) -> Int {
   lane = at.place.lane
-  for shift in [0, -1, 1, -2, 2] {
-    index = lane.index + shift
-    if index >= 0 and @is_on_course(car, lane.road.lane(index), at.leg) { return shift.sign() }
+  for distance in 0..@road(at.place).lanes {
+    for shift in [-distance, distance] {
+      index = lane.index + shift
+      if index >= 0 and @is_on_course(car, lane.road.lane(index), at.leg) { return shift.sign() }
+    }
   }
 
   panic("no lane goes that way")
@@ -76,13 +81,9 @@ fn Model.track(self, car: Car, start: Step, speed: Int) -> List<Step>? {
       continue
     }
 
-    if @world.signals.get(place.lane) is some(cycle) {
-      period = cycle.green + cycle.red
-      if (@now + cycle.offset * (period - 1)) % period >= cycle.green { return none }
-    }
-
+    if not @is_green(place.lane) { return none }
     next = car.vehicle.route.get(leg + 1) else break
-    exits = @exits(place.lane, next)
+    exits = @world.exits(place.lane, next)
     if exits.is_empty() { return none }
     lane = exits.first_where(exit => @is_on_course(car, exit, leg + 1)) else exits[0]
     track.push(Step { place: lane.at(0), leg: leg + 1 })
@@ -227,6 +228,9 @@ test "the package agrees with the model on every tick" (seed: u64) {
       model.waiting.push(Car { id: arrived, vehicle })
       arrived += 1
     }
+
+    if rng.chance(0.2) { model.world.change_signal(edit sim, edit rng) }
+    for lane, _ in world.junctions { expect sim.is_green(lane) == model.is_green(lane) }
 
     numbers = List.filled_by(arrived, _ => rng.float())
     expect sim.tick(id => numbers[Int(id)]).trips.map(trip => Int(trip.id)) == model.tick(numbers)

@@ -45,7 +45,7 @@ test "without loops, everyone finishes" (seed: u64) {
 
 test "without loops, everyone who's accepted finishes, wherever they're placed" (seed: u64) {
   var rng = random.new(seed)
-  world = random_world(edit rng, false)
+  var world = random_world(edit rng, false)
   var sim = world.start(), accepted = 0
 
   // The first wave is placed on empty roads, and the others among moving traffic.
@@ -61,7 +61,14 @@ test "without loops, everyone who's accepted finishes, wherever they're placed" 
       accepted += 1
     }
 
-    for _ in 0..rng.below(20) { sim.tick(_ => rng.float()) }
+    for _ in 0..rng.below(20) {
+      if rng.chance(0.2) { world.change_signal(edit sim, edit rng) }
+      sim.tick(_ => rng.float())
+    }
+  }
+
+  for lane, signal in world.signals {
+    if signal is :red { sim.set_signal(lane, :green) }
   }
 
   while sim.counts().finished < accepted {

@@ -1,7 +1,7 @@
 // Small, crowded networks made from a seed.
 
 import random
-import traffic { Cycle, Lane, Network, RoadId, Simulation, Vehicle }
+import traffic { Cycle, Lane, Network, RoadId, Signal, Simulation, Vehicle }
 
 pub data Road { cells: Int, limit: Int, lanes: Int }
 
@@ -9,38 +9,49 @@ pub data Road { cells: Int, limit: Int, lanes: Int }
 pub data World {
   roads: List<Road>,
   junctions: Map<Lane, List<Lane>> = Map(),
-  signals: Map<Lane, Cycle> = Map(),
+  signals: Map<Lane, Signal> = Map(),
 }
 
+// Its signals are all timed, so none starts out red for good.
 pub fn random_world(edit rng: random.Rng, has_loops: Bool) -> World {
   var world = World { roads: [] }, lanes = List<Lane>()
   for id in 0..rng.between(1, 6) {
     cells = rng.between(1, if rng.chance(0.5) { 3 } else { 14 })
-    road = Road {
-      cells,
-      limit: rng.between(1, 6),
-      lanes: if cells == 1 { 1 } else { rng.between(1, 3) },
-    }
+    most_lanes = if rng.chance(0.25) { 7 } else if cells == 1 { 1 } else { 3 }
+    road = Road { cells, limit: rng.between(1, 6), lanes: rng.between(1, most_lanes) }
 
     for index in 0..road.lanes { lanes.push(RoadId(id).lane(index)) }
     world.roads.push(road)
   }
 
+  // With few junctions, a vehicle may have to cross many lanes to find one that goes its way.
+  joined = if rng.chance(0.25) { 0.1 } else { 0.3 }
   for lane in lanes {
     var feeders =
-      lanes.filter(from => (has_loops or Int(from.road) < Int(lane.road)) and rng.chance(0.3))
+      lanes.filter(from => (has_loops or Int(from.road) < Int(lane.road)) and rng.chance(joined))
     rng.shuffle(edit feeders)
     world.junctions[lane] = feeders
-    if rng.chance(0.25) {
-      world.signals[lane] = Cycle {
-        green: rng.between(1, 6),
-        red: rng.below(12),
-        offset: rng.below(9),
-      }
-    }
+    if rng.chance(0.25) { world.signals[lane] = timed_signal(edit rng) }
   }
 
   world
+}
+
+fn timed_signal(edit rng: random.Rng) -> Signal {
+  :timed(Cycle { green: rng.between(1, 6), red: rng.below(12), offset: rng.below(9) })
+}
+
+// Sets some lane's signal, both here and in the simulation.
+pub fn World.change_signal(edit self, edit sim: Simulation, edit rng: random.Rng) {
+  lane = @junctions.key_at(rng.below(@junctions.size))
+  signal: Signal = match rng.below(3) {
+    0 => :green
+    1 => :red
+    else => timed_signal(edit rng)
+  }
+
+  @signals[lane] = signal
+  sim.set_signal(lane, signal)
 }
 
 pub fn World.start(self) -> Simulation {
@@ -48,8 +59,20 @@ pub fn World.start(self) -> Simulation {
   for road in @roads { _ = network.add_road(road.cells, road.limit, road.lanes) }
   for into, feeders in @junctions { network.join(feeders, into) }
   var sim = Simulation(network)
-  for lane, cycle in @signals { sim.set_signal(lane, :timed(cycle)) }
+  for lane, signal in @signals { sim.set_signal(lane, signal) }
   sim
+}
+
+// Returns the lanes of a road that this lane feeds, lowest first.
+pub fn World.exits(self, lane: Lane, road: RoadId) -> List<Lane> {
+  lanes = List.filled_by(@roads[Int(road)].lanes, index => road.lane(index))
+  lanes.filter(into => @junctions[into].has(lane))
+}
+
+// Says whether `from` has one cell, and a lane that doesn't lead to `to`.
+pub fn World.is_too_short(self, from: RoadId, to: RoadId) -> Bool {
+  road = @roads[Int(from)]
+  road.cells == 1 and any index in 0..road.lanes { @exits(from.lane(index), to).is_empty() }
 }
 
 pub fn World.random_vehicle(self, edit rng: random.Rng) -> Vehicle {
@@ -58,6 +81,7 @@ pub fn World.random_vehicle(self, edit rng: random.Rng) -> Vehicle {
   for leg in 0..rng.below(7) {
     onward = @junctions.filter((_, feeders) => feeders.any(from => from.road == route[leg]))
     next = rng.choice(onward.keys()) else break
+    if @is_too_short(route[leg], next.road) { break }
     route.push(next.road)
   }
 
