@@ -1,11 +1,21 @@
 // A slow, plain version of the rules in README.md and NOTES.md, to compare the package with.
 
 import random
-import traffic { CellTaken, Lane, LayoutError, Place, RoadId, Simulation, Vehicle }
+import traffic { CellTaken, Lane, LayoutError, Place, Report, RoadId, Simulation, Trip, Vehicle }
 import ./worlds { World, random_world }
 
 data Step { place: Place, leg: Int }
-data Car { id: Int, vehicle: Vehicle, cells: List<Place> = [], leg: Int = 0, speed: Int = 1 }
+
+data Car {
+  id: Int,
+  vehicle: Vehicle,
+  arrived_at: Int,
+  entered_at: Int = 0,
+  cells: List<Place> = [],
+  leg: Int = 0,
+  speed: Int = 1,
+}
+
 type Placing = accepted(Int) | taken(Place) | too_late(Place)
 
 data Model {
@@ -22,6 +32,10 @@ fn Car.step_onto(edit self, step: Step) {
   @cells.push(step.place)
   if @cells.size > @vehicle.length { _ = @cells.remove(0) }
   @leg = step.leg
+}
+
+fn Car.trip(self, finished_at: Int) -> Trip {
+  Trip { id: traffic.VehicleId(@id), arrived_at: @arrived_at, entered_at: @entered_at, finished_at }
 }
 
 fn Model.road(self, place: Place) -> worlds.Road { @world.roads[Int(place.lane.road)] }
@@ -131,7 +145,7 @@ fn Model.lane_change(self, car: Car) -> Step? {
 
 fn Model.place(edit self, id: Int, vehicle: Vehicle, cell: Int) -> Placing {
   lane = vehicle.route[0].lane(vehicle.lane)
-  var car = Car { id, vehicle, speed: 0 }
+  var car = Car { id, vehicle, arrived_at: @now, entered_at: @now, speed: 0 }
   for at in 0..=cell { car.step_onto(Step { place: lane.at(at), leg: 0 }) }
   if car.cells.first_where(place => not @is_free(place)) is some(place) { return :taken(place) }
   front = car.front()
@@ -143,8 +157,7 @@ fn Model.place(edit self, id: Int, vehicle: Vehicle, cell: Int) -> Placing {
   :accepted(id)
 }
 
-// Returns the ids of those that finished.
-fn Model.tick(edit self, numbers: [F64]) -> List<Int> {
+fn Model.tick(edit self, numbers: [F64]) -> List<Trip> {
   for at in 0..@cars.size {
     if @lane_change(@cars[at]) is some(side) { @cars[at].step_onto(side) }
   }
@@ -180,20 +193,21 @@ fn Model.tick(edit self, numbers: [F64]) -> List<Int> {
     }
   }
 
+  @now += 1
+  trips = @cars.filter(car => finished.has(car.id)).map(car => car.trip(@now))
   @cars.retain(car => not finished.has(car.id))
   for car in replace(edit @waiting, []) {
     entrance = car.vehicle.route[0].lane(car.vehicle.lane).at(0)
     if used.has(entrance) {
       @waiting.push(car)
     } else {
-      @cars.push(Car { ..car, cells: [entrance] })
+      @cars.push(Car { ..car, entered_at: @now, cells: [entrance] })
     }
 
     used.push(entrance)
   }
 
-  @now += 1
-  finished
+  trips
 }
 
 fn try_placing(edit sim: Simulation, vehicle: Vehicle, cell: Int) -> Placing {
@@ -208,37 +222,64 @@ fn try_placing(edit sim: Simulation, vehicle: Vehicle, cell: Int) -> Placing {
   :accepted(Int(id))
 }
 
-test "the package agrees with the model on every tick" (seed: u64) {
+// The package and the model side by side. Each method makes a call in both, and compares them.
+data Trial { sim: Simulation, model: Model, rng: random.Rng, arrived: Int = 0 }
+
+fn Trial.new(seed: u64) -> Trial {
   var rng = random.new(seed)
   world = random_world(edit rng, seed % 2 == 0)
-  var sim = world.start(), model = Model { world }, arrived = 0
+  Trial { sim: world.start(), model: Model { world }, rng }
+}
+
+fn Trial.place(edit self) {
+  vehicle = @model.world.random_vehicle(edit @rng)
+  cell = @model.world.random_cell(vehicle.route[0], edit @rng)
+  placing = @model.place(@arrived, vehicle, cell)
+  expect try_placing(edit @sim, vehicle, cell) == placing
+  if placing is :accepted(_) { @arrived += 1 }
+}
+
+fn Trial.arrive(edit self) {
+  vehicle = @model.world.random_vehicle(edit @rng)
+  expect Int(@sim.arrive(vehicle)) == @arrived
+  @model.waiting.push(Car { id: @arrived, vehicle, arrived_at: @model.now })
+  @arrived += 1
+}
+
+fn Trial.tick(edit self) -> Report {
+  for lane, _ in @model.world.junctions { expect @sim.is_green(lane) == @model.is_green(lane) }
+
+  // Eighths often equal a vehicle's `dawdle` exactly.
+  numbers = List.filled_by(@arrived, _ => F64(@rng.below(8)) / 8.0)
+  var asked = List<Int>()
+  report = @sim.tick(id => {
+    asked.push(Int(id))
+    numbers[Int(id)]
+  })
+
+  expect asked == @model.cars.map(car => car.id)
+  expect report.trips == @model.tick(numbers)
+  seen = @sim.positions().map(position => (Int(position.id), position.cells, Int(position.speed)))
+  expect seen == @model.cars.map(car => (car.id, car.cells, car.speed))
+  expect @sim.counts().waiting == @model.waiting.size
+  report
+}
+
+// Runs a tick, after some placings and arrivals, and perhaps a change of signal.
+fn Trial.step(edit self, placings: Int) -> ignorable Report {
+  for _ in 0..placings { @place() }
+  for _ in 0..@rng.below(3) { @arrive() }
+  if @rng.chance(0.2) { @model.world.change_signal(edit @sim, edit @rng) }
+  @tick()
+}
+
+test "the package agrees with the model on every tick" (seed: u64) {
+  var trial = Trial(seed)
   placings_per_tick = each(0, 1)
-  for _ in 0..50 {
-    for _ in 0..placings_per_tick {
-      vehicle = world.random_vehicle(edit rng)
-      cell = world.random_cell(vehicle.route[0], edit rng)
-      placing = model.place(arrived, vehicle, cell)
-      expect try_placing(edit sim, vehicle, cell) == placing
-      if placing is :accepted(_) { arrived += 1 }
-    }
+  for _ in 0..50 { trial.step(placings_per_tick) }
 
-    for _ in 0..rng.below(3) {
-      vehicle = world.random_vehicle(edit rng)
-      sim.arrive(vehicle)
-      model.waiting.push(Car { id: arrived, vehicle })
-      arrived += 1
-    }
-
-    if rng.chance(0.2) { model.world.change_signal(edit sim, edit rng) }
-    for lane, _ in world.junctions { expect sim.is_green(lane) == model.is_green(lane) }
-
-    numbers = List.filled_by(arrived, _ => rng.float())
-    expect sim.tick(id => numbers[Int(id)]).trips.map(trip => Int(trip.id)) == model.tick(numbers)
-    seen = sim.positions().map(position => (Int(position.id), position.cells, Int(position.speed)))
-    expect seen == model.cars.map(car => (car.id, car.cells, car.speed))
-  }
-
-  for lane, _ in world.junctions {
+  Trial { sim, model, .. } = trial
+  for lane, _ in model.world.junctions {
     for cell in 0..model.road(lane.at(0)).cells {
       expect sim.flow_count(lane.at(cell)) == (model.flow.get(lane.at(cell)) else 0)
     }
