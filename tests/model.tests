@@ -1,12 +1,14 @@
 // A slow, plain version of the rules in README.md and NOTES.md, to compare the package with.
 
 import random
-import traffic { CellTaken, Lane, LayoutError, Place, Report, RoadId, Simulation, Trip, Vehicle }
+import traffic {
+  CellTaken, JamRule, Lane, LayoutError, Place, Report, RoadId, Simulation, Trip, Vehicle,
+}
 import ./worlds { World, random_world }
 
-data Step { place: Place, leg: Int }
+pub data Step { place: Place, leg: Int }
 
-data Car {
+pub data Car {
   id: Int,
   vehicle: Vehicle,
   arrived_at: Int,
@@ -18,7 +20,7 @@ data Car {
 
 type Placing = accepted(Int) | taken(Place) | too_late(Place)
 
-data Model {
+pub data Model {
   world: World,
   now: Int = 0,
   waiting: List<Car> = [],
@@ -26,7 +28,7 @@ data Model {
   flow: Map<Place, Int> = Map(),
 }
 
-fn Car.front(self) -> Step { Step { place: @cells[@cells.size - 1], leg: @leg } }
+pub fn Car.front(self) -> Step { Step { place: @cells[@cells.size - 1], leg: @leg } }
 
 fn Car.step_onto(edit self, step: Step) {
   @cells.push(step.place)
@@ -38,7 +40,7 @@ fn Car.trip(self, finished_at: Int) -> Trip {
   Trip { id: traffic.VehicleId(@id), arrived_at: @arrived_at, entered_at: @entered_at, finished_at }
 }
 
-fn Model.road(self, place: Place) -> worlds.Road { @world.roads[Int(place.lane.road)] }
+pub fn Model.road(self, place: Place) -> worlds.Road { @world.roads[Int(place.lane.road)] }
 
 fn Model.is_free(self, place: Place) -> Bool { not @cars.any(car => car.cells.has(place)) }
 
@@ -83,24 +85,31 @@ fn Model.merges(self, track: [Step]) -> List<(Lane, Int)> {
   found
 }
 
+// Returns none at the end of the route, or of a lane that doesn't go its way.
+pub fn Model.next_step(self, car: Car, from: Step) -> Step? {
+  Step { place, leg } = from
+  if place.cell + 1 < @road(place).cells {
+    return Step { place: place.lane.at(place.cell + 1), leg }
+  }
+
+  exits = @world.exits(place.lane, try car.vehicle.route.get(leg + 1))
+  lane = exits.first_where(exit => @is_on_course(car, exit, leg + 1)) else try exits.first()
+  Step { place: lane.at(0), leg: leg + 1 }
+}
+
 // Returns the start and every step of a move at exactly this speed, or none if that isn't allowed.
 fn Model.track(self, car: Car, start: Step, speed: Int) -> List<Step>? {
   var track: List<Step> = [start]
   for at in 0..speed {
     Step { place, leg } = track[at]
     last_cell = @road(place).cells - 1
-    if place.cell < last_cell {
-      if place.cell + 1 == last_cell and @pull(car, track[at]) < 0 { return none }
-      track.push(Step { place: place.lane.at(place.cell + 1), leg })
-      continue
+    if place.cell + 1 == last_cell and @pull(car, track[at]) < 0 { return none }
+    if place.cell == last_cell {
+      if not @is_green(place.lane) { return none }
+      if leg + 1 == car.vehicle.route.size { break }
     }
 
-    if not @is_green(place.lane) { return none }
-    next = car.vehicle.route.get(leg + 1) else break
-    exits = @world.exits(place.lane, next)
-    if exits.is_empty() { return none }
-    lane = exits.first_where(exit => @is_on_course(car, exit, leg + 1)) else exits[0]
-    track.push(Step { place: lane.at(0), leg: leg + 1 })
+    track.push(try @next_step(car, track[at]))
   }
 
   if track[1..].any(step => not @is_free(step.place)) { return none }
@@ -223,12 +232,12 @@ fn try_placing(edit sim: Simulation, vehicle: Vehicle, cell: Int) -> Placing {
 }
 
 // The package and the model side by side. Each method makes a call in both, and compares them.
-data Trial { sim: Simulation, model: Model, rng: random.Rng, arrived: Int = 0 }
+pub data Trial { sim: Simulation, model: Model, rng: random.Rng, arrived: Int = 0 }
 
-fn Trial.new(seed: u64) -> Trial {
+pub fn Trial.new(seed: u64, jam_rule: JamRule = JamRule {}) -> Trial {
   var rng = random.new(seed)
   world = random_world(edit rng, seed % 2 == 0)
-  Trial { sim: world.start(), model: Model { world }, rng }
+  Trial { sim: world.start(jam_rule), model: Model { world }, rng }
 }
 
 fn Trial.place(edit self) {
@@ -266,7 +275,7 @@ fn Trial.tick(edit self) -> Report {
 }
 
 // Runs a tick, after some placings and arrivals, and perhaps a change of signal.
-fn Trial.step(edit self, placings: Int) -> ignorable Report {
+pub fn Trial.step(edit self, placings: Int) -> ignorable Report {
   for _ in 0..placings { @place() }
   for _ in 0..@rng.below(3) { @arrive() }
   if @rng.chance(0.2) { @model.world.change_signal(edit @sim, edit @rng) }

@@ -1,7 +1,7 @@
 // Small, crowded networks made from a seed.
 
 import random
-import traffic { Cycle, Lane, Network, RoadId, Signal, Simulation, Vehicle }
+import traffic { Cycle, JamRule, Lane, Network, RoadId, Signal, Simulation, Vehicle }
 
 pub data Road { cells: Int, limit: Int, lanes: Int }
 
@@ -54,11 +54,11 @@ pub fn World.change_signal(edit self, edit sim: Simulation, edit rng: random.Rng
   sim.set_signal(lane, signal)
 }
 
-pub fn World.start(self) -> Simulation {
+pub fn World.start(self, jam_rule: JamRule = JamRule {}) -> Simulation {
   var network = Network()
   for road in @roads { _ = network.add_road(road.cells, road.limit, road.lanes) }
   for into, feeders in @junctions { network.join(feeders, into) }
-  var sim = Simulation(network)
+  var sim = Simulation(network, jam_rule)
   for lane, signal in @signals { sim.set_signal(lane, signal) }
   sim
 }
