@@ -294,3 +294,27 @@ test "the package agrees with the model on every tick" (seed: u64) {
     }
   }
 }
+
+// Returns why a route can't be driven, which is for the first of its legs that can't.
+fn route_fault(world: World, route: [RoadId]) -> LayoutError? {
+  for leg in 1..route.size {
+    (from, to) = (route[leg - 1], route[leg])
+    lanes = List.filled_by(world.roads[Int(from)].lanes, index => from.lane(index))
+    if lanes.all(lane => world.exits(lane, to).is_empty()) { return :not_joined(from, to) }
+    if world.is_too_short(from, to) { return :too_short_to_change_lanes(from) }
+  }
+
+  none
+}
+
+test "a route is refused just when one of its legs can't be driven" (seed: u64) {
+  var rng = random.new(seed)
+  world = random_world(edit rng, true)
+  var sim = world.start()
+  for _ in 0..50 {
+    route = List.filled_by(rng.between(1, 5), _ => RoadId(rng.below(world.roads.size)))
+    var refusal: LayoutError? = none
+    _ = sim.arrive(Vehicle { route }) catch e { refusal = e }
+    expect refusal == route_fault(world, route)
+  }
+}
