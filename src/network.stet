@@ -54,10 +54,43 @@ pub LayoutError is Shown {
 // A way out of a lane. `rank` is that lane's position in the junction's list, so 0 goes first.
 internal data Link { into: Lane, rank: Size, is_merge: Bool }
 
-type LaneEnds { is_fed: Bool = false, exits: List<Link> = [] }
+// `feeders` are in order of priority.
+type LaneEnds { feeders: List<Lane> = [], exits: List<Link> = [] }
 type Road { cells: Positive, speed_limit: Positive, lanes: List<LaneEnds> }
 
 pub type Network { roads: List<Road> }
+  // Each way out of a lane agrees with the junction that it leads into.
+  claim every lane: Lane {
+    every link in exits_in(@roads, lane) { is_listed(lane, link, feeders_in(@roads, link.into)) }
+  }
+
+internal spec fn is_listed(lane: Lane, link: Link, feeders: [Lane]) -> Bool {
+  link.rank < feeders.size and feeders[link.rank] == lane and link.is_merge == (feeders.size > 1)
+}
+
+spec fn has_lane(roads: [Road], lane: Lane) -> Bool {
+  0 <= Int(lane.road) < roads.size and lane.index < roads[Int(lane.road)].lanes.size
+}
+
+spec fn exits_in(roads: [Road], lane: Lane) -> [Link] {
+  if has_lane(roads, lane) { roads[Int(lane.road)].lanes[lane.index].exits } else { [] }
+}
+
+spec fn feeders_in(roads: [Road], lane: Lane) -> [Lane] {
+  if has_lane(roads, lane) { roads[Int(lane.road)].lanes[lane.index].feeders } else { [] }
+}
+
+// The traffic rules are stated in these three terms. The claims on `add_road` and `join` tie them
+// to what the user passed in.
+internal spec fn Network.length_of(self, road: RoadId) -> Int {
+  if 0 <= Int(road) < @roads.size { @roads[Int(road)].cells } else { 0 }
+}
+
+internal spec fn Network.limit_of(self, road: RoadId) -> Int {
+  if 0 <= Int(road) < @roads.size { @roads[Int(road)].speed_limit } else { 0 }
+}
+
+internal spec fn Network.feeders_of(self, lane: Lane) -> [Lane] { feeders_in(@roads, lane) }
 
 pub fn Network.new() -> Network { Network { roads: [] } }
 
@@ -68,6 +101,16 @@ pub fn Network.add_road(
   speed_limit: Positive,
   lanes: Positive = 1,
 ) -> RoadId {
+  claim (old self).length_of(result) == 0
+  claim @length_of(result) == cells and @limit_of(result) == speed_limit
+  claim every other: RoadId {
+    other == result
+      or (@length_of(other) == (old self).length_of(other)
+        and @limit_of(other) == (old self).limit_of(other))
+  }
+
+  claim every lane: Lane { @feeders_of(lane) == (old self).feeders_of(lane) }
+
   @roads.push(Road { cells, speed_limit, lanes: List.filled(lanes, LaneEnds {}) })
   RoadId(@roads.size - 1)
 }
@@ -77,9 +120,20 @@ pub fn Network.add_road(
 // several calls.
 pub fn Network.join(edit self, feeders: [Lane], into: Lane) fails LayoutError {
   claim if fails { identical(self, old self) }
+  claim if succeeds {
+    (old self).feeders_of(into).size == 0 and @feeders_of(into) == feeders
+  }
+
+  claim every other: Lane {
+    other == into or @feeders_of(other) == (old self).feeders_of(other)
+  }
+
+  claim every road: RoadId {
+    @length_of(road) == (old self).length_of(road) and @limit_of(road) == (old self).limit_of(road)
+  }
 
   @check_lane(into)
-  if @ends(into).is_fed { fail :already_joined(into) }
+  if not @ends(into).feeders.is_empty() { fail :already_joined(into) }
   var seen = Set<Lane>()
   for feeder in feeders {
     @check_lane(feeder)
@@ -87,9 +141,9 @@ pub fn Network.join(edit self, feeders: [Lane], into: Lane) fails LayoutError {
     seen.add(feeder)
   }
 
+  @ends(into).feeders = feeders
   for rank, feeder in feeders {
     @ends(feeder).exits.push(Link { into, rank, is_merge: feeders.size > 1 })
-    @ends(into).is_fed = true
   }
 }
 
@@ -105,7 +159,11 @@ internal fn Network.lanes(self, road: RoadId) -> List<Lane> {
   List.filled_by(@lane_count(road), index => road.lane(index))
 }
 
-internal fn Network.exits(self, lane: Lane) -> [Link] { @ends(lane).exits }
+internal fn Network.exits(self, lane: Lane) -> [Link] {
+  claim every link in result { is_listed(lane, link, @feeders_of(link.into)) }
+
+  @ends(lane).exits
+}
 
 internal fn Network.leads_to(self, lane: Lane, road: RoadId) -> Bool {
   @exits(lane).any(link => link.into.road == road)
