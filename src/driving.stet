@@ -3,14 +3,18 @@
 
 import ./network { Lane, Link, Network, Place, RoadId }
 import ./occupancy { Occupancy }
+import ./road_rules {
+  end_of, follows, junctions_crossed, keeps_to_route, obeys_limits, reached, runs_no_red,
+  skips_no_cell,
+}
 import ./signal { Signal }
 
 // A bid to cross a merge, which is `distance` free cells ahead.
 internal data Bid { into: Lane, rank: Size, distance: Size }
 
-// One vehicle's plan for a tick. `path` has the cells that its front drives onto, in order. There
-// are `speed` of them, unless it drives off the end of its route.
-internal data Move { speed: Size, path: List<Place>, bid: Bid? }
+// One vehicle's plan for a tick. `path` has the cells that its front drives onto from `start`, in
+// order. There are `speed` of them, unless it drives off the end of its route.
+internal data Move { start: Place, speed: Size, path: List<Place>, bid: Bid? }
 
 internal fn Move.finishes(self) -> Bool { @speed > @path.size }
 
@@ -31,6 +35,8 @@ internal data Scene {
 }
 
 internal fn Scene.is_green(self, lane: Lane) -> Bool {
+  claim result == (not @signals.has(lane) or @signals[lane].is_green(@now))
+
   signal = @signals.get(lane) else return true
   signal.is_green(@now)
 }
@@ -41,6 +47,11 @@ internal data Driver { front: Place, route: [RoadId], speed: Size, top_speed: Si
 internal fn plan(scene: Scene, driver: Driver, hesitates: Bool) -> Move {
   claim result.speed <= driver.speed + 1 and result.speed <= driver.top_speed
   claim every place in result.path { scene.occupancy.is_free(place) }
+  claim result.start == driver.front and skips_no_cell(scene.network, result)
+  claim runs_no_red(scene, result) and obeys_limits(scene.network, result)
+  claim if driver.route.first() == driver.front.lane.road {
+    keeps_to_route(scene.network, driver.route, result)
+  }
 
   var move = brake(scene, driver.front, driver.route, speed_up(driver))
   if hesitates { dawdle(edit move) }
@@ -57,11 +68,26 @@ fn dawdle(edit move: Move) {
 internal fn brake(scene: Scene, front: Place, route: [RoadId], speed: Size) -> Move {
   claim result.speed <= speed
   claim every place in result.path { scene.occupancy.is_free(place) }
+  claim result.start == front and skips_no_cell(scene.network, result)
+  claim runs_no_red(scene, result) and obeys_limits(scene.network, result)
+  claim if route.first() == front.lane.road { keeps_to_route(scene.network, route, result) }
 
   roads = scene.network
-  var move = Move { speed: min(speed, roads.speed_limit(front.lane.road)), path: [], bid: none }
+  allowed = min(speed, roads.speed_limit(front.lane.road))
+  var move = Move { start: front, speed: allowed, path: [], bid: none }
   var here = front, leg = 0
   while move.path.size < move.speed {
+    invariant move.start == front and here == end_of(move) and leg == junctions_crossed(move.path)
+    invariant every place in move.path { scene.occupancy.is_free(place) }
+    invariant skips_no_cell(roads, move) and obeys_limits(roads, move)
+    invariant every at, place in move.path {
+      place.cell > 0 or scene.is_green(reached(move, at).lane)
+    }
+
+    invariant if route.first() == front.lane.road {
+      follows(route, move.path) and route.get(leg) == here.lane.road
+    }
+
     if here.cell + 1 < roads.cells(here.lane.road) {
       here.cell += 1
       if must_hold_back(roads, here, route[leg..]) { break }

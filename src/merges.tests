@@ -5,7 +5,12 @@ import ./network { RoadId }
 fn crossing(from: Int, into: Int, rank: Size) -> Move {
   lane = RoadId(into).lane(0)
   path: List<network.Place> = [RoadId(from).lane(0).at(9), lane.at(0)]
-  Move { speed: 2, path, bid: Bid { into: lane, rank, distance: 1 } }
+  Move {
+    start: RoadId(from).lane(0).at(8),
+    speed: 2,
+    path,
+    bid: Bid { into: lane, rank, distance: 1 },
+  }
 }
 
 test "each merge goes to the best of those who want it" {

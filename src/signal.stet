@@ -9,6 +9,15 @@ pub type Signal = green | red | timed(Cycle)
 
 // Says whether vehicles may pass in the tick that starts at this time.
 pub fn Signal.is_green(self, now: Size) -> Bool {
+  claim if self is :green { result }
+  claim if self is :red { not result }
+  claim if self is :timed(cycle) {
+    every round: Int {
+      start = cycle.offset + round * (cycle.green + cycle.red)
+      if start <= now < start + cycle.green + cycle.red { result == (now < start + cycle.green) }
+    }
+  }
+
   match self {
     :green => true
     :red => false

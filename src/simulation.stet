@@ -99,6 +99,10 @@ fn Simulation.first_lane(self, vehicle: Vehicle) -> Lane fails LayoutError {
 // Sets the signal at the end of a lane, from the next tick on. Every lane starts out green.
 pub fn Simulation.set_signal(edit self, lane: Lane, signal: Signal) fails LayoutError {
   claim if fails { identical(self, old self) }
+  claim if succeeds { @signals.get(lane) == signal }
+  claim every other: Lane {
+    other == lane or @signals.get(other) == (old @signals).get(other)
+  }
 
   @network.check_lane(lane)
   @signals[lane] = signal
@@ -188,7 +192,7 @@ fn Simulation.open_entrances(self, moves: [Move]) -> List<Lane> {
 }
 
 fn Simulation.advance(edit self, id: VehicleId, move: Move) {
-  var front = @occupancy.front(id)
+  var front = move.start
   for place in move.path {
     @flow.record(front)
     @drive_onto(id, place)
