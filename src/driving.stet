@@ -1,6 +1,7 @@
 // The first three rules: speed up, brake and dawdle. They only read the roads, so every vehicle
 // plans from the same picture. The fourth rule, advancing, waits until the merges are settled.
 
+import ./merge_rules { bids_truly }
 import ./network { Lane, Link, Network, Place, RoadId }
 import ./occupancy { Occupancy }
 import ./road_rules {
@@ -49,6 +50,7 @@ internal fn plan(scene: Scene, driver: Driver, hesitates: Bool) -> Move {
   claim every place in result.path { scene.occupancy.is_free(place) }
   claim result.start == driver.front and skips_no_cell(scene.network, result)
   claim runs_no_red(scene, result) and obeys_limits(scene.network, result)
+  claim bids_truly(scene.network, result)
   claim if driver.route.first() == driver.front.lane.road {
     keeps_to_route(scene.network, driver.route, result)
   }
@@ -70,6 +72,7 @@ internal fn brake(scene: Scene, front: Place, route: [RoadId], speed: Size) -> M
   claim every place in result.path { scene.occupancy.is_free(place) }
   claim result.start == front and skips_no_cell(scene.network, result)
   claim runs_no_red(scene, result) and obeys_limits(scene.network, result)
+  claim bids_truly(scene.network, result)
   claim if route.first() == front.lane.road { keeps_to_route(scene.network, route, result) }
 
   roads = scene.network
@@ -79,7 +82,7 @@ internal fn brake(scene: Scene, front: Place, route: [RoadId], speed: Size) -> M
   while move.path.size < move.speed {
     invariant move.start == front and here == end_of(move) and leg == junctions_crossed(move.path)
     invariant every place in move.path { scene.occupancy.is_free(place) }
-    invariant skips_no_cell(roads, move) and obeys_limits(roads, move)
+    invariant skips_no_cell(roads, move) and obeys_limits(roads, move) and bids_truly(roads, move)
     invariant every at, place in move.path {
       place.cell > 0 or scene.is_green(reached(move, at).lane)
     }

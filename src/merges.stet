@@ -1,13 +1,26 @@
 // Decides who goes when several vehicles want the same merge in one tick.
 
 import ./driving { Move }
-import ./network { Lane }
+import ./merge_rules { bids_truly, must_yield, priority_decides, stops_before }
+import ./network { Lane, Network }
 
 spec fn outranks(rival: Move, move: Move) -> Bool {
   rival.bid is some(theirs)
     and move.bid is some(ours)
     and theirs.into == ours.into
     and theirs.rank < ours.rank
+}
+
+// Each move is its plan, unless that was outranked, and then it's the part before the merge.
+internal spec fn is_settled(plans: [Move], moves: [Move]) -> Bool {
+  moves.size == plans.size and every at, plan in plans {
+    if plan.bid is some(bid) and any rival in plans { outranks(rival, plan) } {
+      moves[at].bid is none
+        and (bid.distance > plan.path.size or stops_before(moves[at], plan, bid.distance))
+    } else {
+      moves[at] == plan
+    }
+  }
 }
 
 // Cuts each loser's move short, so that it ends on the last cell before the merge.
@@ -27,6 +40,8 @@ internal fn settle_merges(edit moves: [Move]) {
   claim every a in moves {
     every b in moves { not outranks(a, b) }
   }
+
+  claim is_settled(old moves, moves)
 
   best = best_ranks(moves)
   for edit move in moves {
@@ -58,4 +73,17 @@ fn best_ranks(moves: [Move]) -> Map<Lane, Size> {
   }
 
   best
+}
+
+// If the bids are true, then settling them is obeying the junctions.
+internal proof fn settling_obeys_priority(roads: Network, plans: [Move], moves: [Move]) {
+  require is_settled(plans, moves), every plan in plans { bids_truly(roads, plan) }
+  claim priority_decides(roads, plans, moves)
+
+  prove every plan in plans {
+    every step in 0..plan.path.size {
+      must_yield(roads, plans, plan, step)
+        == (plan.bid?.distance == step and any rival in plans { outranks(rival, plan) })
+    }
+  }
 }

@@ -65,7 +65,7 @@ pub type Network { roads: List<Road> }
   }
 
 internal spec fn is_listed(lane: Lane, link: Link, feeders: [Lane]) -> Bool {
-  link.rank < feeders.size and feeders[link.rank] == lane and link.is_merge == (feeders.size > 1)
+  feeders.find(lane) == link.rank and link.is_merge == (feeders.size > 1)
 }
 
 spec fn has_lane(roads: [Road], lane: Lane) -> Bool {
@@ -135,7 +135,11 @@ pub fn Network.join(edit self, feeders: [Lane], into: Lane) fails LayoutError {
   @check_lane(into)
   if not @ends(into).feeders.is_empty() { fail :already_joined(into) }
   var seen = Set<Lane>()
-  for feeder in feeders {
+  for rank, feeder in feeders {
+    invariant every earlier in 0..rank {
+      seen.has(feeders[earlier]) and feeders.find(feeders[earlier]) == earlier
+    }
+
     @check_lane(feeder)
     if seen.has(feeder) { fail :repeated_feeder(feeder) }
     seen.add(feeder)
