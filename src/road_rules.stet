@@ -14,6 +14,10 @@ internal spec fn drives_off(move: Move) -> Bool { move.speed > move.path.size }
 
 internal spec fn junctions_crossed(path: [Place]) -> Int { path.count(place => place.cell == 0) }
 
+internal spec fn is_cell(roads: Network, place: Place) -> Bool {
+  place.cell < roads.length_of(place.lane.road)
+}
+
 spec fn is_lane_end(roads: Network, place: Place) -> Bool {
   place.cell + 1 >= roads.length_of(place.lane.road)
 }
