@@ -47,24 +47,36 @@ internal fn Traveler.route_left(self) -> [RoadId] { @vehicle.route[@leg..] }
 fn Traveler.is_done(self) -> Bool { @leg == @vehicle.route.size }
 
 internal type Fleet {
-  arrived: Int = 0,
+  pub readonly arrived: Int = 0,
   queues: Map<Lane, Deque<Arrival>> = Map(),
   // In the order that they got on the road.
   pub readonly travelers: Map<VehicleId, Traveler> = Map(),
-  finished: Int = 0,
+  pub readonly finished: Int = 0,
 }
   claim @arrived == @queues.values().sum(queue => queue.size) + @travelers.size + @finished
+  claim every lane, queue in @queues {
+    every arrival in queue { starts_in(arrival.vehicle, lane) }
+  }
+
+internal spec fn starts_in(vehicle: Vehicle, lane: Lane) -> Bool {
+  vehicle.route.first() == lane.road and vehicle.lane == lane.index
+}
+
+internal spec fn Fleet.has_queue(self, lane: Lane) -> Bool { @queues.has(lane) }
 
 internal fn Fleet.new() -> Fleet { Fleet {} }
 
 internal fn Fleet.counts(self) -> Counts {
   claim result.arrived == result.waiting + result.traveling + result.finished
+  claim result.arrived == @arrived and result.finished == @finished
 
   waiting = @queues.map((_, queue) => queue.size).sum()
   Counts { arrived: @arrived, waiting, traveling: @travelers.size, finished: @finished }
 }
 
 internal fn Fleet.enqueue(edit self, lane: Lane, take vehicle: Vehicle, now: Int) -> VehicleId {
+  proved require starts_in(vehicle, lane)
+
   id = VehicleId(@arrived)
   @arrived += 1
   @queues.get_or_insert(lane, Deque()).push_back(Arrival { id, vehicle, at: now })
@@ -79,6 +91,14 @@ internal fn Fleet.lanes_with_queues(self) -> List<Lane> {
 
 // Starts the first vehicle in a lane's queue. Driving onto the first cell is a move of one cell.
 internal fn Fleet.admit(edit self, lane: Lane, now: Int) -> VehicleId {
+  claim (old self).has_queue(lane) and not (old @travelers).has(result)
+  claim @travelers.get(result) is some(traveler)
+    and traveler.leg == 0
+    and starts_in(traveler.vehicle, lane)
+  claim every other: VehicleId {
+    other == result or identical(@travelers.get(other), (old @travelers).get(other))
+  }
+
   Arrival { id, vehicle, at } = @queues[lane].pop_front() else panic("nobody is waiting there")
   add_new(edit @travelers, id, Traveler { vehicle, arrived_at: at, entered_at: now, speed: 1 })
   id
@@ -107,6 +127,14 @@ internal fn Fleet.record_move(edit self, id: VehicleId, speed: Size, roads_left_
 // Removes the vehicles that have left their last road behind.
 internal fn Fleet.retire(edit self, now: Int) -> List<Trip> {
   claim @finished == old @finished + result.size
+  claim every id: VehicleId {
+    was = (old @travelers).get(id)
+    if was is some(traveler) and traveler.is_done() {
+      not @travelers.has(id)
+    } else {
+      identical(@travelers.get(id), was)
+    }
+  }
 
   trips = @travelers.filter((_, traveler) => traveler.is_done()).map((id, traveler) => {
     Trip { id, arrived_at: traveler.arrived_at, entered_at: traveler.entered_at, finished_at: now }

@@ -28,6 +28,16 @@ spec fn is_held_by(grid: Grid, place: Place, id: VehicleId) -> Bool {
     and grid[road][place.lane.index][place.cell] == id
 }
 
+internal spec fn Occupancy.cells_of(self, id: VehicleId) -> [Place] {
+  if @bodies.has(id) { @bodies[id] } else { [] }
+}
+
+// The cells of a vehicle of this length, once its front has driven along a path.
+internal spec fn trail(cells: [Place], path: [Place], length: Size) -> [Place] {
+  track = cells + path
+  track[max(track.size - length, 0)..]
+}
+
 internal proof fn no_cell_is_shared(occupancy: Occupancy, a: VehicleId, b: VehicleId) {
   require occupancy.has(a), occupancy.has(b), a != b
   claim every place in occupancy.body(a) { not occupancy.body(b).has(place) }
@@ -61,6 +71,10 @@ internal fn Occupancy.front(self, id: VehicleId) -> Place {
 internal fn Occupancy.advance(edit self, id: VehicleId, length: Positive, onto: Place) {
   require @is_free(onto)
   claim @has(id) and @front(id) == onto
+  claim if (old self).cells_of(id).size <= length {
+    @cells_of(id) == trail((old self).cells_of(id), [onto], length)
+  }
+
   claim every other: VehicleId {
     other == id or @bodies.get(other) == (old @bodies).get(other)
   }
@@ -69,6 +83,23 @@ internal fn Occupancy.advance(edit self, id: VehicleId, length: Positive, onto: 
   if body.size >= length { set_holder(edit @grid, body.remove(0), none) }
   body.push(onto)
   set_holder(edit @grid, onto, id)
+}
+
+internal fn Occupancy.drive_along(edit self, id: VehicleId, length: Positive, path: [Place]) {
+  proved require @cells_of(id).size <= length
+  claim @cells_of(id) == trail((old self).cells_of(id), path, length)
+  claim every other: VehicleId {
+    other == id or @cells_of(other) == (old self).cells_of(other)
+  }
+
+  for at, place in path {
+    invariant @cells_of(id) == trail((old self).cells_of(id), path[..at], length)
+    invariant every other: VehicleId {
+      other == id or @cells_of(other) == (old self).cells_of(other)
+    }
+
+    @advance(id, length, place)
+  }
 }
 
 internal fn Occupancy.remove(edit self, id: VehicleId) {

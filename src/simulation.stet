@@ -1,5 +1,6 @@
 // Runs the rules over a network, one tick at a time.
 
+import ./advancing { advance }
 import ./clusters { JamRule, find_clusters }
 import ./driving { Driver, Move, Scene, must_hold_back }
 import ./fleet { Counts, Fleet, Traveler, Trip, Vehicle }
@@ -9,7 +10,9 @@ import ./lane_changes { choose_change }
 import ./merges { settle_merges }
 import ./network { Lane, LayoutError, Network, Place }
 import ./occupancy { Occupancy, VehicleId }
+import ./road_rules { drives_off, end_of, is_cell, junctions_crossed }
 import ./signal { Signal }
+import ./tick_rules { Snapshot, has_advanced, has_moved, is_unchanged, stays_on_route }
 
 pub type Simulation {
   network: Network,
@@ -21,6 +24,15 @@ pub type Simulation {
   jam_tracker: JamTracker = JamTracker(),
   // The number of ticks that have been run.
   pub readonly now: Size = 0,
+}
+  // Every traveler has cells, on its route, and nobody else has any.
+  claim Snapshot { occupancy: @occupancy, travelers: @fleet.travelers }.is_in_order(@network)
+  claim every lane: Lane {
+    if @fleet.has_queue(lane) { is_cell(@network, lane.at(0)) }
+  }
+
+spec fn Simulation.snapshot(self) -> Snapshot {
+  Snapshot { occupancy: @occupancy, travelers: @fleet.travelers }
 }
 
 pub data Position {
@@ -84,8 +96,9 @@ pub fn Simulation.place(edit self, take vehicle: Vehicle, cell: Size) -> ignorab
     fail LayoutError.too_late_to_change_lanes(lane.at(cell))
   }
 
+  length = vehicle.length
   id = @fleet.add_standing(vehicle, @now)
-  for place in body { @drive_onto(id, place) }
+  @occupancy.drive_along(id, length, body)
   id
 }
 
@@ -133,6 +146,7 @@ pub fn Simulation.tick(edit self, random: fn(VehicleId) -> F64) -> ignorable Rep
 
 // `hesitations` and the moves made from it are in the order of the fleet's travelers.
 fn Simulation.run_tick(edit self, hesitations: [Bool]) -> Report {
+  proved require hesitations.size == @fleet.travelers.size
   claim @counts().arrived == (old self).counts().arrived
   claim @counts().finished == (old self).counts().finished + result.trips.size
 
@@ -142,9 +156,8 @@ fn Simulation.run_tick(edit self, hesitations: [Bool]) -> Report {
   entrances = @open_entrances(moves)
 
   @now += 1
-  for at, move in moves { @advance(@fleet.travelers.key_at(at), move) }
-  for lane in entrances { @drive_onto(@fleet.admit(lane, @now), lane.at(0)) }
-  trips = @fleet.retire(@now)
+  trips = @carry_out(moves)
+  for lane in entrances { @admit(lane) }
   crawling = find_clusters(@network, @occupancy, @fleet, @jam_rule)
   Report { trips, jam_events: @jam_tracker.update(crawling, @jam_rule.min_vehicles, @now) }
 }
@@ -166,14 +179,20 @@ fn Simulation.driver(self, id: VehicleId) -> Driver {
 // Vehicles take turns, so that two can't pick one cell, and a platoon doesn't swerve as one.
 fn Simulation.change_lanes(edit self) {
   for id in @fleet.travelers.keys() {
-    overtakes = @fleet.travelers[id].vehicle.overtakes
-    if choose_change(@scene(), @fleet, @driver(id), overtakes) is some(side) {
-      @drive_onto(id, side)
+    vehicle = @fleet.travelers[id].vehicle
+    if choose_change(@scene(), @fleet, @driver(id), vehicle.overtakes) is some(side) {
+      @occupancy.advance(id, vehicle.length, side)
     }
   }
 }
 
 fn Simulation.plan_moves(self, hesitations: [Bool]) -> List<Move> {
+  claim result.size == hesitations.size
+  claim every at, plan in result {
+    at < @fleet.travelers.size
+      and @snapshot().can_drive(@network, @fleet.travelers.key_at(at), plan)
+  }
+
   List.filled_by(hesitations.size, at => {
     driving.plan(@scene(), @driver(@fleet.travelers.key_at(at)), hesitations[at])
   })
@@ -191,25 +210,58 @@ fn Simulation.open_entrances(self, moves: [Move]) -> List<Lane> {
   @fleet.lanes_with_queues().filter(lane => @occupancy.is_free(lane.at(0)) and not taken.has(lane))
 }
 
-fn Simulation.advance(edit self, id: VehicleId, move: Move) {
-  var front = move.start
-  for place in move.path {
-    @flow.record(front)
-    @drive_onto(id, place)
-    front = place
+// Returns the trips that the moves finish.
+fn Simulation.carry_out(edit self, moves: [Move]) -> List<Trip> {
+  proved require moves.size == @fleet.travelers.size
+  proved require every at, move in moves {
+    @snapshot().can_drive(@network, @fleet.travelers.key_at(at), move)
   }
 
-  if move.finishes() {
-    @flow.record(front)
-    @occupancy.remove(id)
+  spec earlier = (old self).snapshot()
+  claim every at, move in moves {
+    has_moved(earlier, @snapshot(), earlier.travelers.key_at(at), move)
   }
 
-  junctions = move.path.count(place => place.cell == 0)
-  @fleet.record_move(id, move.speed, junctions + Int(move.finishes()))
+  claim every id, _ in @fleet.travelers { earlier.travelers.has(id) }
+  claim @fleet.arrived == old @fleet.arrived
+  claim @fleet.finished == old @fleet.finished + result.size
+
+  for at, move in moves {
+    spec later = Snapshot { occupancy: @occupancy, travelers: @fleet.travelers }
+
+    invariant @fleet.travelers.keys() == earlier.travelers.keys()
+    invariant every done in 0..at {
+      has_advanced(earlier, later, earlier.travelers.key_at(done), moves[done])
+    }
+
+    invariant every next in at..moves.size {
+      is_unchanged(earlier, later, earlier.travelers.key_at(next))
+    }
+
+    invariant every id: VehicleId {
+      earlier.travelers.has(id) or is_unchanged(earlier, later, id)
+    }
+
+    advance(edit @occupancy, edit @fleet, edit @flow, @fleet.travelers.key_at(at), move)
+  }
+
+  spec advanced = Snapshot { occupancy: @occupancy, travelers: @fleet.travelers }
+  prove every at, move in moves {
+    advanced.has_landed(@network, earlier.travelers.key_at(at), move)
+  } by {
+    stays_on_route(@network, earlier, advanced, earlier.travelers.key_at(at), move)
+  }
+
+  prove every id: VehicleId {
+    if earlier.travelers.position(id) is some(at) { advanced.has_landed(@network, id, moves[at]) }
+  }
+
+  @fleet.retire(@now)
 }
 
-fn Simulation.drive_onto(edit self, id: VehicleId, place: Place) {
-  @occupancy.advance(id, @fleet.travelers[id].vehicle.length, place)
+fn Simulation.admit(edit self, lane: Lane) {
+  id = @fleet.admit(lane, @now)
+  @occupancy.advance(id, @fleet.travelers[id].vehicle.length, lane.at(0))
 }
 
 pub fn Simulation.counts(self) -> Counts {
@@ -229,12 +281,28 @@ pub fn Simulation.jams(self) -> [Jam] { @jam_tracker.jams }
 
 // Returns the traveling vehicles, in the order that they got on the road.
 pub fn Simulation.positions(self) -> List<Position> {
+  claim never panics
+  claim result.size == @counts().traveling
+  claim every at, position in result {
+    position.id == @fleet.travelers.key_at(at) and @is_true_position(position)
+  }
+
   @fleet.travelers.map((id, traveler) => @describe(id, traveler))
 }
 
 // Returns none unless the vehicle is traveling.
 pub fn Simulation.position(self, id: VehicleId) -> Position? {
+  claim never panics
+  claim (result is not none) == @fleet.travelers.has(id)
+  claim if result is some(position) { position.id == id and @is_true_position(position) }
+
   @describe(id, try @fleet.travelers.get(id))
+}
+
+spec fn Simulation.is_true_position(self, position: Position) -> Bool {
+  position.cells == @snapshot().cells(position.id)
+    and position.cells.last() == position.front
+    and @fleet.travelers.get(position.id)?.speed == position.speed
 }
 
 fn Simulation.describe(self, id: VehicleId, traveler: Traveler) -> Position {
@@ -245,5 +313,13 @@ pub proof fn positions_never_overlap(simulation: Simulation, a: VehicleId, b: Ve
   require a != b
   claim if simulation.position(a) is some(first) and simulation.position(b) is some(second) {
     every place in first.cells { not second.cells.has(place) }
+  }
+}
+
+pub proof fn listed_positions_never_overlap(simulation: Simulation) {
+  claim every at, first in simulation.positions() {
+    every second in simulation.positions()[..at] {
+      every place in first.cells { not second.cells.has(place) }
+    }
   }
 }

@@ -1,0 +1,107 @@
+// What a tick does to all the vehicles. These are only for claims, and never run.
+
+import ./driving { Move }
+import ./fleet { Traveler }
+import ./network { Network, Place }
+import ./occupancy { Occupancy, VehicleId, trail }
+import ./road_rules {
+  drives_off, end_of, is_cell, junctions_crossed, keeps_to_route, skips_no_cell,
+}
+
+// The traveling vehicles at one moment.
+internal spec data Snapshot { occupancy: Occupancy, travelers: Map<VehicleId, Traveler> }
+
+internal spec fn Snapshot.cells(self, id: VehicleId) -> [Place] { @occupancy.cells_of(id) }
+
+// It has from one cell up to its length, and its front is on the road that its route has reached.
+internal spec fn is_on_route(roads: Network, traveler: Traveler, cells: [Place]) -> Bool {
+  front = cells.last() else return false
+  cells.size <= traveler.vehicle.length
+    and is_cell(roads, front)
+    and traveler.vehicle.route.get(traveler.leg) == front.lane.road
+}
+
+// Every traveler is on its route, and no other vehicle has any cells.
+internal spec fn Snapshot.is_in_order(self, roads: Network) -> Bool {
+  every id: VehicleId {
+    if @travelers.get(id) is some(traveler) {
+      is_on_route(roads, traveler, @cells(id))
+    } else {
+      @cells(id).size == 0
+    }
+  }
+}
+
+internal spec fn is_unchanged(earlier: Snapshot, later: Snapshot, id: VehicleId) -> Bool {
+  later.cells(id) == earlier.cells(id)
+    and identical(later.travelers.get(id), earlier.travelers.get(id))
+}
+
+// The move starts at this vehicle's front, and goes along its route one cell at a time.
+internal spec fn Snapshot.can_drive(self, roads: Network, id: VehicleId, move: Move) -> Bool {
+  traveler = @travelers.get(id) else return false
+  @cells(id).last() == move.start
+    and skips_no_cell(roads, move)
+    and traveler.leg < traveler.vehicle.route.size
+    and keeps_to_route(roads, traveler.vehicle.route[traveler.leg..], move)
+}
+
+// The vehicle has made exactly this move. If it drove off, it has no cells, but isn't retired yet.
+internal spec fn has_advanced(
+  earlier: Snapshot,
+  later: Snapshot,
+  id: VehicleId,
+  move: Move,
+) -> Bool {
+  was = earlier.travelers.get(id) else return false
+  traveler = later.travelers.get(id) else return false
+  cells: [Place] = if drives_off(move) {
+    []
+  } else {
+    trail(earlier.cells(id), move.path, was.vehicle.length)
+  }
+
+  later.cells(id) == cells
+    and traveler.leg == was.leg + junctions_crossed(move.path) + Int(drives_off(move))
+    and identical(traveler, Traveler { ..was, speed: move.speed, leg: traveler.leg })
+}
+
+// The vehicle has made exactly this move, and is no longer traveling if it drove off.
+internal spec fn has_moved(earlier: Snapshot, later: Snapshot, id: VehicleId, move: Move) -> Bool {
+  if drives_off(move) {
+    not later.travelers.has(id)
+  } else {
+    has_advanced(earlier, later, id, move)
+  }
+}
+
+// A move leaves a vehicle on its route, or past the end of it just if it drove off.
+internal proof fn stays_on_route(
+  roads: Network,
+  earlier: Snapshot,
+  later: Snapshot,
+  id: VehicleId,
+  move: Move,
+) {
+  require earlier.is_in_order(roads),
+    earlier.can_drive(roads, id, move),
+    has_advanced(earlier, later, id, move)
+  claim later.has_landed(roads, id, move)
+
+  if move.path.size > 0 {
+    prove move.path[..move.path.size - 1 + 1] == move.path
+    prove end_of(move) == move.path[move.path.size - 1]
+  }
+
+  prove is_cell(roads, end_of(move))
+  prove drives_off(move) or later.cells(id).last() == end_of(move)
+}
+
+internal spec fn Snapshot.has_landed(self, roads: Network, id: VehicleId, move: Move) -> Bool {
+  traveler = @travelers.get(id) else return false
+  if drives_off(move) {
+    traveler.leg == traveler.vehicle.route.size and @cells(id).size == 0
+  } else {
+    is_on_route(roads, traveler, @cells(id))
+  }
+}
