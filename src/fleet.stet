@@ -57,12 +57,32 @@ internal type Fleet {
   claim every lane, queue in @queues {
     every arrival in queue { starts_in(arrival.vehicle, lane) }
   }
+  // No vehicle is counted twice.
+  claim every id, _ in @travelers { Int(id) < @arrived }
+  claim every _, queue in @queues {
+    every arrival in queue {
+      Int(arrival.id) < @arrived and not @travelers.has(arrival.id)
+    }
+  }
+  claim every lane, queue in @queues {
+    every other_lane, other_queue in @queues {
+      every i, arrival in queue {
+        every j, other in other_queue { arrival.id != other.id or (lane == other_lane and i == j) }
+      }
+    }
+  }
 
 internal spec fn starts_in(vehicle: Vehicle, lane: Lane) -> Bool {
   vehicle.route.first() == lane.road and vehicle.lane == lane.index
 }
 
 internal spec fn Fleet.has_queue(self, lane: Lane) -> Bool { @queues.has(lane) }
+
+internal spec fn Fleet.is_waiting(self, id: VehicleId) -> Bool {
+  any _, queue in @queues {
+    any arrival in queue { arrival.id == id }
+  }
+}
 
 internal fn Fleet.new() -> Fleet { Fleet {} }
 
@@ -76,6 +96,10 @@ internal fn Fleet.counts(self) -> Counts {
 
 internal fn Fleet.enqueue(edit self, lane: Lane, take vehicle: Vehicle, now: Int) -> VehicleId {
   proved require starts_in(vehicle, lane)
+  claim Int(result) == old @arrived
+  claim every id: VehicleId {
+    @is_waiting(id) == (id == result or (old self).is_waiting(id))
+  }
 
   id = VehicleId(@arrived)
   @arrived += 1
@@ -92,6 +116,11 @@ internal fn Fleet.lanes_with_queues(self) -> List<Lane> {
 // Starts the first vehicle in a lane's queue. Driving onto the first cell is a move of one cell.
 internal fn Fleet.admit(edit self, lane: Lane, now: Int) -> VehicleId {
   claim (old self).has_queue(lane) and not (old @travelers).has(result)
+  claim (old self).is_waiting(result)
+  claim every id: VehicleId {
+    @is_waiting(id) == (id != result and (old self).is_waiting(id))
+  }
+
   claim @travelers.get(result) is some(traveler)
     and traveler.leg == 0
     and starts_in(traveler.vehicle, lane)
@@ -114,6 +143,7 @@ internal fn Fleet.add_standing(edit self, take vehicle: Vehicle, now: Int) -> Ve
 
 fn add_new(edit travelers: Map<VehicleId, Traveler>, id: VehicleId, take traveler: Traveler) {
   require not travelers.has(id)
+  proved require not travelers.has(id)
 
   travelers[id] = traveler
 }
@@ -127,6 +157,10 @@ internal fn Fleet.record_move(edit self, id: VehicleId, speed: Size, roads_left_
 // Removes the vehicles that have left their last road behind.
 internal fn Fleet.retire(edit self, now: Int) -> List<Trip> {
   claim @finished == old @finished + result.size
+  claim every id: VehicleId {
+    result.any(trip => trip.id == id) == ((old @travelers).has(id) and not @travelers.has(id))
+  }
+
   claim every id: VehicleId {
     was = (old @travelers).get(id)
     if was is some(traveler) and traveler.is_done() {

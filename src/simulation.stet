@@ -71,6 +71,9 @@ pub fn Simulation.arrive(edit self, take vehicle: Vehicle) -> ignorable VehicleI
     fails LayoutError {
   claim if fails { identical(self, old self) }
   claim if succeeds { @counts().arrived == (old self).counts().arrived + 1 }
+  claim if succeeds {
+    Int(result) == (old self).counts().arrived and @fleet.is_waiting(result)
+  }
 
   lane = @first_lane(vehicle)
   @fleet.enqueue(lane, vehicle, @now)
