@@ -5,6 +5,7 @@ import ./fleet { Fleet }
 import ./flow { Flow }
 import ./occupancy { Occupancy, VehicleId }
 import ./tick_rules { Snapshot, has_advanced, is_unchanged }
+import ./network { Place }
 
 internal fn advance(
   edit occupancy: Occupancy,
@@ -15,6 +16,11 @@ internal fn advance(
 ) {
   proved require fleet.travelers.get(id) is some(traveler)
     and occupancy.cells_of(id).size <= traveler.vehicle.length
+  proved require occupancy.is_clear(move.path)
+  claim every place: Place {
+    if (old occupancy).is_vacant(place) and not move.path.has(place) { occupancy.is_vacant(place) }
+  }
+
   spec earlier = Snapshot { occupancy: old occupancy, travelers: old fleet.travelers }
   claim has_advanced(earlier, Snapshot { occupancy, travelers: fleet.travelers }, id, move)
   claim every other: VehicleId {

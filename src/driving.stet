@@ -47,7 +47,7 @@ internal data Driver { front: Place, route: [RoadId], speed: Size, top_speed: Si
 
 internal fn plan(scene: Scene, driver: Driver, hesitates: Bool) -> Move {
   claim result.speed <= driver.speed + 1 and result.speed <= driver.top_speed
-  claim every place in result.path { scene.occupancy.is_free(place) }
+  claim every place in result.path { scene.occupancy.is_vacant(place) }
   claim result.start == driver.front and skips_no_cell(scene.network, result)
   claim runs_no_red(scene, result) and obeys_limits(scene.network, result)
   claim bids_truly(scene.network, result)
@@ -69,7 +69,7 @@ fn dawdle(edit move: Move) {
 // Returns the longest move at up to this speed that the way ahead allows.
 internal fn brake(scene: Scene, front: Place, route: [RoadId], speed: Size) -> Move {
   claim result.speed <= speed
-  claim every place in result.path { scene.occupancy.is_free(place) }
+  claim every place in result.path { scene.occupancy.is_vacant(place) }
   claim result.start == front and skips_no_cell(scene.network, result)
   claim runs_no_red(scene, result) and obeys_limits(scene.network, result)
   claim bids_truly(scene.network, result)
@@ -81,7 +81,7 @@ internal fn brake(scene: Scene, front: Place, route: [RoadId], speed: Size) -> M
   var here = front, leg = 0
   while move.path.size < move.speed {
     invariant move.start == front and here == end_of(move) and leg == junctions_crossed(move.path)
-    invariant every place in move.path { scene.occupancy.is_free(place) }
+    invariant every place in move.path { scene.occupancy.is_vacant(place) }
     invariant skips_no_cell(roads, move) and obeys_limits(roads, move) and bids_truly(roads, move)
     invariant every at, place in move.path {
       place.cell > 0 or scene.is_green(reached(move, at).lane)

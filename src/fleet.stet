@@ -109,6 +109,10 @@ internal fn Fleet.enqueue(edit self, lane: Lane, take vehicle: Vehicle, now: Int
 
 // Returns the lanes where vehicles are waiting, with the longest wait first.
 internal fn Fleet.lanes_with_queues(self) -> List<Lane> {
+  claim every at, lane in result {
+    every earlier in 0..at { result[earlier] != lane }
+  }
+
   lanes = @queues.filter_map((lane, queue) => if queue.is_empty() { none } else { lane })
   lanes.sorted_by(lane => Int(@queues[lane][0].id))
 }

@@ -20,7 +20,7 @@ internal type Occupancy { grid: Grid, bodies: Map<VehicleId, List<Place>> }
     }
   }
 
-spec fn is_held_by(grid: Grid, place: Place, id: VehicleId) -> Bool {
+spec fn is_held_by(grid: Grid, place: Place, id: VehicleId?) -> Bool {
   road = Int(place.lane.road)
   0 <= road < grid.size
     and place.lane.index < grid[road].size
@@ -30,6 +30,21 @@ spec fn is_held_by(grid: Grid, place: Place, id: VehicleId) -> Bool {
 
 internal spec fn Occupancy.cells_of(self, id: VehicleId) -> [Place] {
   if @bodies.has(id) { @bodies[id] } else { [] }
+}
+
+internal spec fn Occupancy.is_vacant(self, place: Place) -> Bool {
+  claim if result {
+    every id: VehicleId { not @cells_of(id).has(place) }
+  }
+
+  is_held_by(@grid, place, none)
+}
+
+// A vehicle could drive along this path without finding any cell taken, even by itself.
+internal spec fn Occupancy.is_clear(self, path: [Place]) -> Bool {
+  every at, place in path {
+    @is_vacant(place) and every earlier in 0..at { path[earlier] != place }
+  }
 }
 
 // The cells of a vehicle of this length, once its front has driven along a path.
@@ -56,7 +71,11 @@ internal fn Occupancy.holder(self, place: Place) -> VehicleId? {
   @grid[Int(place.lane.road)][place.lane.index][place.cell]
 }
 
-internal fn Occupancy.is_free(self, place: Place) -> Bool { @holder(place) is none }
+internal fn Occupancy.is_free(self, place: Place) -> Bool {
+  claim result == @is_vacant(place)
+
+  @holder(place) is none
+}
 
 internal fn Occupancy.has(self, id: VehicleId) -> Bool { @bodies.has(id) }
 
@@ -70,6 +89,11 @@ internal fn Occupancy.front(self, id: VehicleId) -> Place {
 // still driving in from outside grows until it has its full length.
 internal fn Occupancy.advance(edit self, id: VehicleId, length: Positive, onto: Place) {
   require @is_free(onto)
+  proved require @is_vacant(onto)
+  claim every place: Place {
+    if (old self).is_vacant(place) and place != onto { @is_vacant(place) }
+  }
+
   claim @has(id) and @front(id) == onto
   claim if (old self).cells_of(id).size <= length {
     @cells_of(id) == trail((old self).cells_of(id), [onto], length)
@@ -86,13 +110,21 @@ internal fn Occupancy.advance(edit self, id: VehicleId, length: Positive, onto: 
 }
 
 internal fn Occupancy.drive_along(edit self, id: VehicleId, length: Positive, path: [Place]) {
-  proved require @cells_of(id).size <= length
+  proved require @cells_of(id).size <= length and @is_clear(path)
+  claim every place: Place {
+    if (old self).is_vacant(place) and not path.has(place) { @is_vacant(place) }
+  }
+
   claim @cells_of(id) == trail((old self).cells_of(id), path, length)
   claim every other: VehicleId {
     other == id or @cells_of(other) == (old self).cells_of(other)
   }
 
   for at, place in path {
+    invariant every other: Place {
+      if (old self).is_vacant(other) and not path[..at].has(other) { @is_vacant(other) }
+    }
+
     invariant @cells_of(id) == trail((old self).cells_of(id), path[..at], length)
     invariant every other: VehicleId {
       other == id or @cells_of(other) == (old self).cells_of(other)
@@ -105,6 +137,10 @@ internal fn Occupancy.drive_along(edit self, id: VehicleId, length: Positive, pa
 internal fn Occupancy.remove(edit self, id: VehicleId) {
   require @has(id)
   claim not @has(id)
+  claim every place: Place {
+    if (old self).is_vacant(place) { @is_vacant(place) }
+  }
+
   claim every other: VehicleId {
     other == id or @bodies.get(other) == (old @bodies).get(other)
   }

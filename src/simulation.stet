@@ -7,12 +7,17 @@ import ./fleet { Counts, Fleet, Traveler, Trip, Vehicle }
 import ./flow { Flow }
 import ./jams { Jam, JamEvent, JamTracker }
 import ./lane_changes { choose_change }
-import ./merges { settle_merges }
+import ./merge_rules { bids_truly }
+import ./merges { settle_merges, settling_obeys_priority }
 import ./network { Lane, LayoutError, Network, Place }
 import ./occupancy { Occupancy, VehicleId }
+import ./passing { paths_are_apart }
 import ./road_rules { drives_off, end_of, is_cell, junctions_crossed }
 import ./signal { Signal }
-import ./tick_rules { Snapshot, has_advanced, has_moved, is_unchanged, stays_on_route }
+import ./tick_rules {
+  Snapshot, has_advanced, has_moved, is_unchanged, is_unused, settled_moves_can_be_driven,
+  stays_on_route,
+}
 
 pub type Simulation {
   network: Network,
@@ -155,12 +160,15 @@ fn Simulation.run_tick(edit self, hesitations: [Bool]) -> Report {
 
   @change_lanes()
   var moves = @plan_moves(hesitations)
+  spec plans = moves
   settle_merges(edit moves)
+  proof settling_obeys_priority(@network, plans, moves)
+  proof settled_moves_can_be_driven(@network, @snapshot(), plans, moves)
   entrances = @open_entrances(moves)
 
   @now += 1
   trips = @carry_out(moves)
-  for lane in entrances { @admit(lane) }
+  @admit(entrances)
   crawling = find_clusters(@network, @occupancy, @fleet, @jam_rule)
   Report { trips, jam_events: @jam_tracker.update(crawling, @jam_rule.min_vehicles, @now) }
 }
@@ -190,11 +198,9 @@ fn Simulation.change_lanes(edit self) {
 }
 
 fn Simulation.plan_moves(self, hesitations: [Bool]) -> List<Move> {
-  claim result.size == hesitations.size
-  claim every at, plan in result {
-    at < @fleet.travelers.size
-      and @snapshot().can_drive(@network, @fleet.travelers.key_at(at), plan)
-  }
+  proved require hesitations.size == @fleet.travelers.size
+  claim @snapshot().can_all_drive(@network, result)
+  claim every plan in result { bids_truly(@network, plan) }
 
   List.filled_by(hesitations.size, at => {
     driving.plan(@scene(), @driver(@fleet.travelers.key_at(at)), hesitations[at])
@@ -203,6 +209,11 @@ fn Simulation.plan_moves(self, hesitations: [Bool]) -> List<Move> {
 
 // Returns the lanes where a waiting vehicle can enter. It gives way to all that are on the road.
 fn Simulation.open_entrances(self, moves: [Move]) -> List<Lane> {
+  claim every lane in result { is_unused(@occupancy, moves, lane.at(0)) }
+  claim every at, lane in result {
+    every earlier in 0..at { result[earlier] != lane }
+  }
+
   var taken = Set<Lane>()
   for move in moves {
     for place in move.path {
@@ -215,9 +226,9 @@ fn Simulation.open_entrances(self, moves: [Move]) -> List<Lane> {
 
 // Returns the trips that the moves finish.
 fn Simulation.carry_out(edit self, moves: [Move]) -> List<Trip> {
-  proved require moves.size == @fleet.travelers.size
-  proved require every at, move in moves {
-    @snapshot().can_drive(@network, @fleet.travelers.key_at(at), move)
+  proved require @snapshot().can_all_drive(@network, moves) and paths_are_apart(moves)
+  claim every place: Place {
+    if is_unused(old @occupancy, moves, place) { @occupancy.is_vacant(place) }
   }
 
   spec earlier = (old self).snapshot()
@@ -232,6 +243,10 @@ fn Simulation.carry_out(edit self, moves: [Move]) -> List<Trip> {
   for at, move in moves {
     spec later = Snapshot { occupancy: @occupancy, travelers: @fleet.travelers }
 
+    invariant every place: Place {
+      if is_unused(earlier.occupancy, moves[..at], place) { @occupancy.is_vacant(place) }
+    }
+
     invariant @fleet.travelers.keys() == earlier.travelers.keys()
     invariant every done in 0..at {
       has_advanced(earlier, later, earlier.travelers.key_at(done), moves[done])
@@ -245,6 +260,7 @@ fn Simulation.carry_out(edit self, moves: [Move]) -> List<Trip> {
       earlier.travelers.has(id) or is_unchanged(earlier, later, id)
     }
 
+    prove every place in move.path { is_unused(earlier.occupancy, moves[..at], place) }
     advance(edit @occupancy, edit @fleet, edit @flow, @fleet.travelers.key_at(at), move)
   }
 
@@ -262,7 +278,21 @@ fn Simulation.carry_out(edit self, moves: [Move]) -> List<Trip> {
   @fleet.retire(@now)
 }
 
-fn Simulation.admit(edit self, lane: Lane) {
+fn Simulation.admit(edit self, entrances: [Lane]) {
+  proved require every at, lane in entrances {
+    @occupancy.is_vacant(lane.at(0)) and every earlier in 0..at { entrances[earlier] != lane }
+  }
+
+  for at, lane in entrances {
+    invariant every next in at..entrances.size { @occupancy.is_vacant(entrances[next].at(0)) }
+
+    @admit_one(lane)
+  }
+}
+
+fn Simulation.admit_one(edit self, lane: Lane) {
+  proved require @occupancy.is_vacant(lane.at(0))
+
   id = @fleet.admit(lane, @now)
   @occupancy.advance(id, @fleet.travelers[id].vehicle.length, lane.at(0))
 }

@@ -2,10 +2,12 @@
 
 import ./driving { Move }
 import ./fleet { Traveler }
+import ./merge_rules { priority_decides, stops_before }
 import ./network { Network, Place }
 import ./occupancy { Occupancy, VehicleId, trail }
+import ./passing { paths_are_apart, settled_paths_are_apart, starts_are_apart }
 import ./road_rules {
-  drives_off, end_of, is_cell, junctions_crossed, keeps_to_route, skips_no_cell,
+  drives_off, end_of, is_cell, junctions_crossed, keeps_to_route, reached, skips_no_cell,
 }
 
 // The traveling vehicles at one moment.
@@ -37,13 +39,25 @@ internal spec fn is_unchanged(earlier: Snapshot, later: Snapshot, id: VehicleId)
     and identical(later.travelers.get(id), earlier.travelers.get(id))
 }
 
-// The move starts at this vehicle's front, and goes along its route one cell at a time.
+// The move starts at this vehicle's front, and goes along its route one free cell at a time.
 internal spec fn Snapshot.can_drive(self, roads: Network, id: VehicleId, move: Move) -> Bool {
   traveler = @travelers.get(id) else return false
   @cells(id).last() == move.start
     and skips_no_cell(roads, move)
+    and every place in move.path { @occupancy.is_vacant(place) }
     and traveler.leg < traveler.vehicle.route.size
     and keeps_to_route(roads, traveler.vehicle.route[traveler.leg..], move)
+}
+
+// There's such a move for each traveler, in their order.
+internal spec fn Snapshot.can_all_drive(self, roads: Network, moves: [Move]) -> Bool {
+  moves.size == @travelers.size
+    and every at, move in moves { @can_drive(roads, @travelers.key_at(at), move) }
+}
+
+// Nobody is on this cell, and none of these moves touches it.
+internal spec fn is_unused(occupancy: Occupancy, moves: [Move], place: Place) -> Bool {
+  occupancy.is_vacant(place) and every move in moves { not move.path.has(place) }
 }
 
 // The vehicle has made exactly this move. If it drove off, it has no cells, but isn't retired yet.
@@ -103,5 +117,49 @@ internal spec fn Snapshot.has_landed(self, roads: Network, id: VehicleId, move: 
     traveler.leg == traveler.vehicle.route.size and @cells(id).size == 0
   } else {
     is_on_route(roads, traveler, @cells(id))
+  }
+}
+
+internal proof fn settled_moves_can_be_driven(
+  roads: Network,
+  traffic: Snapshot,
+  plans: [Move],
+  moves: [Move],
+) {
+  require traffic.is_in_order(roads), traffic.can_all_drive(roads, plans)
+  require priority_decides(roads, plans, moves)
+  claim traffic.can_all_drive(roads, moves) and paths_are_apart(moves)
+
+  prove every at, move in moves {
+    move == plans[at] or stops_before(move, plans[at], move.speed)
+  }
+
+  prove every at, move in moves {
+    traffic.can_drive(roads, traffic.travelers.key_at(at), move)
+  } by {
+    part_can_be_driven(roads, traffic, traffic.travelers.key_at(at), plans[at], move)
+  }
+
+  prove every at, move in moves {
+    is_cell(roads, move.start) and traffic.cells(traffic.travelers.key_at(at)).has(move.start)
+  }
+
+  prove starts_are_apart(moves)
+
+  settled_paths_are_apart(roads, plans, moves)
+}
+
+proof fn part_can_be_driven(
+  roads: Network,
+  traffic: Snapshot,
+  id: VehicleId,
+  plan: Move,
+  move: Move,
+) {
+  require traffic.can_drive(roads, id, plan), move == plan or stops_before(move, plan, move.speed)
+  claim traffic.can_drive(roads, id, move)
+
+  prove every at in 0..move.path.size {
+    move.path[..at + 1] == plan.path[..at + 1] and reached(move, at) == reached(plan, at)
   }
 }
