@@ -127,6 +127,7 @@ internal fn Fleet.admit(edit self, lane: Lane, now: Int) -> VehicleId {
 
   claim @travelers.get(result) is some(traveler)
     and traveler.leg == 0
+    and traveler.speed == 1
     and starts_in(traveler.vehicle, lane)
   claim every other: VehicleId {
     other == result or identical(@travelers.get(other), (old @travelers).get(other))

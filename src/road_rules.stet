@@ -1,6 +1,7 @@
 // What one vehicle's move has to obey. These are only for claims, and never run.
 
 import ./driving { Move, Scene }
+import ./fleet { Traveler }
 import ./network { Network, Place, RoadId }
 
 // Where the front is after this many steps of its path.
@@ -43,6 +44,12 @@ internal spec fn runs_no_red(scene: Scene, move: Move) -> Bool {
 internal spec fn obeys_limits(roads: Network, move: Move) -> Bool {
   move.path.size <= move.speed <= roads.limit_of(move.start.lane.road)
     and every place in move.path { move.speed <= roads.limit_of(place.lane.road) }
+}
+
+internal spec fn is_lawful(scene: Scene, traveler: Traveler, move: Move) -> Bool {
+  runs_no_red(scene, move)
+    and obeys_limits(scene.network, move)
+    and move.speed <= min(traveler.speed + 1, traveler.vehicle.top_speed)
 }
 
 // Each junction takes it to its route's next road.

@@ -1,5 +1,7 @@
 // Runs the rules over a network, one tick at a time.
 
+part lawful_tick
+
 import ./advancing { advance }
 import ./clusters { JamRule, find_clusters }
 import ./driving { Driver, Move, Scene, must_hold_back }
@@ -7,16 +9,16 @@ import ./fleet { Counts, Fleet, Traveler, Trip, Vehicle }
 import ./flow { Flow }
 import ./jams { Jam, JamEvent, JamTracker }
 import ./lane_changes { choose_change }
-import ./merge_rules { bids_truly }
+import ./merge_rules { bids_truly, priority_decides, stops_before }
 import ./merges { settle_merges, settling_obeys_priority }
 import ./network { Lane, LayoutError, Network, Place }
 import ./occupancy { Occupancy, VehicleId }
 import ./passing { paths_are_apart }
-import ./road_rules { drives_off, end_of, is_cell, junctions_crossed }
+import ./road_rules { is_cell, is_lawful, reached }
 import ./signal { Signal }
 import ./tick_rules {
-  Snapshot, has_advanced, has_moved, is_unchanged, is_unused, settled_moves_can_be_driven,
-  stays_on_route,
+  Snapshot, has_advanced, has_moved, is_unchanged, is_unused, only_lanes_changed, took_turn,
+  settled_moves_can_be_driven, stays_on_route,
 }
 
 pub type Simulation {
@@ -141,6 +143,13 @@ pub fn Simulation.is_green(self, lane: Lane) -> Bool fails LayoutError {
 pub fn Simulation.tick(edit self, random: fn(VehicleId) -> F64) -> ignorable Report
     fails BadRandomNumber {
   claim if fails { identical(self, old self) }
+  claim @counts().arrived == (old self).counts().arrived
+  claim if succeeds {
+    @counts().finished == (old self).counts().finished + result.trips.size
+  }
+
+  claim if succeeds { @now == old @now + 1 and is_lawful_tick(old self, self) }
+  claim if succeeds { names_those_who_left(old self, self, result.trips) }
 
   // The numbers are all drawn first, so that a bad one changes nothing.
   hesitations = @fleet.travelers.map((id, traveler) => {
@@ -157,20 +166,33 @@ fn Simulation.run_tick(edit self, hesitations: [Bool]) -> Report {
   proved require hesitations.size == @fleet.travelers.size
   claim @counts().arrived == (old self).counts().arrived
   claim @counts().finished == (old self).counts().finished + result.trips.size
+  claim @now == old @now + 1 and is_lawful_tick(old self, self)
+  claim names_those_who_left(old self, self, result.trips)
 
   @change_lanes()
+  spec middle = self
   var moves = @plan_moves(hesitations)
   spec plans = moves
   settle_merges(edit moves)
   proof settling_obeys_priority(@network, plans, moves)
   proof settled_moves_can_be_driven(@network, @snapshot(), plans, moves)
+  proof settled_moves_are_lawful(self, plans, moves)
   entrances = @open_entrances(moves)
 
   @now += 1
   trips = @carry_out(moves)
   @admit(entrances)
   crawling = find_clusters(@network, @occupancy, @fleet, @jam_rule)
-  Report { trips, jam_events: @jam_tracker.update(crawling, @jam_rule.min_vehicles, @now) }
+  jam_events = @jam_tracker.update(crawling, @jam_rule.min_vehicles, @now)
+
+  prove every at, move in moves {
+    has_moved(middle.snapshot(), @snapshot(), middle.fleet.travelers.key_at(at), move)
+  }
+
+  prove entries_give_way(middle, self, moves)
+  prove obeys_the_rules(old self, self, Stages { middle, hesitations, moves })
+  proof is_witness(old self, self, Stages { middle, hesitations, moves })
+  Report { trips, jam_events }
 }
 
 fn Simulation.scene(self) -> Scene {
@@ -189,7 +211,15 @@ fn Simulation.driver(self, id: VehicleId) -> Driver {
 
 // Vehicles take turns, so that two can't pick one cell, and a platoon doesn't swerve as one.
 fn Simulation.change_lanes(edit self) {
-  for id in @fleet.travelers.keys() {
+  spec earlier = (old self).snapshot()
+  claim only_lanes_changed(earlier, @snapshot())
+
+  for turn, id in @fleet.travelers.keys() {
+    invariant every done in 0..turn { took_turn(earlier, @snapshot(), done) }
+    invariant every next in turn..earlier.travelers.size {
+      is_unchanged(earlier, @snapshot(), earlier.travelers.key_at(next))
+    }
+
     vehicle = @fleet.travelers[id].vehicle
     if choose_change(@scene(), @fleet, @driver(id), vehicle.overtakes) is some(side) {
       @occupancy.advance(id, vehicle.length, side)
@@ -201,6 +231,7 @@ fn Simulation.plan_moves(self, hesitations: [Bool]) -> List<Move> {
   proved require hesitations.size == @fleet.travelers.size
   claim @snapshot().can_all_drive(@network, result)
   claim every plan in result { bids_truly(@network, plan) }
+  claim @are_lawful(result)
 
   List.filled_by(hesitations.size, at => {
     driving.plan(@scene(), @driver(@fleet.travelers.key_at(at)), hesitations[at])
@@ -237,6 +268,8 @@ fn Simulation.carry_out(edit self, moves: [Move]) -> List<Trip> {
   }
 
   claim every id, _ in @fleet.travelers { earlier.travelers.has(id) }
+  claim every id: VehicleId { @fleet.is_waiting(id) == (old @fleet).is_waiting(id) }
+  claim names_those_who_left(old self, self, result)
   claim @fleet.arrived == old @fleet.arrived
   claim @fleet.finished == old @fleet.finished + result.size
 
@@ -283,7 +316,10 @@ fn Simulation.admit(edit self, entrances: [Lane]) {
     @occupancy.is_vacant(lane.at(0)) and every earlier in 0..at { entrances[earlier] != lane }
   }
 
+  claim only_entered(old self, self, entrances)
+
   for at, lane in entrances {
+    invariant only_entered(old self, self, entrances)
     invariant every next in at..entrances.size { @occupancy.is_vacant(entrances[next].at(0)) }
 
     @admit_one(lane)
@@ -292,6 +328,7 @@ fn Simulation.admit(edit self, entrances: [Lane]) {
 
 fn Simulation.admit_one(edit self, lane: Lane) {
   proved require @occupancy.is_vacant(lane.at(0))
+  claim only_entered(old self, self, [lane])
 
   id = @fleet.admit(lane, @now)
   @occupancy.advance(id, @fleet.travelers[id].vehicle.length, lane.at(0))

@@ -1,9 +1,9 @@
 // What a tick does to all the vehicles. These are only for claims, and never run.
 
 import ./driving { Move }
-import ./fleet { Traveler }
+import ./fleet { Traveler, starts_in }
 import ./merge_rules { priority_decides, stops_before }
-import ./network { Network, Place }
+import ./network { Lane, Network, Place }
 import ./occupancy { Occupancy, VehicleId, trail }
 import ./passing { paths_are_apart, settled_paths_are_apart, starts_are_apart }
 import ./road_rules {
@@ -37,6 +37,36 @@ internal spec fn Snapshot.is_in_order(self, roads: Network) -> Bool {
 internal spec fn is_unchanged(earlier: Snapshot, later: Snapshot, id: VehicleId) -> Bool {
   later.cells(id) == earlier.cells(id)
     and identical(later.travelers.get(id), earlier.travelers.get(id))
+}
+
+spec fn is_beside(side: Place, front: Place) -> Bool {
+  side.lane.road == front.lane.road
+    and side.cell == front.cell
+    and (side.lane.index - front.lane.index).abs() == 1
+}
+
+// The traveler whose turn this is stayed put, or its front stepped onto the cell beside it. Nobody
+// whose turn was still to come was on that cell, so two can't swap places.
+internal spec fn took_turn(earlier: Snapshot, later: Snapshot, turn: Int) -> Bool {
+  if not 0 <= turn < earlier.travelers.size { return false }
+  id = earlier.travelers.key_at(turn)
+  later.cells(id) == earlier.cells(id) or is_sidestep(earlier, turn, later.cells(id))
+}
+
+spec fn is_sidestep(earlier: Snapshot, turn: Int, cells: [Place]) -> Bool {
+  entry = earlier.travelers.entry_list().get(turn) else return false
+  front = earlier.cells(entry.key).last() else return false
+  side = cells.last() else return false
+  is_beside(side, front)
+    and cells == trail(earlier.cells(entry.key), [side], entry.value.vehicle.length)
+    and every next in turn..earlier.travelers.size {
+      not earlier.cells(earlier.travelers.key_at(next)).has(side)
+    }
+}
+
+internal spec fn only_lanes_changed(earlier: Snapshot, later: Snapshot) -> Bool {
+  identical(later.travelers, earlier.travelers)
+    and every turn in 0..earlier.travelers.size { took_turn(earlier, later, turn) }
 }
 
 // The move starts at this vehicle's front, and goes along its route one free cell at a time.
@@ -87,6 +117,15 @@ internal spec fn has_moved(earlier: Snapshot, later: Snapshot, id: VehicleId, mo
   } else {
     has_advanced(earlier, later, id, move)
   }
+}
+
+// The vehicle has just driven onto the first cell of this lane, which is the one that it asked for.
+internal spec fn Snapshot.has_entered(self, id: VehicleId, lane: Lane) -> Bool {
+  traveler = @travelers.get(id) else return false
+  @cells(id) == [lane.at(0)]
+    and starts_in(traveler.vehicle, lane)
+    and traveler.leg == 0
+    and traveler.speed == 1
 }
 
 // A move leaves a vehicle on its route, or past the end of it just if it drove off.
