@@ -37,6 +37,18 @@ pub type Simulation {
   claim every lane: Lane {
     if @fleet.has_queue(lane) { is_cell(@network, lane.at(0)) }
   }
+  claim every pub method { identical(@network, old @network) }
+  claim every pub method except [set_signal] { identical(@signals, old @signals) }
+  claim every pub method except [tick] { leaves_everyone_alone(old self, self) }
+
+spec fn leaves_everyone_alone(earlier: Simulation, later: Simulation) -> Bool {
+  later.now == earlier.now and every id: VehicleId {
+    if Int(id) < earlier.fleet.arrived {
+      is_unchanged(earlier.snapshot(), later.snapshot(), id)
+        and later.fleet.is_waiting(id) == earlier.fleet.is_waiting(id)
+    }
+  }
+}
 
 spec fn Simulation.snapshot(self) -> Snapshot {
   Snapshot { occupancy: @occupancy, travelers: @fleet.travelers }
@@ -70,6 +82,9 @@ pub CellTaken is Shown {
 }
 
 pub fn Simulation.new(take network: Network, jam_rule: JamRule = JamRule {}) -> Simulation {
+  claim identical(result.network, old network) and result.signals.is_empty() and result.now == 0
+  claim result.counts() == Counts { arrived: 0, waiting: 0, traveling: 0, finished: 0 }
+
   Simulation { occupancy: Occupancy(network), flow: Flow(network), network, jam_rule }
 }
 
@@ -336,6 +351,8 @@ fn Simulation.admit_one(edit self, lane: Lane) {
 
 pub fn Simulation.counts(self) -> Counts {
   claim result.arrived == result.waiting + result.traveling + result.finished
+  claim result.arrived == @fleet.arrived and result.finished == @fleet.finished
+  claim result.traveling == @fleet.travelers.size
 
   @fleet.counts()
 }
