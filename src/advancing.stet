@@ -3,9 +3,9 @@
 import ./driving { Move }
 import ./fleet { Fleet }
 import ./flow { Flow }
+import ./network { Place }
 import ./occupancy { Occupancy, VehicleId }
 import ./tick_rules { Snapshot, has_advanced, is_unchanged }
-import ./network { Place }
 
 internal fn advance(
   edit occupancy: Occupancy,

@@ -81,12 +81,7 @@ internal fn brake(scene: Scene, front: Place, route: [RoadId], speed: Size) -> M
   var here = front, leg = 0
   while move.path.size < move.speed {
     invariant move.start == front and here == end_of(move) and leg == junctions_crossed(move.path)
-    invariant every place in move.path { scene.occupancy.is_vacant(place) }
     invariant skips_no_cell(roads, move) and obeys_limits(roads, move) and bids_truly(roads, move)
-    invariant every at, place in move.path {
-      place.cell > 0 or scene.is_green(reached(move, at).lane)
-    }
-
     invariant if route.first() == front.lane.road {
       follows(route, move.path) and route.get(leg) == here.lane.road
     }

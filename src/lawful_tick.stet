@@ -86,8 +86,4 @@ proof fn is_witness(earlier: Simulation, later: Simulation, stages: Stages) {
 proof fn settled_moves_are_lawful(simulation: Simulation, plans: [Move], moves: [Move]) {
   require simulation.are_lawful(plans), priority_decides(simulation.network, plans, moves)
   claim simulation.are_lawful(moves)
-
-  prove every at, move in moves {
-    move == plans[at] or stops_before(move, plans[at], move.speed)
-  }
 }

@@ -1,7 +1,7 @@
 // Decides who goes when several vehicles want the same merge in one tick.
 
 import ./driving { Move }
-import ./merge_rules { bids_truly, must_yield, priority_decides, stops_before }
+import ./merge_rules { bids_truly, priority_decides, stops_before }
 import ./network { Lane, Network }
 
 spec fn outranks(rival: Move, move: Move) -> Bool {
@@ -41,6 +41,7 @@ internal fn settle_merges(edit moves: [Move]) {
     every b in moves { not outranks(a, b) }
   }
 
+  // A loser keeps the part of its path that's before the merge.
   claim is_settled(old moves, moves)
 
   best = best_ranks(moves)
@@ -79,11 +80,4 @@ fn best_ranks(moves: [Move]) -> Map<Lane, Size> {
 internal proof fn settling_obeys_priority(roads: Network, plans: [Move], moves: [Move]) {
   require is_settled(plans, moves), every plan in plans { bids_truly(roads, plan) }
   claim priority_decides(roads, plans, moves)
-
-  prove every plan in plans {
-    every step in 0..plan.path.size {
-      must_yield(roads, plans, plan, step)
-        == (plan.bid?.distance == step and any rival in plans { outranks(rival, plan) })
-    }
-  }
 }

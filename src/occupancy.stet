@@ -120,18 +120,7 @@ internal fn Occupancy.drive_along(edit self, id: VehicleId, length: Positive, pa
     other == id or @cells_of(other) == (old self).cells_of(other)
   }
 
-  for at, place in path {
-    invariant every other: Place {
-      if (old self).is_vacant(other) and not path[..at].has(other) { @is_vacant(other) }
-    }
-
-    invariant @cells_of(id) == trail((old self).cells_of(id), path[..at], length)
-    invariant every other: VehicleId {
-      other == id or @cells_of(other) == (old self).cells_of(other)
-    }
-
-    @advance(id, length, place)
-  }
+  for place in path { @advance(id, length, place) }
 }
 
 internal fn Occupancy.remove(edit self, id: VehicleId) {

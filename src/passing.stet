@@ -1,7 +1,7 @@
 // Why nobody passes through anyone: no cell is on two paths, once the merges are settled.
 
 import ./driving { Move }
-import ./merge_rules { is_merge, must_yield, priority_decides, rank_at }
+import ./merge_rules { must_yield, priority_decides }
 import ./network { Network }
 import ./road_rules { is_cell, is_next, reached, skips_no_cell }
 
@@ -64,12 +64,9 @@ proof fn trace_back(roads: Network, plans: [Move], moves: [Move], a: Int, i: Int
   prove is_cell(roads, reached(moves[a], i)) and is_cell(roads, reached(moves[b], j))
   prove plans[a].path.get(i) == place and reached(plans[a], i) == reached(moves[a], i)
   prove plans[b].path.get(j) == place and reached(plans[b], j) == reached(moves[b], j)
-  prove not must_yield(roads, plans, plans[a], i) and not must_yield(roads, plans, plans[b], j)
-  prove if is_merge(roads, place) {
-    rank_at(roads, plans[a], i, place) == rank_at(roads, plans[b], j, place)
-  }
 
   // Only a merge has two ways in, and there one of the two would have yielded.
+  prove not must_yield(roads, plans, plans[a], i) and not must_yield(roads, plans, plans[b], j)
   prove reached(moves[a], i) == reached(moves[b], j)
   if i > 0 and j > 0 { trace_back(roads, plans, moves, a, i - 1, b, j - 1) }
 }

@@ -9,16 +9,16 @@ import ./fleet { Counts, Fleet, Traveler, Trip, Vehicle }
 import ./flow { Flow }
 import ./jams { Jam, JamEvent, JamTracker }
 import ./lane_changes { choose_change }
-import ./merge_rules { bids_truly, priority_decides, stops_before }
+import ./merge_rules { bids_truly, priority_decides }
 import ./merges { settle_merges, settling_obeys_priority }
 import ./network { Lane, LayoutError, Network, Place }
 import ./occupancy { Occupancy, VehicleId }
 import ./passing { paths_are_apart }
-import ./road_rules { is_cell, is_lawful, reached }
+import ./road_rules { is_cell, is_lawful }
 import ./signal { Signal }
 import ./tick_rules {
-  Snapshot, has_advanced, has_moved, is_unchanged, is_unused, only_lanes_changed, took_turn,
-  settled_moves_can_be_driven, stays_on_route,
+  Snapshot, has_advanced, has_moved, is_unchanged, is_unused, only_lanes_changed,
+  settled_moves_can_be_driven, stays_on_route, took_turn,
 }
 
 pub type Simulation {

@@ -7,7 +7,7 @@ import ./network { Lane, Network, Place }
 import ./occupancy { Occupancy, VehicleId, trail }
 import ./passing { paths_are_apart, settled_paths_are_apart, starts_are_apart }
 import ./road_rules {
-  drives_off, end_of, is_cell, junctions_crossed, keeps_to_route, reached, skips_no_cell,
+  drives_off, end_of, is_cell, junctions_crossed, keeps_to_route, skips_no_cell,
 }
 
 // The traveling vehicles at one moment.
@@ -140,14 +140,6 @@ internal proof fn stays_on_route(
     earlier.can_drive(roads, id, move),
     has_advanced(earlier, later, id, move)
   claim later.has_landed(roads, id, move)
-
-  if move.path.size > 0 {
-    prove move.path[..move.path.size - 1 + 1] == move.path
-    prove end_of(move) == move.path[move.path.size - 1]
-  }
-
-  prove is_cell(roads, end_of(move))
-  prove drives_off(move) or later.cells(id).last() == end_of(move)
 }
 
 internal spec fn Snapshot.has_landed(self, roads: Network, id: VehicleId, move: Move) -> Bool {
@@ -197,8 +189,4 @@ proof fn part_can_be_driven(
 ) {
   require traffic.can_drive(roads, id, plan), move == plan or stops_before(move, plan, move.speed)
   claim traffic.can_drive(roads, id, move)
-
-  prove every at in 0..move.path.size {
-    move.path[..at + 1] == plan.path[..at + 1] and reached(move, at) == reached(plan, at)
-  }
 }
