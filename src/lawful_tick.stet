@@ -66,18 +66,6 @@ spec fn names_those_who_left(earlier: Simulation, later: Simulation, trips: [Tri
   }
 }
 
-// Each vehicle is as it was, or else was waiting and has entered one of these lanes.
-spec fn only_entered(earlier: Simulation, later: Simulation, lanes: [Lane]) -> Bool {
-  every id: VehicleId {
-    if not earlier.fleet.travelers.has(id) and later.fleet.travelers.has(id) {
-      earlier.fleet.is_waiting(id) and any lane in lanes { later.snapshot().has_entered(id, lane) }
-    } else {
-      later.fleet.is_waiting(id) == earlier.fleet.is_waiting(id)
-        and is_unchanged(earlier.snapshot(), later.snapshot(), id)
-    }
-  }
-}
-
 proof fn is_witness(earlier: Simulation, later: Simulation, stages: Stages) {
   require obeys_the_rules(earlier, later, stages)
   claim is_lawful_tick(earlier, later)
