@@ -13,7 +13,11 @@ pub data Place { lane: Lane, cell: Size }
 
 pub fn RoadId.lane(self, index: Size) -> Lane { Lane { road: self, index } }
 
-pub fn Lane.at(self, cell: Size) -> Place { Place { lane: self, cell } }
+pub fn Lane.at(self, cell: Size) -> Place {
+  claim result.lane == self and result.cell == cell
+
+  Place { lane: self, cell }
+}
 
 pub type LayoutError =
   | unknown_road(RoadId)

@@ -5,7 +5,7 @@ part lawful_tick, ticking
 import ./advancing { advance }
 import ./clusters { JamRule, find_clusters }
 import ./driving { Driver, Move, Scene, must_hold_back }
-import ./fleet { Counts, Fleet, Traveler, Trip, Vehicle }
+import ./fleet { Counts, Fleet, Traveler, Trip, Vehicle, starts_in }
 import ./flow { Flow }
 import ./jams { Jam, JamEvent, JamTracker }
 import ./lane_changes { choose_change }
@@ -108,6 +108,15 @@ pub fn Simulation.place(edit self, take vehicle: Vehicle, cell: Size) -> ignorab
     fails LayoutError | CellTaken {
   claim if fails { identical(self, old self) }
   claim if succeeds { @counts().arrived == (old self).counts().arrived + 1 }
+  claim if succeeds {
+    Int(result) == (old self).counts().arrived
+      and @fleet.travelers.get(result) is some(traveler)
+      and identical(traveler.vehicle, old vehicle)
+      and (traveler.leg, traveler.speed) == (0, 0)
+      and @snapshot().cells(result).last() is some(front)
+      and starts_in(traveler.vehicle, front.lane)
+      and front.cell == cell
+  }
 
   lane = @first_lane(vehicle)
   @network.check_place(lane.at(cell))
