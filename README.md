@@ -72,21 +72,25 @@ First, a vehicle may step one lane sideways, if its route needs that or it could
 
 Waiting vehicles then enter where there's room. By default, a jam forms when 3 vehicles in a row are held to a speed of 1 or less, with gaps of at most 3 cells, and lasts while it holds 2. NOTES.md has the finer rules.
 
-A tick's time grows with the number of vehicles. bench/main.stet measured about 3 ms for 10,000, and 0.7 s and 500 MB for a million.
+A tick's time grows with the number of vehicles. bench/main.stet measured about 3 ms for 10,000, and 0.7 s and 530 MB for a million.
 
 ## What's proved and what's tested
 
-Proved, of calls that return:
-- No two vehicles' positions share a cell.
-- The count that arrived equals the counts waiting, traveling and finished. Each accepted vehicle adds one to the arrivals, a tick adds none, and a tick reports as many trips as it finishes.
-- A refused `join`, `arrive`, `place` or `set_signal` changes nothing, so it uses up no id. Nor does a refused `tick` change the simulation, though that's proved only for the `random` functions that this package passes it.
-- Every cell on a vehicle's planned path is free, and a lane change is planned only onto the free cell beside its front.
-- Given the vehicles' bids for merges, each that's outranked has its move cut short at the merge, and no other move is changed. Making those bids, and carrying out the moves, is only tested.
+These are proved for every network and any random numbers, of calls that return. src/lawful_tick.stet has the exact words for `tick`.
 
-Checked at run time: each cell is still free at the moment that a vehicle drives onto it. Only a bug in the package could fail this, and it would panic.
+| Proved | Where the proof stops |
+|-|-|
+| **No cell is shared.** Every traveling vehicle has a position with at least one cell, and no two positions overlap. Each cell is free at the moment that a vehicle drives onto it. | |
+| **Nobody passes through anyone.** In a tick, a front takes at most one step sideways, and never swaps places with a neighbor. It then goes forward one cell at a time, over cells that were free after the lane changes, and that nobody else drives over or enters on. The rest of the vehicle follows its track. Only a tick moves anyone. | When a vehicle changes lanes, and that it doesn't cut anyone off, is only tested. |
+| **Priority decides a merge.** Of those that plan to cross the same merge, any whose lane comes later in `join`'s list than another's stops on the last cell before it. Everyone else moves just as they planned. | That a plan is as fast as the rules allow, less any dawdling, is only tested. Vehicles that never moved would pass the proofs. |
+| **Nobody runs a red signal or speeds.** A front leaves a lane's end only on green, as last set by `set_signal`. A speed rises by at most one, and is within the vehicle's top speed and the limit of each road that its front touches. | |
+| **Nobody leaves their route.** A vehicle starts in the lane that it asks for, takes its route's roads in order, and finishes only by driving off the end of the last. | That a queue hands on each `Vehicle` as it was given, and in order, is only tested. So is the choice of lane at a fork. |
+| **Nobody is lost or counted twice.** The count that arrived equals the counts waiting, traveling and finished. Each accepted vehicle adds one to the arrivals and gets a new id. A tick adds none, and its trips name just those that left the road, and are as many as it adds to the finished. | The trips' times are only tested. |
+| **A refused call changes nothing,** so it uses up no id. That covers `join`, `arrive`, `place`, `set_signal` and `tick`. | Which calls are refused, and for which reason, is only tested. |
+
+Stet proves `tick` for the `random` functions that this package passes it, so proved.stet passes one that may return anything. It isn't proved that a tick never panics. The code also checks at run time that a cell is free and an id is new, and those two checks are proved never to fail.
 
 Only tested:
-- That paths skip no cell and don't cross, so that nobody passes through anyone, and that vehicles obey routes, signals and speed limits. Every tick on random networks is compared with a plain model, as are the flow counts.
+- All of the right-hand column. Positions, speeds, trips, flow counts and refused routes and placements are compared with a plain model, on random networks with up to seven lanes and signals that change in mid-run.
+- Everything about jams. Their vehicles, ends, lengths, drifts, ids and events are checked against the plain model on every tick, under the default rule and random ones.
 - That the flow on a ring matches the known exact results, and that every accepted vehicle, queued or placed, finishes on networks without loops.
-- Which placements are refused, and for which reason. That's compared with the plain model too.
-- Trip times, and everything about jams.
