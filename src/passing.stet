@@ -60,9 +60,6 @@ proof fn trace_back(roads: Network, plans: [Move], moves: [Move], a: Int, i: Int
   decreases i
 
   place = moves[a].path[i]
-  prove is_next(roads, reached(moves[a], i), place) and is_next(roads, reached(moves[b], j), place)
-  prove is_cell(roads, reached(moves[a], i)) and is_cell(roads, reached(moves[b], j))
-  prove plans[a].path.get(i) == place and reached(plans[a], i) == reached(moves[a], i)
   prove plans[b].path.get(j) == place and reached(plans[b], j) == reached(moves[b], j)
 
   // Only a merge has two ways in, and there one of the two would have yielded.

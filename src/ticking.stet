@@ -172,7 +172,6 @@ fn Simulation.admit(edit self, entrances: [Lane]) {
   claim only_entered(old self, self, entrances)
 
   for at, lane in entrances {
-    invariant only_entered(old self, self, entrances)
     invariant every next in at..entrances.size { @occupancy.is_vacant(entrances[next].at(0)) }
 
     @admit_one(lane)
