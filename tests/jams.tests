@@ -72,6 +72,22 @@ test "a wave outlives its vehicles, and travels backward around a ring at a cell
   expect sim.jams()[0].drift == 150
 }
 
+test "a jam that all but fills a ring gains no laps as it closes up and breaks open" {
+  var network = Network()
+  ring = network.add_road(100, 5)
+  network.join([ring.lane(0)], ring.lane(0))
+  var sim = Simulation(network), rng = random.new(1)
+  for at in 0..80 {
+    sim.place(Vehicle { route: List.filled(9, ring) }, at * 100 / 80)
+  }
+
+  for _ in 0..1000 { sim.tick(_ => rng.float()) }
+
+  // No wave among these cars travels more than a cell a tick.
+  jam = sim.jams()[0]
+  expect jam.formed_at == 1 and jam.drift.abs() <= 1000
+}
+
 test "on a ring, a jam's drift and length agree with where its ends are" (seed: u64) {
   var network = Network()
   ring = network.add_road(50, 5, lanes: 2)
