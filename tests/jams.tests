@@ -1,5 +1,5 @@
 import random
-import traffic { JamChange, JamId, JamRule, Network, RoadId, Simulation, Vehicle }
+import traffic { CellTaken, JamChange, JamId, JamRule, Network, RoadId, Simulation, Vehicle }
 import ./worlds { random_world }
 
 fn straight_road(rule: JamRule) -> (Simulation, RoadId) {
@@ -103,6 +103,43 @@ test "on a ring, a jam's drift and length agree with where its ends are" (seed: 
     for jam in sim.jams() {
       expect (jam.origin.cell - jam.drift).floor_mod(50) == jam.front.cell
       expect (jam.back.cell + jam.length - 1) % 50 == jam.front.cell
+    }
+  }
+}
+
+// Returns a crowded one-lane loop of up to three roads, and how many cells it has.
+fn crowded_loop(edit rng: random.Rng) -> (Simulation, Int) {
+  var network = Network()
+  sizes = List.filled_by(rng.between(1, 3), _ => rng.between(4, 20))
+  roads = sizes.map(cells => network.add_road(cells, 5))
+  for at, road in roads {
+    network.join([road.lane(0)], roads[(at + 1) % roads.size].lane(0))
+  }
+
+  var sim = Simulation(network, JamRule { crawl_speed: rng.below(3), max_gap: rng.below(5) })
+  fullness = 0.5 + rng.float() / 2.0
+  for at, cells in sizes {
+    route = List.filled_by(60, leg => roads[(at + leg) % roads.size])
+    for cell in 0..cells {
+      if not rng.chance(fullness) { continue }
+      _ = sim.place(Vehicle { route, length: rng.between(1, 2) }, cell) catch CellTaken(_) {}
+    }
+  }
+
+  (sim, sizes.sum())
+}
+
+test "a front that moves among its jam's own vehicles drifts at most half a lap" (seed: u64) {
+  var rng = random.new(seed)
+  var (sim, lap) = crowded_loop(edit rng)
+  for _ in 0..60 {
+    earlier = copy sim.jams()
+    sim.tick(_ => rng.float())
+    for jam in sim.jams() {
+      was = earlier.first_where(other => other.id == jam.id) else continue
+      if jam.vehicles.has(was.vehicles[0]) and was.vehicles.has(jam.vehicles[0]) {
+        expect 2 * (jam.drift - was.drift).abs() <= lap
+      }
     }
   }
 }
