@@ -39,5 +39,5 @@ Jams
 - A vehicle at its top speed or the speed limit isn't in a jam, however slow that is.
 - From tick to tick, a jam's id goes with the most shared vehicles. Ties go to the older jam, and then to the part further ahead. A split or a merge can make its front, and so its drift, jump.
 - A split or a merge names the other jam that shares the most vehicles, with the same ties.
-- A jam's length counts a vehicle's side-by-side cells as one. Its drift in a tick is measured from the foremost vehicle that it keeps.
+- A jam's length counts a vehicle's side-by-side cells as one. Its drift in a tick is measured from the vehicles that it keeps. Where they give several answers, as around a loop, it's the shortest, and backward in a tie.
 - A jam has cleared when none of its vehicles is in a jam. One that goes all the way around a loop has an arbitrary front.

@@ -111,15 +111,20 @@ fn JamTracker.overlaps(self, clusters: [Cluster]) -> List<Overlap> {
 
       // Measuring both fronts from a vehicle works across junctions and around rings.
       drift = seat.depth - member.speed - member.depth
-      found.get_or_insert((seat.jam, at), Overlap {
-        jam: seat.jam,
-        cluster: at,
-        drift,
-      }).vehicles += 1
+      edit overlap =
+        found.get_or_insert((seat.jam, at), Overlap { jam: seat.jam, cluster: at, drift })
+      overlap.vehicles += 1
+      overlap.drift = shorter_way(overlap.drift, drift)
     }
   }
 
   found.values().sorted_by(overlap => (-overlap.vehicles, overlap.jam, overlap.drift))
+}
+
+// When a jam on a loop closes up and breaks open elsewhere, the vehicles on either side of the
+// break measure drifts that are a lap apart. Always counting it as backward would pile up laps.
+fn shorter_way(a: Int, b: Int) -> Int {
+  if (a.abs(), -a) <= (b.abs(), -b) { a } else { b }
 }
 
 fn JamTracker.remember(edit self, take current: Map<Size, Jam>, clusters: [Cluster]) {

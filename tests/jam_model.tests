@@ -69,19 +69,16 @@ fn Group.shared(self, other: Group) -> List<Int> {
   @members.keys().filter(id => other.members.has(id))
 }
 
-// Returns how far this group's front is behind an earlier jam's, as measured from the foremost
-// vehicle that they share. A loop or a tie gives more than one answer.
+// Returns how far this group's front is behind an earlier jam's, by the shortest way that any
+// vehicle that they share measures. A loop that isn't a jam gives an answer for each of its heads.
 fn Group.drifts(self, earlier: Group) -> List<Int> {
-  var drifts = List<Int>()
-  for head in @heads {
-    depths = Map.of(@shared(earlier), id => (id, @members[id].chain[head]))
-    for id, depth in depths {
-      if depth != depths.values().min() { continue }
-      drifts.push(earlier.depth(id) - @members[id].car.speed - depth)
-    }
-  }
+  @heads.filter_map(head => {
+    ways = @shared(earlier).map(id => {
+      earlier.depth(id) - @members[id].car.speed - @members[id].chain[head]
+    })
 
-  drifts
+    ways.filter(way => ways.all(other => way.abs() <= other.abs())).max()
+  })
 }
 
 // Checks that the jam is exactly one of the groups, and notes it there.
