@@ -38,3 +38,12 @@ test "a queue of fifty thousand is one jam" {
   run(edit sim, 1)
   expect sim.jams().map(jam => jam.vehicles.size) == [49_999]
 }
+
+// This checks a cost: it runs out of time if each vehicle scans the empty lane beside it.
+test "a road with no speed limit is as quick to run as any other" {
+  var network = Network()
+  road = network.add_road(400_000, Size.largest(), lanes: 2)
+  var sim = Simulation(network)
+  for cell in 300_000..400_000 by 20 { sim.place(Vehicle { route: [road], top_speed: 5 }, cell) }
+  expect run(edit sim, 20).size == 4
+}
