@@ -39,11 +39,27 @@ test "a queue of fifty thousand is one jam" {
   expect sim.jams().map(jam => jam.vehicles.size) == [49_999]
 }
 
-// This checks a cost: it runs out of time if each vehicle scans the empty lane beside it.
+// These two check costs. They run out of steps if each vehicle scans the empty road around it.
 test "a road with no speed limit is as quick to run as any other" {
   var network = Network()
   road = network.add_road(400_000, Size.largest(), lanes: 2)
   var sim = Simulation(network)
   for cell in 300_000..400_000 by 20 { sim.place(Vehicle { route: [road], top_speed: 5 }, cell) }
   expect run(edit sim, 20).size == 4
+}
+
+test "empty road costs a vehicle nothing, whatever its limits and whichever lane it wants" {
+  most = Size.largest()
+  (limit, top_speed) = each((most, most), (5, most))
+  var network = Network()
+  road = network.add_road(600_000, limit, lanes: 3)
+  exit = network.add_road(1, limit)
+  network.join([road.lane(each(0, 1, 2))], exit.lane(0))
+
+  var sim = Simulation(network, JamRule { crawl_speed: most, max_gap: most })
+  for cell in 290_000..310_000 by 2 {
+    sim.place(Vehicle { route: [road, exit], lane: 1, top_speed }, cell)
+  }
+
+  expect run(edit sim, 4).is_empty()
 }
