@@ -4,9 +4,21 @@
 import ./driving { Driver, Scene, brake, speed_up }
 import ./fleet { Fleet }
 import ./network { Place }
+import ./occupancy { VehicleId }
+
+// How fast everyone is going. Nobody more than `highest` cells behind a cell could reach it.
+internal type Speeds { fleet: read Fleet, highest: Size }
+
+internal fn Speeds.new(fleet: Fleet) -> Speeds {
+  var highest: Size = 0
+  for _, traveler in fleet.travelers { highest = max(highest, traveler.speed) }
+  Speeds { fleet, highest }
+}
+
+fn Speeds.of(self, id: VehicleId) -> Size { @fleet.travelers[id].speed }
 
 // Returns the cell beside the vehicle's front that it should step onto, if any.
-internal fn choose_change(scene: Scene, fleet: Fleet, driver: Driver, overtakes: Bool) -> Place? {
+internal fn choose_change(scene: Scene, speeds: Speeds, driver: Driver, overtakes: Bool) -> Place? {
   claim if result is some(side) {
     scene.occupancy.is_free(side)
       and side.cell == driver.front.cell
@@ -17,17 +29,17 @@ internal fn choose_change(scene: Scene, fleet: Fleet, driver: Driver, overtakes:
   lane = driver.front.lane
   needed = scene.network.needed_lane(lane, driver.route)
   if needed != lane.index {
-    return safe_side(scene, fleet, driver.front, if needed > lane.index { 1 } else { -1 })
+    return safe_side(scene, speeds, driver.front, if needed > lane.index { 1 } else { -1 })
   }
 
-  if overtakes { faster_side(scene, fleet, driver) } else { none }
+  if overtakes { faster_side(scene, speeds, driver) } else { none }
 }
 
 // Returns the side where the vehicle could go fastest, if that beats its own lane.
-fn faster_side(scene: Scene, fleet: Fleet, driver: Driver) -> Place? {
+fn faster_side(scene: Scene, speeds: Speeds, driver: Driver) -> Place? {
   var best: Place? = none
   for direction in [1, -1] {
-    side = safe_side(scene, fleet, driver.front, direction) else continue
+    side = safe_side(scene, speeds, driver.front, direction) else continue
     if scene.network.needed_lane(side.lane, driver.route) != side.lane.index { continue }
     if speed_from(scene, driver, side) > speed_from(scene, driver, best else driver.front) {
       best = side
@@ -41,20 +53,21 @@ fn speed_from(scene: Scene, driver: Driver, front: Place) -> Size {
   brake(scene, front, driver.route, speed_up(driver)).speed
 }
 
-fn safe_side(scene: Scene, fleet: Fleet, front: Place, direction: Int) -> Place? {
+fn safe_side(scene: Scene, speeds: Speeds, front: Place, direction: Int) -> Place? {
   road = front.lane.road
   index = front.lane.index + direction
   if not 0 <= index < scene.network.lane_count(road) { return none }
   side = road.lane(index).at(front.cell)
-  if scene.occupancy.is_free(side) and not cuts_off(scene, fleet, side) { side } else { none }
+  if scene.occupancy.is_free(side) and not cuts_off(scene, speeds, side) { side } else { none }
 }
 
 // Says whether the vehicle behind this cell, on the same road, would reach it at its present speed.
-fn cuts_off(scene: Scene, fleet: Fleet, side: Place) -> Bool {
-  for gap in 0..min(side.cell, scene.network.speed_limit(side.lane.road)) {
+fn cuts_off(scene: Scene, speeds: Speeds, side: Place) -> Bool {
+  reach = min(speeds.highest, scene.network.speed_limit(side.lane.road))
+  for gap in 0..min(side.cell, reach) {
     behind = side.lane.at(side.cell - gap - 1)
     follower = scene.occupancy.holder(behind) else continue
-    return scene.occupancy.front(follower) == behind and fleet.travelers[follower].speed > gap
+    return scene.occupancy.front(follower) == behind and speeds.of(follower) > gap
   }
 
   false

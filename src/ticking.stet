@@ -55,6 +55,7 @@ fn Simulation.change_lanes(edit self) {
   spec earlier = (old self).snapshot()
   claim only_lanes_changed(earlier, @snapshot())
 
+  speeds = Speeds(@fleet)
   for turn, id in @fleet.travelers.keys() {
     invariant every done in 0..turn { took_turn(earlier, @snapshot(), done) }
     invariant every next in turn..earlier.travelers.size {
@@ -62,7 +63,7 @@ fn Simulation.change_lanes(edit self) {
     }
 
     vehicle = @fleet.travelers[id].vehicle
-    if choose_change(@scene(), @fleet, @driver(id), vehicle.overtakes) is some(side) {
+    if choose_change(@scene(), speeds, @driver(id), vehicle.overtakes) is some(side) {
       @occupancy.advance(id, vehicle.length, side)
     }
   }
