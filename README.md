@@ -80,10 +80,10 @@ These are proved for every network and any random numbers, of calls that return.
 
 | Proved | Where the proof stops |
 |-|-|
-| **No cell is shared.** Every traveling vehicle has a position with at least one cell, and no two positions overlap. Each cell is free at the moment that a vehicle drives onto it. | |
+| **No cell is shared.** Every traveling vehicle has a position with at least one cell, and no two positions overlap. A placed vehicle covers its whole length, or as much as fits on the lane. Each cell is free at the moment that a vehicle drives onto it. | |
 | **Nobody passes through anyone.** In a tick, a front takes at most one step sideways, and never swaps places with a neighbor. It then goes forward one cell at a time, over cells that were free after the lane changes, and that nobody else drives over or enters on. The rest of the vehicle follows its track. Only a tick moves anyone. | When a vehicle changes lanes, and that it doesn't cut anyone off, is only tested. |
 | **Priority decides a merge.** Of those that plan to cross the same merge, any whose lane comes later in `join`'s list than another's stops on the last cell before it. Everyone else moves just as they planned. | That a plan is as fast as the rules allow, less any dawdling, is only tested. Vehicles that never moved would pass the proofs. |
-| **Nobody runs a red signal or speeds.** A front leaves a lane's end only on green, as last set by `set_signal`. A speed rises by at most one, and is within the vehicle's top speed and the limit of each road that its front touches. | |
+| **Nobody runs a red signal or speeds.** A front leaves a lane's end only on green, as last set by `set_signal` and as `is_green` shows. A speed rises by at most one, and is within the vehicle's top speed and the limit of each road that its front touches. | |
 | **Nobody leaves their route.** A vehicle starts in the lane that it asks for, takes its route's roads in order, and finishes only by driving off the end of the last. | That a queue hands on each `Vehicle` as it was given, and in order, is only tested. So is the choice of lane at a fork. |
 | **Nobody is lost or counted twice.** The count that arrived equals the counts waiting, traveling and finished. Each accepted vehicle adds one to the arrivals and gets a new id. A tick adds none, and its trips name just those that left the road, and are as many as it adds to the finished. | The trips' times are only tested. |
 | **A refused call changes nothing,** so it uses up no id. That covers `join`, `arrive`, `place`, `set_signal` and `tick`. | Which calls are refused, and for which reason, is only tested. |

@@ -118,6 +118,14 @@ pub fn Simulation.place(edit self, take vehicle: Vehicle, cell: Size) -> ignorab
       and front.cell == cell
   }
 
+  // It covers as much of its length as fits, in a row behind its front.
+  claim if succeeds {
+    cells = @snapshot().cells(result)
+    cells.size == min((old vehicle).length, cell + 1) and every at, place in cells {
+      starts_in(old vehicle, place.lane) and place.cell + cells.size == cell + at + 1
+    }
+  }
+
   lane = @first_lane(vehicle)
   @network.check_place(lane.at(cell))
   back = max(cell + 1 - vehicle.length, 0)
@@ -157,6 +165,10 @@ pub fn Simulation.set_signal(edit self, lane: Lane, signal: Signal) fails Layout
 
 // Says whether vehicles may leave this lane in the next tick.
 pub fn Simulation.is_green(self, lane: Lane) -> Bool fails LayoutError {
+  claim if succeeds {
+    result == (not @signals.has(lane) or @signals[lane].is_green(@now))
+  }
+
   @network.check_lane(lane)
   @scene().is_green(lane)
 }
