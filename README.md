@@ -47,7 +47,7 @@ demo/main.stet draws stop-and-go waves on a ring road. To see it, run `stet buil
 | Call | What it does |
 |-|-|
 | `network.add_road(cells, speed_limit, lanes)` | Adds a one-way road. `road.lane(0)` is its first lane, and `road.lane(0).at(0)` that lane's first cell. Speeds are in cells per tick. |
-| `network.join(feeders, into)` | Joins the ends of lanes to the start of one, highest priority first. A lane that feeds several is a fork, and one that feeds itself is a ring. For a crossroads, merge into a one-cell road and fork out of it. |
+| `network.join(feeders, into)` | Joins the ends of lanes to the start of one, highest priority first. A lane that feeds several is a fork, and one that feeds itself is a ring. For a crossroads, merge into a one-cell road and fork out of it. Nobody keeps that cell clear, so heavy traffic can lock a two-way street for good. |
 | `Simulation(network, jam_rule)` | Starts at `now` = 0, with empty roads. The `JamRule` is optional. |
 | `sim.set_signal(lane, signal)` | Sets the signal at a lane's end to `:green`, `:red` or `:timed(cycle)`, at any time. |
 | `sim.arrive(vehicle)` | Queues a vehicle at the start of its route, and returns its id. A `Vehicle` has a `route` of roads, and optionally a starting `lane` (0), `length` (1), `top_speed` (no limit), `dawdle` chance (0.25) and `overtakes` (true). |
@@ -70,7 +70,7 @@ First, a vehicle may step one lane sideways, if its route needs that or it could
 3. **Dawdle,** slowing by one if their random number is below their `dawdle`.
 4. **Advance** together. Of those that would cross the same merge, the one with priority goes, and the others stop on the last cell before it.
 
-Waiting vehicles then enter where there's room. By default, a jam forms when 3 vehicles in a row are held to a speed of 1 or less, with gaps of at most 3 cells, and lasts while it holds 2. NOTES.md has the finer rules.
+Waiting vehicles then enter where there's room. By default, a jam forms when 3 vehicles in a row are at a speed of 1 or less, and slower than they're allowed to go, with gaps of at most 3 cells. It lasts while it holds 2. Its drift follows its front, which jumps as jams split and merge, so in dense traffic that isn't a wave's speed. NOTES.md has the finer rules.
 
 A tick's time grows with the number of vehicles. bench/main.stet measured about 3 ms for 10,000, and 0.7 s and 530 MB for a million.
 
