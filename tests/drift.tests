@@ -1,0 +1,68 @@
+// A jam's drift leaves out the jumps of its front.
+
+import random
+import traffic { Network, RoadId, Simulation, Vehicle }
+import ./helpers { run }
+
+const road = RoadId(0)
+
+fn straight_road(cells: Int) -> Simulation {
+  var network = Network()
+  _ = network.add_road(cells, 5)
+  Simulation(network)
+}
+
+fn ring_road(cells: Int) -> Simulation {
+  var network = Network()
+  _ = network.add_road(cells, 5)
+  network.join([road.lane(0)], road.lane(0))
+  Simulation(network)
+}
+
+fn park(edit sim: Simulation, cells: [Int]) {
+  for cell in cells { sim.place(Vehicle { route: [road], dawdle: 1.0 }, cell) }
+}
+
+test "a jam doesn't drift by taking in the one ahead" {
+  var sim = straight_road(100)
+  park(edit sim, [10, 11, 12, 13, 20, 21, 22])
+  run(edit sim, 1)
+  park(edit sim, [16])
+  events = sim.tick(_ => 0.999).jam_events
+  [jam] = sim.jams() else panic("expected one jam")
+  expect (jam.origin.cell, jam.front.cell, jam.drift) == (13, 22, 0)
+  expect events.map(event => event.change) == [:merged_into(jam.id)]
+}
+
+test "a tick counts if the merge is at the jam's back" {
+  var sim = straight_road(100)
+  for cell in 30..=39 { sim.place(Vehicle { route: [road], dawdle: 0.0 }, cell) }
+  park(edit sim, [21, 22, 23])
+  run(edit sim, 1)
+  park(edit sim, [26])
+  run(edit sim, 1)
+  [jam] = sim.jams() else panic("expected one jam")
+  expect (jam.origin.cell, jam.front.cell, jam.back.cell, jam.drift) == (40, 39, 21, 1)
+}
+
+test "a jam all the way around a ring doesn't drift with its vehicles" {
+  var sim = ring_road(10)
+  for cell in 0..10 by 2 {
+    sim.place(Vehicle { route: List.filled(5, road), dawdle: 0.0 }, cell)
+  }
+
+  run(edit sim, 20)
+  expect sim.jams().map(jam => jam.drift) == [0]
+}
+
+test "no wave among 800 cars on 1,000 cells reads as faster than the speed limit" {
+  var sim = ring_road(1000), rng = random.new(1)
+  for at in 0..800 {
+    sim.place(Vehicle { route: List.filled(3, road) }, at * 1000 / 800)
+  }
+
+  for _ in 0..1000 {
+    sim.tick(_ => rng.float())
+    for jam in sim.jams() { expect jam.drift.abs() <= 5 * (sim.now - jam.formed_at) }
+  }
+}
