@@ -66,3 +66,35 @@ test "no wave among 800 cars on 1,000 cells reads as faster than the speed limit
     for jam in sim.jams() { expect jam.drift.abs() <= 5 * (sim.now - jam.formed_at) }
   }
 }
+
+test "standing jams don't drift, in whatever order they're joined up" (seed: u64) {
+  var sim = straight_road(100), rng = random.new(seed)
+  var links = List<Int>(), back = 0
+  for _ in 0..rng.between(2, 6) {
+    if back > 0 { links.push(back - rng.between(2, 4)) }
+    queue = List.filled_by(rng.between(3, 9), at => back + at)
+    park(edit sim, queue)
+    back += queue.size + 5
+  }
+
+  run(edit sim, 1)
+  rng.shuffle(edit links)
+  for cells in links.chunks(rng.between(1, 3)) {
+    park(edit sim, cells)
+    run(edit sim, 1)
+    for jam in sim.jams() { expect jam.drift == 0 }
+  }
+
+  expect sim.jams().size == 1
+}
+
+test "evenly spaced traffic that crawls around a ring has no wave to drift" {
+  (vehicles, length) = (each(3..9), each(1..4))
+  var sim = ring_road(vehicles * (length + 1))
+  for at in 1..=vehicles {
+    sim.place(Vehicle { route: List.filled(9, road), length }, at * (length + 1) - 1)
+  }
+
+  run(edit sim, 20)
+  expect sim.jams().map(jam => jam.drift) == [0]
+}

@@ -11,7 +11,7 @@ data Ahead { id: Int, distance: Int }
 data Crawler { car: Car, chain: Map<Int, Int> }
 
 // Crawlers whose chains meet, and the package's jam for them. Only a loop has several heads.
-data Group { members: Map<Int, Crawler> = Map(), heads: List<Int>, jam: Jam? = none }
+data Group { members: Map<Int, Crawler> = Map(), heads: List<Int>, is_loop: Bool, jam: Jam? = none }
 
 fn is_crawling(model: Model, car: Car, rule: JamRule) -> Bool {
   car.speed <= rule.crawl_speed
@@ -53,7 +53,8 @@ fn find_groups(model: Model, rule: JamRule) -> List<Group> {
 
     first_head = leaders[last]?.id else last
     heads = chain.keys().filter(id => chain[id] >= chain[first_head]).sorted()
-    groups.get_or_insert(heads, Group { heads }).members[car.id] = Crawler { car, chain }
+    is_loop = leaders[last] is not none
+    groups.get_or_insert(heads, Group { heads, is_loop }).members[car.id] = Crawler { car, chain }
   }
 
   groups.values()
@@ -126,9 +127,28 @@ fn check_ids(earlier: [Group], groups: [Group]) {
   }
 }
 
-fn check_continued(source: Group, group: Group) {
+// Says whether a vehicle that the jam lists ahead of all the kept ones is in one of the other jams.
+fn is_led_from(jam: Jam, kept: [Int], others: [Group]) -> Bool {
+  for id in jam.vehicles {
+    if kept.has(Int(id)) { break }
+    if others.any(other => other.members.has(Int(id))) { return true }
+  }
+
+  false
+}
+
+// `earlier` and `current` are all the jams before and after the tick.
+fn check_continued(source: Group, group: Group, earlier: [Group], current: [Group]) {
   (some(was), some(jam)) = (source.jam, group.jam) else panic("both are jams")
-  expect group.drifts(source).has(jam.drift - was.drift)
+  kept = group.shared(source)
+  answers = kept.map(id => source.depth(id) - group.members[id].car.speed - group.depth(id))
+  is_skipped = is_led_from(jam, kept, earlier)
+    or is_led_from(was, kept, current)
+    or source.is_loop
+    or group.is_loop
+    or answers.min() != answers.max()
+  expect not kept.is_empty()
+  expect jam.drift - was.drift == if is_skipped { 0 } else { answers[0] }
   expect jam.origin == was.origin and jam.formed_at == was.formed_at
   expect jam.peak == max(was.peak, jam.vehicles.size)
 }
@@ -170,7 +190,7 @@ fn Watcher.check(edit self, model: Model, jams: [Jam], events: [JamEvent]) {
   var reported = 0
   for group in current {
     if with_id(@earlier, group.id()) is some(source) {
-      check_continued(source, group)
+      check_continued(source, group, @earlier, current)
       continue
     }
 
