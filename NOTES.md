@@ -3,11 +3,10 @@
 ## Open questions
 SPEC.md doesn't settle these. Each gives what the package does today, and then the alternative.
 1. **Should a vehicle wait outside a crossroads until its way out is free?** It drives in and blocks it. A two-way street of 10 cells between two crossroads, with 0.3 arrivals a tick each way, locked for good within 200 ticks, and shows only as a jam that never clears. A road could be marked as one to keep clear.
-2. **Should drift leave out the jumps of a jam's front?** It counts them, so in dense traffic it isn't a wave's speed. On a ring that's 90% full it's off by hundreds of cells either way, and a jam that goes all the way around drifts forward with its vehicles. Leaving jumps out would mean that `origin` and `drift` no longer give `front`.
-3. **Should a long vehicle drive off its last road cell by cell?** It vanishes when its front leaves, so a train of 50 cells frees them all in one tick, and an exit passes more long vehicles than it should. It could hold its cells until its back has left.
-4. **Should lanes that cross at a junction conflict?** If lane 0 feeds lane 1 and lane 1 feeds lane 0, two vehicles side by side swap lanes in one tick, as on a flyover. One could have to yield.
-5. **Should a lane change look back through a junction?** It doesn't, so a vehicle at speed 5 can be brought to a dead stop by one that pulls out just past a junction, or a ring's seam. It could be as careful there as along a road.
-6. **Should vehicles that are just pulling away count as a jam?** Only speed and gaps count, so three that are placed 4 cells apart on an empty road form a jam for one tick. A jam could need one of them to be held up.
+2. **Should a long vehicle drive off its last road cell by cell?** It vanishes when its front leaves, so a train of 50 cells frees them all in one tick, and an exit passes more long vehicles than it should. It could hold its cells until its back has left.
+3. **Should lanes that cross at a junction conflict?** If lane 0 feeds lane 1 and lane 1 feeds lane 0, two vehicles side by side swap lanes in one tick, as on a flyover. One could have to yield.
+4. **Should a lane change look back through a junction?** It doesn't, so a vehicle at speed 5 can be brought to a dead stop by one that pulls out just past a junction, or a ring's seam. It could be as careful there as along a road.
+5. **Should vehicles that are just pulling away count as a jam?** Only speed and gaps count, so three that are placed 4 cells apart on an empty road form a jam for one tick. A jam could need one of them to be held up.
 
 ## Rules that must always hold
 1. No two vehicles ever share a cell.
@@ -43,7 +42,12 @@ Lane changes
 Jams
 - A jam follows lanes back through junctions, and may branch at a merge. Queues side by side are separate jams, unless a merge or a vehicle in both lanes links them. Waiting vehicles aren't in jams.
 - A vehicle at its top speed or the speed limit isn't in a jam, however slow that is.
-- From tick to tick, a jam's id goes with the most shared vehicles. Ties go to the older jam, and then to the part further ahead. A split or a merge can make its front, and so its drift, jump. So can vehicles that pass from one jam to another, which has no event if both go on.
+- From tick to tick, a jam's id goes with the most shared vehicles. Ties go to the older jam, and then to the part further ahead, by the shortest way that the shared vehicles measure, or the backward of two as short. A split or a merge can make its front jump. So can vehicles that pass from one jam to another, which has no event if both go on.
 - A split or a merge names the other jam that shares the most vehicles, with the same ties.
-- A jam's length counts a vehicle's side-by-side cells as one. Its drift in a tick is measured from the vehicles that it keeps. Where they give several answers, as around a loop, it's the shortest, and backward in a tie.
+- A jam's length counts a vehicle's side-by-side cells as one.
+- A jam's drift in a tick is measured from its kept vehicles, which are those in it both before and after. The tick adds nothing if any of these holds:
+  - A vehicle that's listed ahead of all the kept ones after the tick was in another jam before it.
+  - A vehicle that was listed ahead of all the kept ones before the tick is in another jam after it.
+  - The jam goes all the way around a loop, before or after the tick, so that each of its vehicles is close behind one of them.
+  - The kept vehicles give different answers.
 - A jam has cleared when none of its vehicles is in a jam. One that goes all the way around a loop has an arbitrary front.

@@ -70,7 +70,9 @@ First, a vehicle may step one lane sideways, if its route needs that or it could
 3. **Dawdle,** slowing by one if their random number is below their `dawdle`.
 4. **Advance** together. Of those that would cross the same merge, the one with priority goes, and the others stop on the last cell before it.
 
-Waiting vehicles then enter where there's room. By default, a jam forms when 3 vehicles in a row are at a speed of 1 or less, and slower than they're allowed to go, with gaps of at most 3 cells. It lasts while it holds 2. Its drift follows its front, which jumps as jams split and merge, so in dense traffic that isn't a wave's speed. NOTES.md has the finer rules.
+Waiting vehicles then enter where there's room. By default, a jam forms when 3 vehicles in a row are at a speed of 1 or less, and slower than they're allowed to go, with gaps of at most 3 cells. It lasts while it holds 2.
+
+A jam's `drift` is how far its front has moved backward, so drift divided by age is its wave's speed. A tick adds nothing to it if vehicles at the front came from another jam or went to one, if the jam goes all the way around a loop, or if its vehicles disagree on how far the front moved. So `origin` and `drift` don't give `front`, and the skipped ticks can make a wave's speed read low. The front still leaps when several vehicles join it or pull away at once, and that counts, so read speeds from jams that have lasted some tens of ticks. NOTES.md has the finer rules.
 
 A tick's time grows with the number of vehicles. bench/main.stet measured about 3 ms for 10,000, and 0.7 s and 530 MB for a million.
 

@@ -19,8 +19,14 @@ pub data JamRule {
 // `depth` is how many cells its front is behind the cluster's front.
 internal data Member { id: VehicleId, speed: Size, depth: Int }
 
-// The members are in order of depth.
-internal data Cluster { members: List<Member>, front: Place, back: Place, length: Int }
+// The members are in order of depth. `is_loop` says that they go all the way around one.
+internal data Cluster {
+  members: List<Member>,
+  front: Place,
+  back: Place,
+  length: Int,
+  is_loop: Bool,
+}
 
 // A vehicle up ahead, and the distance from front to front.
 data Ahead { id: VehicleId, distance: Int }
@@ -46,7 +52,10 @@ internal fn find_clusters(
   }
 
   groups.retain((_, members) => members.size >= min(rule.min_vehicles, 2))
-  groups.map((_, members) => measure(occupancy, members.sorted_by(member => member.depth)))
+  groups.map((head, members) => {
+    is_loop = leaders[head] is some(next) and leaders.has(next.id)
+    measure(occupancy, members.sorted_by(member => member.depth), is_loop)
+  })
 }
 
 fn is_crawling(traveler: Traveler, speed_limit: Size, rule: JamRule) -> Bool {
@@ -120,7 +129,7 @@ fn find_heads(leaders: Map<VehicleId, Ahead?>) -> Map<VehicleId, Ahead> {
   heads
 }
 
-fn measure(occupancy: Occupancy, take members: List<Member>) -> Cluster {
+fn measure(occupancy: Occupancy, take members: List<Member>, is_loop: Bool) -> Cluster {
   reaches = members.map(member => member.depth + span(occupancy.body(member.id)))
   last = reaches.find_max_by(reach => reach) else panic("a cluster has members")
   Cluster {
@@ -128,5 +137,6 @@ fn measure(occupancy: Occupancy, take members: List<Member>) -> Cluster {
     back: occupancy.body(members[last].id)[0],
     length: reaches[last],
     members,
+    is_loop,
   }
 }

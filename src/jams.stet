@@ -18,7 +18,9 @@ pub data Jam {
   back: Place,
   // The cells from its front to its back, including both.
   length: Int,
-  // How many cells its front has moved backward since it formed. It's negative for forward.
+  // How many cells its front has moved backward since it formed. It's negative for forward. It
+  // leaves out the ticks in which the front jumped between jams or couldn't be measured, as around
+  // a loop. So `origin` and `drift` don't give `front`.
   drift: Int,
   // From front to back.
   vehicles: List<VehicleId>,
@@ -33,11 +35,12 @@ pub type JamChange = formed | split_from(JamId) | merged_into(JamId) | cleared
 pub data JamEvent { change: JamChange, jam: Jam }
 
 // Where a vehicle was in the last tick. `jam` is a position in the tracker's list.
-data Seat { jam: Size, depth: Int }
+data Seat { jam: Size, depth: Int, is_in_loop: Bool }
 
 // What a jam from the last tick has in common with a cluster. `drift` is how far the cluster's
-// front is behind the jam's.
-data Overlap { jam: Size, cluster: Size, drift: Int, vehicles: Int = 0 }
+// front is behind the jam's. It's ambiguous if the vehicles give different answers, or if either
+// goes all the way around a loop, and then it only breaks ties.
+data Overlap { jam: Size, cluster: Size, drift: Int, is_ambiguous: Bool, vehicles: Int = 0 }
 
 internal type JamTracker {
   // Oldest first.
@@ -70,7 +73,7 @@ internal fn JamTracker.update(
   var current = Map<Size, Jam>(), events = List<JamEvent>()
   for at, jam in @jams {
     pair = pairs.get(at) else continue
-    current[pair.cluster] = continued(jam, clusters[pair.cluster], pair.drift)
+    current[pair.cluster] = continued(jam, clusters[pair.cluster])
   }
 
   for at, cluster in clusters {
@@ -98,8 +101,23 @@ internal fn JamTracker.update(
     events.push(JamEvent { change, jam })
   }
 
-  @remember(current, clusters)
+  // A front that passed from one jam to another has jumped, which isn't drift.
+  seats = find_seats(current.keys(), clusters)
+  for _, pair in pairs {
+    is_own_front = first_jam(current[pair.cluster].vehicles, @seats) == pair.jam
+      and first_jam(@jams[pair.jam].vehicles, seats) == current.position(pair.cluster)
+    if is_own_front and not pair.is_ambiguous { current[pair.cluster].drift += pair.drift }
+  }
+
+  @jams.clear()
+  for (_, jam) in current.into_list() { @jams.push(jam) }
+  @seats = seats
   events
+}
+
+// Returns the jam of the first of these vehicles that's in one.
+fn first_jam(vehicles: [VehicleId], seats: Map<VehicleId, Seat>) -> Size? {
+  seats[try vehicles.first_where(id => seats.has(id))].jam
 }
 
 // Returns the largest overlap first. Ties go to the older jam, and then the cluster further ahead.
@@ -111,10 +129,19 @@ fn JamTracker.overlaps(self, clusters: [Cluster]) -> List<Overlap> {
 
       // Measuring both fronts from a vehicle works across junctions and around rings.
       drift = seat.depth - member.speed - member.depth
-      edit overlap =
-        found.get_or_insert((seat.jam, at), Overlap { jam: seat.jam, cluster: at, drift })
+      is_ambiguous = seat.is_in_loop or cluster.is_loop
+      edit overlap = found.get_or_insert((seat.jam, at), Overlap {
+        jam: seat.jam,
+        cluster: at,
+        drift,
+        is_ambiguous,
+      })
+
       overlap.vehicles += 1
-      overlap.drift = shorter_way(overlap.drift, drift)
+      if drift != overlap.drift {
+        overlap.is_ambiguous = true
+        overlap.drift = shorter_way(overlap.drift, drift)
+      }
     }
   }
 
@@ -122,21 +149,22 @@ fn JamTracker.overlaps(self, clusters: [Cluster]) -> List<Overlap> {
 }
 
 // When a jam on a loop closes up and breaks open elsewhere, the vehicles on either side of the
-// break measure drifts that are a lap apart. Always counting it as backward would pile up laps.
+// break measure drifts that are a lap apart. The shorter says which part is further ahead.
 fn shorter_way(a: Int, b: Int) -> Int {
   if (a.abs(), -a) <= (b.abs(), -b) { a } else { b }
 }
 
-fn JamTracker.remember(edit self, take current: Map<Size, Jam>, clusters: [Cluster]) {
-  @jams.clear()
-  @seats.clear()
-  for (at, jam) in current.into_list() {
+// `jammed` has the position of each jam's cluster, oldest first.
+fn find_seats(jammed: [Size], clusters: [Cluster]) -> Map<VehicleId, Seat> {
+  var seats = Map<VehicleId, Seat>()
+  seats.reserve(jammed.sum(at => clusters[at].members.size))
+  for jam, at in jammed {
     for member in clusters[at].members {
-      @seats[member.id] = Seat { jam: @jams.size, depth: member.depth }
+      seats[member.id] = Seat { jam, depth: member.depth, is_in_loop: clusters[at].is_loop }
     }
-
-    @jams.push(jam)
   }
+
+  seats
 }
 
 fn new_jam(id: JamId, cluster: Cluster, formed_at: Int) -> Jam {
@@ -153,11 +181,11 @@ fn new_jam(id: JamId, cluster: Cluster, formed_at: Int) -> Jam {
   }
 }
 
-fn continued(jam: Jam, cluster: Cluster, drift: Int) -> Jam {
+fn continued(jam: Jam, cluster: Cluster) -> Jam {
   Jam {
     ..new_jam(jam.id, cluster, jam.formed_at),
     origin: jam.origin,
-    drift: jam.drift + drift,
+    drift: jam.drift,
     peak: max(jam.peak, cluster.members.size),
   }
 }

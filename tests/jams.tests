@@ -1,5 +1,5 @@
 import random
-import traffic { CellTaken, JamChange, JamId, JamRule, Network, RoadId, Simulation, Vehicle }
+import traffic { CellTaken, Jam, JamChange, JamId, JamRule, Network, RoadId, Simulation, Vehicle }
 import ./worlds { random_world }
 
 fn straight_road(rule: JamRule) -> (Simulation, RoadId) {
@@ -59,7 +59,8 @@ test "when a jam splits, the larger part keeps its id" {
   for cell in 0..4 { sim.place(Vehicle { route: [road], dawdle: 1.0 }, cell) }
   for cell in [4, 7, 10] { sim.place(Vehicle { route: [road] }, cell) }
   expect changes(edit sim, 2) == [(0, :formed), (1, :split_from(JamId(0)))]
-  expect sim.jams().map(jam => (jam.vehicles.size, jam.drift)) == [(4, 8), (3, 0)]
+  expect sim.jams().map(jam => (jam.vehicles.size, jam.drift)) == [(4, 0), (3, 0)]
+  expect (sim.jams()[0].origin.cell, sim.jams()[0].front.cell) == (11, 3)
 }
 
 test "a wave outlives its vehicles, and travels backward around a ring at a cell a tick" {
@@ -88,6 +89,15 @@ test "a jam that all but fills a ring gains no laps as it closes up and breaks o
   expect jam.formed_at == 1 and jam.drift.abs() <= 1000
 }
 
+// Says whether a jam on a ring may have jumped in a tick: it traded vehicles with another, went all
+// the way around, or broke open in a new place, which lists its vehicles in a new order.
+fn may_have_jumped(was: Jam, jam: Jam, others: [Jam], lap: Int) -> Bool {
+  others.any(other => other.vehicles.any(id => was.vehicles.has(id) or jam.vehicles.has(id)))
+    or max(was.length, jam.length) + JamRule {}.max_gap >= lap
+    or was.vehicles.filter(id => jam.vehicles.has(id))
+      != jam.vehicles.filter(id => was.vehicles.has(id))
+}
+
 test "on a ring, a jam's drift and length agree with where its ends are" (seed: u64) {
   var network = Network()
   ring = network.add_road(50, 5, lanes: 2)
@@ -99,10 +109,19 @@ test "on a ring, a jam's drift and length agree with where its ends are" (seed: 
   }
 
   for _ in 0..60 {
+    earlier = copy sim.jams()
     sim.tick(_ => rng.float())
     for jam in sim.jams() {
-      expect (jam.origin.cell - jam.drift).floor_mod(50) == jam.front.cell
       expect (jam.back.cell + jam.length - 1) % 50 == jam.front.cell
+      was = earlier.first_where(other => other.id == jam.id) else {
+        expect jam.drift == 0 and jam.origin == jam.front
+        continue
+      }
+
+      if (was.front.cell - (jam.drift - was.drift)).floor_mod(50) != jam.front.cell {
+        others = (earlier + sim.jams()).filter(other => other.id != jam.id)
+        expect jam.drift == was.drift and may_have_jumped(was, jam, others, 50)
+      }
     }
   }
 }
