@@ -61,6 +61,10 @@ demo/main.stet draws stop-and-go waves on a ring road. To see it, run `stet buil
 
 A call fails, and changes nothing, if it's given an unknown lane, a route that can't be driven, a taken cell, a cell that's too late for a change of lane or a bad random number. Sizes and chances have ranged types, so a length of 0 or a chance of 2 is a panic. Check outside input with `Positive.of` and `Chance.of`.
 
+Two things to allow for in a layout:
+- A long vehicle frees all its cells as soon as its front finishes. If its tail matters, add a road after the exit.
+- Lanes that cross at a junction don't conflict. If they should, send them through one shared road.
+
 ## One tick
 
 First, a vehicle may step one lane sideways, if its route needs that or it could go faster there. Then all of them:
