@@ -2,8 +2,8 @@
 // plans from the same picture. The fourth rule, advancing, waits until the merges are settled.
 
 import ./merge_rules { bids_truly }
-import ./network { Lane, Link, Network, Place, RoadId }
-import ./occupancy { Occupancy }
+import ./network { Lane, Link, Network, Place, Positive, RoadId }
+import ./occupancy { Occupancy, VehicleId }
 import ./road_rules {
   end_of, follows, junctions_crossed, keeps_to_route, obeys_limits, reached, runs_no_red,
   skips_no_cell,
@@ -43,7 +43,14 @@ internal fn Scene.is_green(self, lane: Lane) -> Bool {
 }
 
 // `route` is what's left of it, starting with the road that `front` is on.
-internal data Driver { front: Place, route: [RoadId], speed: Size, top_speed: Size }
+internal data Driver {
+  id: VehicleId,
+  length: Positive,
+  front: Place,
+  route: [RoadId],
+  speed: Size,
+  top_speed: Size,
+}
 
 internal fn plan(scene: Scene, driver: Driver, hesitates: Bool) -> Move {
   claim result.speed <= driver.speed + 1 and result.speed <= driver.top_speed
@@ -55,7 +62,7 @@ internal fn plan(scene: Scene, driver: Driver, hesitates: Bool) -> Move {
     keeps_to_route(scene.network, driver.route, result)
   }
 
-  var move = brake(scene, driver.front, driver.route, speed_up(driver))
+  var move = brake(scene, driver, driver.front, speed_up(driver))
   if hesitates { dawdle(edit move) }
   move
 }
@@ -66,16 +73,19 @@ fn dawdle(edit move: Move) {
   if move.speed > 0 { move.slow_to(move.speed - 1) }
 }
 
-// Returns the longest move at up to this speed that the way ahead allows.
-internal fn brake(scene: Scene, front: Place, route: [RoadId], speed: Size) -> Move {
+// Returns the longest move from `front`, at up to this speed, that the way ahead allows.
+internal fn brake(scene: Scene, driver: Driver, front: Place, speed: Size) -> Move {
   claim result.speed <= speed
   claim every place in result.path { scene.occupancy.is_vacant(place) }
   claim result.start == front and skips_no_cell(scene.network, result)
   claim runs_no_red(scene, result) and obeys_limits(scene.network, result)
   claim bids_truly(scene.network, result)
-  claim if route.first() == front.lane.road { keeps_to_route(scene.network, route, result) }
+  claim if driver.route.first() == front.lane.road {
+    keeps_to_route(scene.network, driver.route, result)
+  }
 
   roads = scene.network
+  route = driver.route
   allowed = min(speed, roads.speed_limit(front.lane.road))
   var move = Move { start: front, speed: allowed, path: [], bid: none }
   var here = front, leg = 0
@@ -96,6 +106,7 @@ internal fn brake(scene: Scene, front: Place, route: [RoadId], speed: Size) -> M
       link = choose_exit(roads, here.lane, route[leg..]) else break
       limit = roads.speed_limit(link.into.road)
       if move.path.size >= limit { break }
+      if roads.keeps_clear(link.into.road) and not has_room(scene, driver, link.into, leg) { break }
       if link.is_merge {
         // With two bids each, three vehicles could each outrank the next, and no outcome would obey
         // every junction. So a second merge waits for the next tick.
@@ -113,6 +124,29 @@ internal fn brake(scene: Scene, front: Place, route: [RoadId], speed: Size) -> M
 
   move.slow_to(move.path.size)
   move
+}
+
+// Says whether the driver could get clear of a marked road, which is this leg of its route, if it
+// drove onto this lane.
+fn has_room(scene: Scene, driver: Driver, entrance: Lane, first_leg: Size) -> Bool {
+  roads = scene.network
+  var lane = entrance, leg = first_leg, needed: Size = driver.length
+  loop {
+    var cells: Size = roads.cells(lane.road)
+    if not roads.keeps_clear(lane.road) {
+      cells = min(cells, needed)
+      needed -= cells
+    }
+
+    for cell in 0..cells {
+      if scene.occupancy.holder(lane.at(cell)) is some(id) and id != driver.id { return false }
+    }
+
+    leg += 1
+    if needed == 0 or leg == driver.route.size { return true }
+    link = choose_exit(roads, lane, driver.route[leg..]) else return true
+    lane = link.into
+  }
 }
 
 // A vehicle that needs a lower lane stays off the road's last cell. Otherwise it could end up

@@ -12,8 +12,16 @@ fn chain(cells_and_limits: [(Int, Int)]) -> Chain {
 fn Chain.plan(self, speed: Size, blocked_at: Size? = none, hesitates: Bool = false) -> Move {
   lane = @route[0].lane(0)
   var cells = Occupancy(@roads)
-  if blocked_at is some(cell) { cells.advance(occupancy.VehicleId(9), 1, lane.at(cell)) }
-  driver = Driver { front: lane.at(0), route: @route, speed, top_speed: 5 }
+  if blocked_at is some(cell) { cells.advance(VehicleId(9), 1, lane.at(cell)) }
+  driver = Driver {
+    id: VehicleId(0),
+    length: 1,
+    front: lane.at(0),
+    route: @route,
+    speed,
+    top_speed: 5,
+  }
+
   signals = Map<Lane, Signal>()
   plan(Scene { network: @roads, occupancy: cells, signals, now: 0 }, driver, hesitates)
 }

@@ -50,7 +50,7 @@ fn faster_side(scene: Scene, speeds: Speeds, driver: Driver) -> Place? {
 }
 
 fn speed_from(scene: Scene, driver: Driver, front: Place) -> Size {
-  brake(scene, front, driver.route, speed_up(driver)).speed
+  brake(scene, driver, front, speed_up(driver)).speed
 }
 
 fn safe_side(scene: Scene, speeds: Speeds, front: Place, direction: Int) -> Place? {

@@ -60,7 +60,7 @@ internal data Link { into: Lane, rank: Size, is_merge: Bool }
 
 // `feeders` are in order of priority.
 type LaneEnds { feeders: List<Lane> = [], exits: List<Link> = [] }
-type Road { cells: Positive, speed_limit: Positive, lanes: List<LaneEnds> }
+type Road { cells: Positive, speed_limit: Positive, lanes: List<LaneEnds>, keep_clear: Bool }
 
 pub type Network { roads: List<Road> }
   // Each way out of a lane agrees with the junction that it leads into.
@@ -98,12 +98,14 @@ internal spec fn Network.feeders_of(self, lane: Lane) -> [Lane] { feeders_in(@ro
 
 pub fn Network.new() -> Network { Network { roads: [] } }
 
-// Adds a one-way road. Its speed limit is in cells per tick.
+// Adds a one-way road. Its speed limit is in cells per tick. With `keep_clear`, a vehicle drives
+// onto it only if it has room to get clear of it.
 pub fn Network.add_road(
   edit self,
   cells: Positive,
   speed_limit: Positive,
   lanes: Positive = 1,
+  keep_clear: Bool = false,
 ) -> RoadId {
   claim (old self).length_of(result) == 0
   claim @length_of(result) == cells and @limit_of(result) == speed_limit
@@ -115,7 +117,7 @@ pub fn Network.add_road(
 
   claim every lane: Lane { @feeders_of(lane) == (old self).feeders_of(lane) }
 
-  @roads.push(Road { cells, speed_limit, lanes: List.filled(lanes, LaneEnds {}) })
+  @roads.push(Road { cells, speed_limit, lanes: List.filled(lanes, LaneEnds {}), keep_clear })
   RoadId(@roads.size - 1)
 }
 
@@ -160,6 +162,8 @@ fn Network.ends(self, lane: Lane) -> edit LaneEnds { @roads[Int(lane.road)].lane
 internal fn Network.cells(self, road: RoadId) -> Positive { @roads[Int(road)].cells }
 
 internal fn Network.speed_limit(self, road: RoadId) -> Positive { @roads[Int(road)].speed_limit }
+
+internal fn Network.keeps_clear(self, road: RoadId) -> Bool { @roads[Int(road)].keep_clear }
 
 internal fn Network.lane_count(self, road: RoadId) -> Size { @roads[Int(road)].lanes.size }
 

@@ -43,6 +43,8 @@ fn Simulation.scene(self) -> Scene {
 fn Simulation.driver(self, id: VehicleId) -> Driver {
   traveler = @fleet.travelers[id]
   Driver {
+    id,
+    length: traveler.vehicle.length,
     front: @occupancy.front(id),
     route: traveler.route_left(),
     speed: traveler.speed,

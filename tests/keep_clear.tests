@@ -1,0 +1,174 @@
+// Roads that are marked to keep clear.
+
+import random
+import traffic { Network, Place, RoadId, Simulation, Vehicle, VehicleId }
+import ./helpers { run }
+
+const a = RoadId(0)
+const b = RoadId(1)
+const c = RoadId(2)
+const d = RoadId(3)
+const x = RoadId(4)
+
+// A and B join into the one cell of X, with A first, and X forks into C and D.
+fn crossroads(keep_clear: Bool = true) -> Simulation {
+  var network = Network()
+  for _ in [a, b, c, d] { _ = network.add_road(5, 5) }
+  _ = network.add_road(1, 5, keep_clear: keep_clear)
+  network.join([a.lane(0), b.lane(0)], x.lane(0))
+  for exit in [c, d] { network.join([x.lane(0)], exit.lane(0)) }
+  Simulation(network)
+}
+
+fn car(route: [RoadId], length: Int = 1) -> Vehicle { Vehicle { route, length, dawdle: 0.0 } }
+
+fn park(edit sim: Simulation, place: Place) {
+  sim.place(
+    Vehicle { route: [place.lane.road], lane: place.lane.index, dawdle: 1.0, overtakes: false },
+    place.cell,
+  )
+}
+
+fn cell(road: RoadId, index: Int) -> Place { road.lane(0).at(index) }
+
+fn front_after(edit sim: Simulation, id: VehicleId, ticks: Int) -> Place? {
+  run(edit sim, ticks)
+  sim.position(id)?.front
+}
+
+test "a car with no way out waits, and one of lower priority goes" {
+  var sim = crossroads()
+  park(edit sim, cell(c, 0))
+  first = sim.place(car([a, x, c]), 4)
+  second = sim.place(car([b, x, d]), 4)
+  expect front_after(edit sim, second, 1) == cell(x, 0)
+  expect sim.position(first)?.front == cell(a, 4) and sim.position(first)?.speed == 0
+  expect run(edit sim, 9).map(trip => (trip.id, trip.finished_at)) == [(second, 4)]
+}
+
+test "on an unmarked crossroads, it drives in and blocks the other" {
+  var sim = crossroads(keep_clear: false)
+  park(edit sim, cell(c, 0))
+  first = sim.place(car([a, x, c]), 4)
+  second = sim.place(car([b, x, d]), 4)
+  expect front_after(edit sim, first, 1) == cell(x, 0)
+  expect front_after(edit sim, second, 20) == cell(b, 4)
+}
+
+test "a truck waits if the room beyond is a cell short of its length" {
+  var sim = crossroads()
+  park(edit sim, cell(c, 2))
+  truck = sim.place(car([a, x, c], length: 3), 4)
+  expect front_after(edit sim, truck, 20) == cell(a, 4)
+}
+
+test "a truck with just enough room gets clear" {
+  var sim = crossroads()
+  park(edit sim, cell(c, 3))
+  truck = sim.place(car([a, x, c], length: 3), 4)
+  for front in [cell(x, 0), cell(c, 1), cell(c, 2)] {
+    expect front_after(edit sim, truck, 1) == front
+  }
+
+  expect sim.positions()[1].cells == [cell(c, 0), cell(c, 1), cell(c, 2)]
+}
+
+test "it needs no room past the end of its route" {
+  var sim = crossroads()
+  train = sim.place(car([a, x, c], length: each(9, Size.largest())), 4)
+  expect front_after(edit sim, train, 1) == cell(x, 0)
+  expect run(edit sim, 9).map(trip => trip.finished_at) == [4]
+}
+
+test "a red signal at the far end doesn't keep it out" {
+  var sim = crossroads()
+  sim.set_signal(x.lane(0), :red)
+  id = sim.place(car([a, x, c]), 4)
+  for ticks in [1, 20] { expect front_after(edit sim, id, ticks) == cell(x, 0) }
+}
+
+test "entering from a queue and placing need no room" {
+  var sim = crossroads()
+  park(edit sim, cell(c, 0))
+  id = if each(true, false) { sim.arrive(car([x, c])) } else { sim.place(car([x, c]), 0) }
+  expect front_after(edit sim, id, 1) == cell(x, 0)
+}
+
+test "another marked road has to be free too, and doesn't count toward its length" {
+  var network = Network()
+  route = List.filled_by(5, leg => network.add_road(2, 5, keep_clear: leg % 2 == 1))
+  for leg in 1..5 { network.join([route[leg - 1].lane(0)], route[leg].lane(0)) }
+  var sim = Simulation(network)
+  blocked = each(2..10)
+  park(edit sim, cell(route[blocked / 2], blocked % 2))
+  truck = sim.place(car(route, length: 3), 1)
+  expect front_after(edit sim, truck, 1)
+    == if blocked == 9 { cell(route[1], 0) } else { cell(route[0], 1) }
+}
+
+test "its own tail doesn't take up its room" {
+  var network = Network()
+  ring = network.add_road(4, 5)
+  box = network.add_road(1, 5, keep_clear: true)
+  network.join([ring.lane(0)], box.lane(0))
+  network.join([box.lane(0)], ring.lane(0))
+  var sim = Simulation(network)
+  truck = sim.place(car([ring, box, ring], length: 3), 3)
+  expect front_after(edit sim, truck, 1) == cell(box, 0)
+}
+
+test "it needs no room past a lane that doesn't lead on, nor to step sideways" {
+  var network = Network()
+  approach = network.add_road(1, 5)
+  box = network.add_road(2, 5, lanes: 2, keep_clear: true)
+  exit = network.add_road(1, 5)
+  network.join([approach.lane(0)], box.lane(0))
+  network.join([box.lane(1)], exit.lane(0))
+  var sim = Simulation(network)
+  park(edit sim, cell(exit, 0))
+  id = sim.place(car([approach, box, exit]), 0)
+  expect front_after(edit sim, id, 1) == cell(box, 0)
+  expect front_after(edit sim, id, 1) == box.lane(1).at(1)
+}
+
+// Returns how many are left by tick 4,000, on a street of 10 cells between two crossroads.
+fn stuck_on_two_way_street(seed: u64, keep_clear: Bool) -> Int {
+  var network = Network()
+  p = network.add_road(1, 5, keep_clear: keep_clear)
+  q = network.add_road(1, 5, keep_clear: keep_clear)
+  var routes = List<List<RoadId>>()
+  for (near, far) in [(p, q), (q, p)] {
+    routes.push([
+      network.add_road(20, 5),
+      near,
+      network.add_road(10, 5),
+      far,
+      network.add_road(20, 5),
+    ])
+  }
+
+  for way, route in routes {
+    oncoming = routes[1 - way][2]
+    network.join([route[0].lane(0), oncoming.lane(0)], route[1].lane(0))
+    for leg in [2, 4] { network.join([route[leg - 1].lane(0)], route[leg].lane(0)) }
+  }
+
+  var sim = Simulation(network), rng = random.new(seed)
+  for now in 0..4000 {
+    for route in routes {
+      if now < 600 and rng.chance(0.3) { sim.arrive(Vehicle { route }) }
+    }
+
+    sim.tick(_ => rng.float())
+  }
+
+  sim.counts().arrived - sim.counts().finished
+}
+
+test "a short two-way street doesn't lock if its crossroads are marked" (seed: u64) {
+  expect stuck_on_two_way_street(seed, keep_clear: true) == 0
+}
+
+test "the same street locks if they aren't" {
+  expect stuck_on_two_way_street(1, keep_clear: false) > 0
+}
