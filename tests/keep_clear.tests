@@ -1,7 +1,7 @@
 // Roads that are marked to keep clear.
 
 import random
-import traffic { Network, Place, RoadId, Simulation, Vehicle, VehicleId }
+import traffic { Cycle, Network, Place, RoadId, Simulation, Vehicle, VehicleId }
 import ./helpers { run }
 
 const a = RoadId(0)
@@ -129,6 +129,32 @@ test "it needs no room past a lane that doesn't lead on, nor to step sideways" {
   id = sim.place(car([approach, box, exit]), 0)
   expect front_after(edit sim, id, 1) == cell(box, 0)
   expect front_after(edit sim, id, 1) == box.lane(1).at(1)
+}
+
+test "no queue ever stands on a marked crossroads whose exits are long enough" (seed: u64) {
+  var network = Network(), rng = random.new(seed)
+  box = network.add_road(rng.between(1, 4), rng.between(1, 5), keep_clear: true)
+  approaches = List.filled_by(3, _ => network.add_road(rng.between(1, 9), rng.between(1, 5)))
+  exits = List.filled_by(3, _ => network.add_road(rng.between(4, 9), rng.between(1, 5)))
+  network.join(approaches.map(road => road.lane(0)), box.lane(0))
+  for exit in exits { network.join([box.lane(0)], exit.lane(0)) }
+
+  var sim = Simulation(network)
+  for exit in exits {
+    sim.set_signal(exit.lane(0), :timed(Cycle { green: 3, red: rng.below(40) }))
+  }
+
+  for _ in 0..30 {
+    sim.arrive(car([approaches[rng.below(3)], box, exits[rng.below(3)]], rng.between(1, 4)))
+  }
+
+  while sim.counts().finished < 30 {
+    run(edit sim, 1)
+    expect sim.now < 10_000
+    for position in sim.positions() {
+      expect position.speed > 0 or position.cells.all(place => place.lane.road != box)
+    }
+  }
 }
 
 // Returns how many are left by tick 4,000, on a street of 10 cells between two crossroads.

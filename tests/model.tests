@@ -97,6 +97,16 @@ pub fn Model.next_step(self, car: Car, from: Step) -> Step? {
   Step { place: lane.at(0), leg: leg + 1 }
 }
 
+// Says whether no other vehicle is on its way from here, until its length in unmarked cells.
+fn Model.has_room(self, car: Car, entrance: Step) -> Bool {
+  var way: List<Step> = [entrance]
+  while way.count(step => not @road(step.place).keep_clear) < car.vehicle.length {
+    way.push(@next_step(car, way[way.size - 1]) else break)
+  }
+
+  not @cars.any(other => other.id != car.id and way.any(step => other.cells.has(step.place)))
+}
+
 // Returns the start and every step of a move at exactly this speed, or none if that isn't allowed.
 fn Model.track(self, car: Car, start: Step, speed: Int) -> List<Step>? {
   var track: List<Step> = [start]
@@ -114,6 +124,8 @@ fn Model.track(self, car: Car, start: Step, speed: Int) -> List<Step>? {
 
   if track[1..].any(step => not @is_free(step.place)) { return none }
   if track.any(step => speed > @road(step.place).limit) or @merges(track).size > 1 { return none }
+  entrances = track[1..].filter(step => step.place.cell == 0 and @road(step.place).keep_clear)
+  if entrances.any(step => not @has_room(car, step)) { return none }
   track
 }
 

@@ -3,7 +3,7 @@
 import random
 import traffic { Cycle, JamRule, Lane, Network, RoadId, Signal, Simulation, Vehicle }
 
-pub data Road { cells: Int, limit: Int, lanes: Int }
+pub data Road { cells: Int, limit: Int, lanes: Int, keep_clear: Bool = false }
 
 // `junctions` gives the feeders of a lane, in order of priority.
 pub data World {
@@ -12,7 +12,7 @@ pub data World {
   signals: Map<Lane, Signal> = Map(),
 }
 
-// Its signals are all timed, so none starts out red for good.
+// Its signals are all timed, so none starts out red for good. Half of them may have marked roads.
 pub fn random_world(edit rng: random.Rng, has_loops: Bool) -> World {
   var world = World { roads: [] }, lanes = List<Lane>()
   for id in 0..rng.between(1, 6) {
@@ -32,6 +32,10 @@ pub fn random_world(edit rng: random.Rng, has_loops: Bool) -> World {
     rng.shuffle(edit feeders)
     world.junctions[lane] = feeders
     if rng.chance(0.25) { world.signals[lane] = timed_signal(edit rng) }
+  }
+
+  if rng.chance(0.5) {
+    for edit road in world.roads { road.keep_clear = rng.chance(0.5) }
   }
 
   world
@@ -56,7 +60,10 @@ pub fn World.change_signal(edit self, edit sim: Simulation, edit rng: random.Rng
 
 pub fn World.start(self, jam_rule: JamRule = JamRule {}) -> Simulation {
   var network = Network()
-  for road in @roads { _ = network.add_road(road.cells, road.limit, road.lanes) }
+  for road in @roads {
+    _ = network.add_road(road.cells, road.limit, road.lanes, road.keep_clear)
+  }
+
   for into, feeders in @junctions { network.join(feeders, into) }
   var sim = Simulation(network, jam_rule)
   for lane, signal in @signals { sim.set_signal(lane, signal) }
