@@ -1,6 +1,7 @@
 // The first three rules: speed up, brake and dawdle. They only read the roads, so every vehicle
 // plans from the same picture. The fourth rule, advancing, waits until the merges are settled.
 
+import ./clearance_rules { enters_only_with_room, is_way_free, next_lane }
 import ./merge_rules { bids_truly }
 import ./network { Lane, Link, Network, Place, Positive, RoadId }
 import ./occupancy { Occupancy, VehicleId }
@@ -58,6 +59,9 @@ internal fn plan(scene: Scene, driver: Driver, hesitates: Bool) -> Move {
   claim result.start == driver.front and skips_no_cell(scene.network, result)
   claim runs_no_red(scene, result) and obeys_limits(scene.network, result)
   claim bids_truly(scene.network, result)
+  claim enters_only_with_room(
+    scene.network, scene.occupancy, driver.id, driver.length, driver.route, result.path,
+  )
   claim if driver.route.first() == driver.front.lane.road {
     keeps_to_route(scene.network, driver.route, result)
   }
@@ -80,6 +84,9 @@ internal fn brake(scene: Scene, driver: Driver, front: Place, speed: Size) -> Mo
   claim result.start == front and skips_no_cell(scene.network, result)
   claim runs_no_red(scene, result) and obeys_limits(scene.network, result)
   claim bids_truly(scene.network, result)
+  claim enters_only_with_room(
+    scene.network, scene.occupancy, driver.id, driver.length, driver.route, result.path,
+  )
   claim if driver.route.first() == front.lane.road {
     keeps_to_route(scene.network, driver.route, result)
   }
@@ -92,6 +99,9 @@ internal fn brake(scene: Scene, driver: Driver, front: Place, speed: Size) -> Mo
   while move.path.size < move.speed {
     invariant move.start == front and here == end_of(move) and leg == junctions_crossed(move.path)
     invariant skips_no_cell(roads, move) and obeys_limits(roads, move) and bids_truly(roads, move)
+    invariant enters_only_with_room(
+      roads, scene.occupancy, driver.id, driver.length, route, move.path,
+    )
     invariant if route.first() == front.lane.road {
       follows(route, move.path) and route.get(leg) == here.lane.road
     }
@@ -129,9 +139,17 @@ internal fn brake(scene: Scene, driver: Driver, front: Place, speed: Size) -> Mo
 // Says whether the driver could get clear of a marked road, which is this leg of its route, if it
 // drove onto this lane.
 fn has_room(scene: Scene, driver: Driver, entrance: Lane, first_leg: Size) -> Bool {
+  spec is_free = is_way_free(
+    scene.network, scene.occupancy, driver.id, driver.route, first_leg, entrance, driver.length,
+  )
+  claim result == is_free
+
   roads = scene.network
   var lane = entrance, leg = first_leg, needed: Size = driver.length
   loop {
+    invariant is_free
+      == is_way_free(roads, scene.occupancy, driver.id, driver.route, leg, lane, needed)
+
     var cells: Size = roads.cells(lane.road)
     if not roads.keeps_clear(lane.road) {
       cells = min(cells, needed)
@@ -159,6 +177,8 @@ internal fn must_hold_back(roads: Network, place: Place, route: [RoadId]) -> Boo
 // Chooses a way from a lane onto the first of the roads ahead. A lane that leads on to the second
 // is best, since it saves a lane change.
 internal fn choose_exit(roads: Network, lane: Lane, ahead: [RoadId]) -> Link? {
+  claim result?.into == next_lane(roads, lane, ahead)
+
   exits = roads.exits(lane).filter(link => link.into.road == ahead[0])
   exits.min_by(link => {
     needs_change = ahead.size > 1 and not roads.leads_to(link.into, ahead[1])

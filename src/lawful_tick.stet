@@ -27,6 +27,8 @@ spec fn obeys_the_rules(earlier: Simulation, later: Simulation, stages: Stages) 
     and paths_are_apart(moves)
     // Nobody runs a red signal or goes too fast.
     and middle.are_lawful(moves)
+    // Nobody drives onto a marked road without room to get clear of it.
+    and middle.keep_roads_clear(moves)
     // The moves are what the drivers wanted, but for those who lost a merge.
     and middle.plan_moves(hesitations) returns _
     and priority_decides(middle.network, middle.plan_moves(hesitations), moves)
@@ -42,6 +44,22 @@ spec fn Simulation.are_lawful(self, moves: [Move]) -> Bool {
   scene = Scene { network: @network, occupancy: @occupancy, signals: @signals, now: @now }
   moves.size == @fleet.travelers.size and every at, move in moves {
     is_lawful(scene, @fleet.travelers[@fleet.travelers.key_at(at)], move)
+  }
+}
+
+spec fn Simulation.keep_roads_clear(self, moves: [Move]) -> Bool {
+  moves.size == @fleet.travelers.size and every at, move in moves {
+    id = @fleet.travelers.key_at(at)
+    Traveler { vehicle, leg, .. } = @fleet.travelers[id]
+    leg < vehicle.route.size
+      and enters_only_with_room(
+        @network,
+        @occupancy,
+        id,
+        vehicle.length,
+        vehicle.route[leg..],
+        move.path,
+      )
   }
 }
 
@@ -74,4 +92,9 @@ proof fn is_witness(earlier: Simulation, later: Simulation, stages: Stages) {
 proof fn settled_moves_are_lawful(simulation: Simulation, plans: [Move], moves: [Move]) {
   require simulation.are_lawful(plans), priority_decides(simulation.network, plans, moves)
   claim simulation.are_lawful(moves)
+}
+
+proof fn settled_moves_keep_roads_clear(simulation: Simulation, plans: [Move], moves: [Move]) {
+  require simulation.keep_roads_clear(plans), priority_decides(simulation.network, plans, moves)
+  claim simulation.keep_roads_clear(moves)
 }

@@ -84,7 +84,7 @@ spec fn feeders_in(roads: [Road], lane: Lane) -> [Lane] {
   if has_lane(roads, lane) { roads[Int(lane.road)].lanes[lane.index].feeders } else { [] }
 }
 
-// The traffic rules are stated in these three terms. The claims on `add_road` and `join` tie them
+// The traffic rules are stated in these four terms. The claims on `add_road` and `join` tie them
 // to what the user passed in.
 internal spec fn Network.length_of(self, road: RoadId) -> Int {
   if 0 <= Int(road) < @roads.size { @roads[Int(road)].cells } else { 0 }
@@ -94,7 +94,14 @@ internal spec fn Network.limit_of(self, road: RoadId) -> Int {
   if 0 <= Int(road) < @roads.size { @roads[Int(road)].speed_limit } else { 0 }
 }
 
+internal spec fn Network.is_marked(self, road: RoadId) -> Bool {
+  0 <= Int(road) < @roads.size and @roads[Int(road)].keep_clear
+}
+
 internal spec fn Network.feeders_of(self, lane: Lane) -> [Lane] { feeders_in(@roads, lane) }
+
+// Network's own claim ties each of these to `feeders_of`.
+internal spec fn Network.exits_of(self, lane: Lane) -> [Link] { exits_in(@roads, lane) }
 
 pub fn Network.new() -> Network { Network { roads: [] } }
 
@@ -113,6 +120,10 @@ pub fn Network.add_road(
     other == result
       or (@length_of(other) == (old self).length_of(other)
         and @limit_of(other) == (old self).limit_of(other))
+  }
+
+  claim every road: RoadId {
+    @is_marked(road) == if road == result { keep_clear } else { (old self).is_marked(road) }
   }
 
   claim every lane: Lane { @feeders_of(lane) == (old self).feeders_of(lane) }
@@ -137,6 +148,8 @@ pub fn Network.join(edit self, feeders: [Lane], into: Lane) fails LayoutError {
   claim every road: RoadId {
     @length_of(road) == (old self).length_of(road) and @limit_of(road) == (old self).limit_of(road)
   }
+
+  claim every road: RoadId { @is_marked(road) == (old self).is_marked(road) }
 
   @check_lane(into)
   if not @ends(into).feeders.is_empty() { fail :already_joined(into) }

@@ -40,6 +40,14 @@ internal spec fn Occupancy.is_vacant(self, place: Place) -> Bool {
   is_held_by(@grid, place, none)
 }
 
+internal spec fn Occupancy.holds_no_other(self, place: Place, id: VehicleId) -> Bool {
+  claim if result {
+    every other: VehicleId { other == id or not @cells_of(other).has(place) }
+  }
+
+  is_held_by(@grid, place, none) or is_held_by(@grid, place, id)
+}
+
 // A vehicle could drive along this path without finding any cell taken, even by itself.
 internal spec fn Occupancy.is_clear(self, path: [Place]) -> Bool {
   every at, place in path {

@@ -3,6 +3,7 @@
 part lawful_tick, ticking
 
 import ./advancing { advance }
+import ./clearance_rules { enters_only_with_room }
 import ./clusters { JamRule, find_clusters }
 import ./driving { Driver, Move, Scene, must_hold_back }
 import ./fleet { Counts, Fleet, Traveler, Trip, Vehicle, starts_in }

@@ -18,6 +18,7 @@ fn Simulation.run_tick(edit self, hesitations: [Bool]) -> Report {
   proof settling_obeys_priority(@network, plans, moves)
   proof settled_moves_can_be_driven(@network, @snapshot(), plans, moves)
   proof settled_moves_are_lawful(self, plans, moves)
+  proof settled_moves_keep_roads_clear(self, plans, moves)
   entrances = @open_entrances(moves)
 
   @now += 1
@@ -76,6 +77,7 @@ fn Simulation.plan_moves(self, hesitations: [Bool]) -> List<Move> {
   claim @snapshot().can_all_drive(@network, result)
   claim every plan in result { bids_truly(@network, plan) }
   claim @are_lawful(result)
+  claim @keep_roads_clear(result)
 
   List.filled_by(hesitations.size, at => {
     driving.plan(@scene(), @driver(@fleet.travelers.key_at(at)), hesitations[at])
