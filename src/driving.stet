@@ -139,17 +139,13 @@ internal fn brake(scene: Scene, driver: Driver, front: Place, speed: Size) -> Mo
 // Says whether the driver could get clear of a marked road, which is this leg of its route, if it
 // drove onto this lane.
 fn has_room(scene: Scene, driver: Driver, entrance: Lane, first_leg: Size) -> Bool {
-  spec is_free = is_way_free(
+  claim result == is_way_free(
     scene.network, scene.occupancy, driver.id, driver.route, first_leg, entrance, driver.length,
   )
-  claim result == is_free
 
   roads = scene.network
   var lane = entrance, leg = first_leg, needed: Size = driver.length
   loop {
-    invariant is_free
-      == is_way_free(roads, scene.occupancy, driver.id, driver.route, leg, lane, needed)
-
     var cells: Size = roads.cells(lane.road)
     if not roads.keeps_clear(lane.road) {
       cells = min(cells, needed)
