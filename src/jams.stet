@@ -101,23 +101,27 @@ internal fn JamTracker.update(
     events.push(JamEvent { change, jam })
   }
 
-  // A front that passed from one jam to another has jumped, which isn't drift.
-  seats = find_seats(current.keys(), clusters)
-  for _, pair in pairs {
-    is_own_front = first_jam(current[pair.cluster].vehicles, @seats) == pair.jam
-      and first_jam(@jams[pair.jam].vehicles, seats) == current.position(pair.cluster)
-    if is_own_front and not pair.is_ambiguous { current[pair.cluster].drift += pair.drift }
+  // A front that came from another jam has jumped, which isn't drift.
+  pairs.retain((at, pair) => {
+    not pair.is_ambiguous and @first_jam(current[pair.cluster].vehicles) == at
+  })
+
+  earlier = replace(edit @jams, [])
+  @remember(current, clusters)
+
+  // So has a front that went to another jam.
+  for at, pair in pairs {
+    if @first_jam(earlier[at].vehicles) is some(heir) and @jams[heir].id == earlier[at].id {
+      @jams[heir].drift += pair.drift
+    }
   }
 
-  @jams.clear()
-  for (_, jam) in current.into_list() { @jams.push(jam) }
-  @seats = seats
   events
 }
 
 // Returns the jam of the first of these vehicles that's in one.
-fn first_jam(vehicles: [VehicleId], seats: Map<VehicleId, Seat>) -> Size? {
-  seats[try vehicles.first_where(id => seats.has(id))].jam
+fn JamTracker.first_jam(self, vehicles: [VehicleId]) -> Size? {
+  @seats[try vehicles.first_where(id => @seats.has(id))].jam
 }
 
 // Returns the largest overlap first. Ties go to the older jam, and then the cluster further ahead.
@@ -154,17 +158,20 @@ fn shorter_way(a: Int, b: Int) -> Int {
   if (a.abs(), -a) <= (b.abs(), -b) { a } else { b }
 }
 
-// `jammed` has the position of each jam's cluster, oldest first.
-fn find_seats(jammed: [Size], clusters: [Cluster]) -> Map<VehicleId, Seat> {
-  var seats = Map<VehicleId, Seat>()
-  seats.reserve(jammed.sum(at => clusters[at].members.size))
-  for jam, at in jammed {
+fn JamTracker.remember(edit self, take current: Map<Size, Jam>, clusters: [Cluster]) {
+  @jams.clear()
+  @seats.clear()
+  for (at, jam) in current.into_list() {
     for member in clusters[at].members {
-      seats[member.id] = Seat { jam, depth: member.depth, is_in_loop: clusters[at].is_loop }
+      @seats[member.id] = Seat {
+        jam: @jams.size,
+        depth: member.depth,
+        is_in_loop: clusters[at].is_loop,
+      }
     }
-  }
 
-  seats
+    @jams.push(jam)
+  }
 }
 
 fn new_jam(id: JamId, cluster: Cluster, formed_at: Int) -> Jam {

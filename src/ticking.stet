@@ -41,8 +41,10 @@ fn Simulation.scene(self) -> Scene {
   Scene { network: @network, occupancy: @occupancy, signals: @signals, now: @now }
 }
 
-fn Simulation.driver(self, id: VehicleId) -> Driver {
-  traveler = @fleet.travelers[id]
+// `at` is a position in the order of the fleet's travelers.
+fn Simulation.driver(self, at: Size) -> Driver {
+  id = @fleet.travelers.key_at(at)
+  traveler = @fleet.travelers.value_at(at)
   Driver {
     id,
     length: traveler.vehicle.length,
@@ -65,8 +67,8 @@ fn Simulation.change_lanes(edit self) {
       is_unchanged(earlier, @snapshot(), earlier.travelers.key_at(next))
     }
 
-    vehicle = @fleet.travelers[id].vehicle
-    if choose_change(@scene(), speeds, @driver(id), vehicle.overtakes) is some(side) {
+    vehicle = @fleet.travelers.value_at(turn).vehicle
+    if choose_change(@scene(), speeds, @driver(turn), vehicle.overtakes) is some(side) {
       @occupancy.advance(id, vehicle.length, side)
     }
   }
@@ -79,9 +81,7 @@ fn Simulation.plan_moves(self, hesitations: [Bool]) -> List<Move> {
   claim @are_lawful(result)
   claim @keep_roads_clear(result)
 
-  List.filled_by(hesitations.size, at => {
-    driving.plan(@scene(), @driver(@fleet.travelers.key_at(at)), hesitations[at])
-  })
+  List.filled_by(hesitations.size, at => { driving.plan(@scene(), @driver(at), hesitations[at]) })
 }
 
 // Returns the lanes where a waiting vehicle can enter. It gives way to all that are on the road.
