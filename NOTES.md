@@ -1,5 +1,10 @@
 # Notes
 
+## Open questions
+Each gives what the package does today, and then the alternative.
+1. **Should drift also leave out a leap that involves no other jam?** It counts when several vehicles join a jam's front or pull away at once. With 800 cars on 1,000 cells, a young jam can read from 7 cells a tick forward to 9 backward, while those of 20 ticks or more read from 0 to 1.1 backward. Such a tick could be skipped too.
+2. **Is each lap of a marked ring another marked road?** It is, so crossing the seam needs the whole ring free of others, and two vehicles with laps to go lock it. A front that's already on the road could be let through.
+
 ## Rules that must always hold
 1. No two vehicles ever share a cell.
 2. No vehicle passes through another.
@@ -28,7 +33,7 @@ Junctions
 
 Roads marked `keep_clear`
 - A front drives onto one only if its way across that road, and as many cells beyond as its `length`, hold no other vehicle. Its own tail doesn't count. That's judged with braking: after the lane changes, and before anyone advances.
-- Its way is the one that it would drive along its route with no change of lane, through any further junctions. Cells of another marked road must be free too, but don't count toward its length. It needs no room past the end of its route, or of a lane that doesn't lead on. Signals, speed limits and priority play no part.
+- Its way is the one that it would drive along its route with no change of lane, through any further junctions. Cells of another marked road must be free too, but don't count toward its length. It needs no room past the end of its route, or of a lane that doesn't lead on. That lane's last cell is on the way, even for a vehicle that would wait before it for a lower lane. Signals, speed limits and priority play no part.
 - Without room, it brakes as for a red signal at the end of the lane before, and so may overtake into a lane that has room. It doesn't want the merge, so one of lower priority that has room may go.
 - Entering from a queue, placing and stepping sideways need no such room.
 

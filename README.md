@@ -46,8 +46,8 @@ demo/main.stet draws stop-and-go waves on a ring road. To see it, run `stet buil
 
 | Call | What it does |
 |-|-|
-| `network.add_road(cells, speed_limit, lanes)` | Adds a one-way road. `road.lane(0)` is its first lane, and `road.lane(0).at(0)` that lane's first cell. Speeds are in cells per tick. |
-| `network.join(feeders, into)` | Joins the ends of lanes to the start of one, highest priority first. A lane that feeds several is a fork, and one that feeds itself is a ring. For a crossroads, merge into a one-cell road and fork out of it. Nobody keeps that cell clear, so heavy traffic can lock a two-way street for good. |
+| `network.add_road(cells, speed_limit, lanes, keep_clear)` | Adds a one-way road. `road.lane(0)` is its first lane, and `road.lane(0).at(0)` that lane's first cell. Speeds are in cells per tick. `lanes` (1) and `keep_clear` (false) are optional. |
+| `network.join(feeders, into)` | Joins the ends of lanes to the start of one, highest priority first. A lane that feeds several is a fork, and one that feeds itself is a ring. |
 | `Simulation(network, jam_rule)` | Starts at `now` = 0, with empty roads. The `JamRule` is optional. |
 | `sim.set_signal(lane, signal)` | Sets the signal at a lane's end to `:green`, `:red` or `:timed(cycle)`, at any time. |
 | `sim.arrive(vehicle)` | Queues a vehicle at the start of its route, and returns its id. A `Vehicle` has a `route` of roads, and optionally a starting `lane` (0), `length` (1), `top_speed` (no limit), `dawdle` chance (0.25) and `overtakes` (true). |
@@ -65,12 +65,33 @@ Two things to allow for in a layout:
 - A long vehicle frees all its cells as soon as its front finishes. If its tail matters, add a road after the exit.
 - Lanes that cross at a junction don't conflict. If they should, send them through one shared road.
 
+## A crossroads
+
+Merge into a one-cell road, and fork out of it. Mark that road `keep_clear`, or queues will stand on it, and can lock a two-way street for good.
+
+```stet
+var network = Network()
+(from_west, to_east) = (network.add_road(20, 5), network.add_road(20, 5))
+(from_south, to_north) = (network.add_road(20, 5), network.add_road(20, 5))
+crossing = network.add_road(cells: 1, speed_limit: 5, keep_clear: true)
+network.join([from_west.lane(0), from_south.lane(0)], into: crossing.lane(0))
+for exit in [to_east, to_north] { network.join([crossing.lane(0)], into: exit.lane(0)) }
+
+var sim = Simulation(network)
+sim.arrive(Vehicle { route: [from_west, crossing, to_east] })
+sim.arrive(Vehicle { route: [from_south, crossing, to_north], length: 3 })
+```
+
+A vehicle drives onto a marked road only if no other is on its way across, or on as many unmarked cells beyond as its length. Until then it waits as at a red signal, and one of lower priority that has room may go.
+
+A vehicle can still be stopped on a marked road: by a signal, by another that takes its room first, or with its tail there while it waits at a junction just beyond. Entering from a queue, placing and stepping sideways need no room. And a loop that fills up still locks. Don't mark every road of a loop, since two vehicles can be enough to lock that.
+
 ## One tick
 
 First, a vehicle may step one lane sideways, if its route needs that or it could go faster there. Then all of them:
 
 1. **Speed up** by one, to at most their top speed and the speed limit.
-2. **Brake** for the vehicle ahead, a red signal, or the end of a lane that doesn't go their way.
+2. **Brake** for the vehicle ahead, a red signal, a marked road that they have no room to get clear of, or the end of a lane that doesn't go their way.
 3. **Dawdle,** slowing by one if their random number is below their `dawdle`.
 4. **Advance** together. Of those that would cross the same merge, the one with priority goes, and the others stop on the last cell before it.
 
@@ -78,7 +99,7 @@ Waiting vehicles then enter where there's room. By default, a jam forms when 3 v
 
 A jam's `drift` is how far its front has moved backward, so drift divided by age is its wave's speed. A tick adds nothing to it if vehicles at the front came from another jam or went to one, if the jam goes all the way around a loop, or if its vehicles disagree on how far the front moved. So `origin` and `drift` don't give `front`, and the skipped ticks can make a wave's speed read low. The front still leaps when several vehicles join it or pull away at once, and that counts, so read speeds from jams that have lasted some tens of ticks. NOTES.md has the finer rules.
 
-A tick's time grows with the number of vehicles. bench/main.stet measured about 3 ms for 10,000, and 0.7 s and 530 MB for a million.
+A tick's time grows with the number of vehicles. bench/main.stet measured about 3 ms for 10,000, and 0.7 s and 530 MB for a million. A vehicle that reaches a marked road also looks at each cell of its way across.
 
 ## What's proved and what's tested
 
@@ -90,6 +111,7 @@ These are proved for every network and any random numbers, of calls that return.
 | **Nobody passes through anyone.** In a tick, a front takes at most one step sideways, and never swaps places with a neighbor. It then goes forward one cell at a time, over cells that were free after the lane changes, and that nobody else drives over or enters on. The rest of the vehicle follows its track. Only a tick moves anyone. | When a vehicle changes lanes, and that it doesn't cut anyone off, is only tested. |
 | **Priority decides a merge.** Of those that plan to cross the same merge, any whose lane comes later in `join`'s list than another's stops on the last cell before it. Everyone else moves just as they planned. | That a plan is as fast as the rules allow, less any dawdling, is only tested. Vehicles that never moved would pass the proofs. |
 | **Nobody runs a red signal or speeds.** A front leaves a lane's end only on green, as last set by `set_signal` and as `is_green` shows. A speed rises by at most one, and is within the vehicle's top speed and the limit of each road that its front touches. | |
+| **Nobody drives onto a marked road without room.** When a front drives through a junction onto a road that was added with `keep_clear`, no other vehicle was on its way after the lane changes, up to its length in unmarked cells or to where the way ends. | That a vehicle with room does go is only tested. The room isn't held for it afterward. |
 | **Nobody leaves their route.** A vehicle starts in the lane that it asks for, takes its route's roads in order, and finishes only by driving off the end of the last. | That a queue hands on each `Vehicle` as it was given, and in order, is only tested. So is the choice of lane at a fork. |
 | **Nobody is lost or counted twice.** The count that arrived equals the counts waiting, traveling and finished. Each accepted vehicle adds one to the arrivals and gets a new id. A tick adds none, and its trips name just those that left the road, and are as many as it adds to the finished. | The trips' times are only tested. |
 | **A refused call changes nothing,** so it uses up no id. That covers `join`, `arrive`, `place`, `set_signal` and `tick`. | Which calls are refused, and for which reason, is only tested. |
@@ -97,6 +119,7 @@ These are proved for every network and any random numbers, of calls that return.
 Stet proves `tick` for the `random` functions that this package passes it, so proved.stet passes one that may return anything. It isn't proved that a tick never panics. The code also checks at run time that a cell is free and an id is new, and those two checks are proved never to fail.
 
 Only tested:
-- All of the right-hand column. Positions, speeds, trips, flow counts and refused routes and placements are compared with a plain model, on random networks with up to seven lanes and signals that change in mid-run.
+- All of the right-hand column. Positions, speeds, trips, flow counts and refused routes and placements are compared with a plain model, on random networks with up to seven lanes, marked roads, and signals that change in mid-run.
 - Everything about jams. Their vehicles, ends, lengths, drifts, ids and events are checked against the plain model on every tick, under the default rule and random ones.
-- That the flow on a ring matches the known exact results, and that every accepted vehicle, queued or placed, finishes on networks without loops.
+- That the flow on a ring matches the known exact results, and that every accepted vehicle, queued or placed, finishes on networks without loops, with or without marked roads.
+- That a short two-way street between marked crossroads doesn't lock.
