@@ -20,7 +20,7 @@ fn Speeds.of(self, id: VehicleId) -> Size { @fleet.travelers[id].speed }
 // Returns the cell beside the vehicle's front that it should step onto, if any.
 internal fn choose_change(scene: Scene, speeds: Speeds, driver: Driver, overtakes: Bool) -> Place? {
   claim if result is some(side) {
-    scene.occupancy.is_free(side)
+    scene.occupancy.is_vacant(side)
       and side.cell == driver.front.cell
       and side.lane.road == driver.front.lane.road
       and (side.lane.index - driver.front.lane.index).abs() == 1
@@ -41,9 +41,9 @@ fn faster_side(scene: Scene, speeds: Speeds, driver: Driver) -> Place? {
   for direction in [1, -1] {
     side = safe_side(scene, speeds, driver.front, direction) else continue
     if scene.network.needed_lane(side.lane, driver.route) != side.lane.index { continue }
-    if speed_from(scene, driver, side) > speed_from(scene, driver, best else driver.front) {
-      best = side
-    }
+    to_beat = speed_from(scene, driver, best else driver.front)
+    if to_beat == speed_up(driver) { break }
+    if speed_from(scene, driver, side) > to_beat { best = side }
   }
 
   best
