@@ -1,9 +1,7 @@
 # Notes
 
 ## Open questions
-Each gives what the package does today, and then the alternative.
-1. **Should drift also leave out a leap that involves no other jam?** It counts when several vehicles join a jam's front or pull away at once. With 800 cars on 1,000 cells, a young jam can read from 7 cells a tick forward to 9 backward, while those of 20 ticks or more read from 0 to 1.1 backward. Such a tick could be skipped too.
-2. **Is each lap of a marked ring another marked road?** It is, so crossing the seam needs the whole ring free of others, and two vehicles with laps to go lock it. A front that's already on the road could be let through.
+None.
 
 ## Rules that must always hold
 1. No two vehicles ever share a cell.
@@ -11,10 +9,11 @@ Each gives what the package does today, and then the alternative.
 3. The vehicles that arrived always equal those waiting, traveling and finished.
 4. When two want the same merge, the junction's priority decides, and the loser stops short of it.
 5. Nobody runs a red signal, breaks a speed limit or leaves their route.
-6. Where roads form no loop and signals turn green, every accepted vehicle, queued or placed, finishes once arrivals stop, unless someone hesitates forever. That holds with marked roads too.
+6. Where roads form no loop and signals turn green, every accepted vehicle, queued or placed, finishes once arrivals stop, unless someone hesitates forever. That holds with marked roads and any signs too.
 7. A jam keeps its id from when it forms until it ends, and both are reported once.
 8. A refused call changes nothing.
 9. Nobody drives onto a road that's marked `keep_clear` without room to get clear of it.
+10. Nobody passes a sign while they have a rival, or a stop sign without first standing at it.
 
 ## Other rules
 Entering and finishing
@@ -25,7 +24,7 @@ Entering and finishing
 Junctions
 - A move is no longer than the speed limit of any road that the front touches in it.
 - A vehicle crosses at most one merge in a tick, and brakes for a second. Junctions with one feeder don't count.
-- Only a vehicle that would cross a merge in this tick, after dawdling, wants it. Nobody gives way to one that's further off.
+- Only a vehicle that would cross a merge in this tick, after dawdling, wants it. Without a sign, nobody gives way to one that's further off.
 - Priority is strict, so a busy main road can hold up a side road for as long as it stays busy.
 - Lanes that cross at a junction don't conflict. If lane 0 feeds lane 1 and lane 1 feeds lane 0, two vehicles side by side can swap lanes in one tick, as on a flyover.
 - A loop of roads that fills up stays gridlocked.
@@ -34,8 +33,21 @@ Junctions
 Roads marked `keep_clear`
 - A front drives onto one only if its way across that road, and as many cells beyond as its `length`, hold no other vehicle. Its own tail doesn't count. That's judged with braking: after the lane changes, and before anyone advances.
 - Its way is the one that it would drive along its route with no change of lane, through any further junctions. Cells of another marked road must be free too, but don't count toward its length. It needs no room past the end of its route, or of a lane that doesn't lead on. That lane's last cell is on the way, even for a vehicle that would wait before it for a lower lane. Signals, speed limits and priority play no part.
+- Each lap of a marked ring is another marked road. So crossing the seam needs the whole ring free of others, and two vehicles with laps to go lock it.
 - Without room, it brakes as for a red signal at the end of the lane before, and so may overtake into a lane that has room. It doesn't want the merge, so one of lower priority that has room may go.
 - Entering from a queue, placing and stepping sideways need no such room.
+
+Signs
+- At either kind of sign, a front doesn't cross into the next lane while it has a rival for that lane. Another traveling vehicle, whose way is as for marked roads, is a rival if all of these hold:
+  1. Its way enters that lane, and the first time is from a feeder of higher priority than the signed lane.
+  2. Its front has at most its pace times the gap to advance to that lane's first cell, with the waiting driver's caution added to the gap. Its pace is the least of its speed plus one, its top speed and the limit where its front is.
+  3. It would pass no signal that's red for this tick, up to and including that merge.
+  4. It would pass no sign before that merge. One at the merge itself doesn't matter.
+  5. No other vehicle at speed 0 is on its way to that merge, or in the room that it needs for a marked road up to and including the merge. Any cell of such a vehicle counts, and it may be the waiting one. The rival's own tail doesn't count.
+- That's judged with braking, before dawdling. A vehicle with a rival brakes as for a red signal, may overtake as it would there, and doesn't want the merge.
+- At a stop sign, a front also leaves the lane only if it's on the last cell at speed 0 after the lane changes, even with no merge or at the end of its route. So one that's placed there, or steps there sideways at speed 0, may go at once.
+- A vehicle that weighs another lane judges its rivals there with everyone where they are at its turn, itself included.
+- A lane's sign and its signal both apply. Signs don't prevent entering from a queue, placing or stepping sideways, and queues at them are jams by the usual rule.
 
 Lane changes
 - Vehicles choose in the order that they got on the road, and each sees the changes before it. Those that entered in one tick are in order of arrival.
@@ -56,4 +68,5 @@ Jams
   - A vehicle that was listed ahead of all the kept ones before the tick is in another jam after it.
   - The jam goes all the way around a loop, before or after the tick, so that each of its vehicles is close behind one of them.
   - The kept vehicles give different answers.
+- A leap of a jam's front that involves no other jam counts as drift, as when several vehicles join it or pull away at once.
 - A jam has cleared when none of its vehicles is in a jam. One that goes all the way around a loop has an arbitrary front.
