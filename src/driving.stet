@@ -2,6 +2,7 @@
 // plans from the same picture. The fourth rule, advancing, waits until the merges are settled.
 
 import ./clearance_rules { enters_only_with_room, is_way_free, next_lane }
+import ./fleet { Fleet }
 import ./merge_rules { bids_truly }
 import ./network { Lane, Link, Network, Place, Positive, RoadId }
 import ./occupancy { Occupancy, VehicleId }
@@ -32,6 +33,7 @@ internal fn Move.slow_to(edit self, speed: Size) {
 internal data Scene {
   network: read Network,
   occupancy: read Occupancy,
+  fleet: read Fleet,
   signals: read Map<Lane, Signal>,
   now: Size,
 }
@@ -42,6 +44,8 @@ internal fn Scene.is_green(self, lane: Lane) -> Bool {
   signal = @signals.get(lane) else return true
   signal.is_green(@now)
 }
+
+internal fn Scene.speed_of(self, id: VehicleId) -> Size { @fleet.travelers[id].speed }
 
 // `route` is what's left of it, starting with the road that `front` is on.
 internal data Driver {

@@ -22,8 +22,9 @@ fn Chain.plan(self, speed: Size, blocked_at: Size? = none, hesitates: Bool = fal
     top_speed: 5,
   }
 
+  fleet = Fleet()
   signals = Map<Lane, Signal>()
-  plan(Scene { network: @roads, occupancy: cells, signals, now: 0 }, driver, hesitates)
+  plan(Scene { network: @roads, occupancy: cells, fleet, signals, now: 0 }, driver, hesitates)
 }
 
 test "a vehicle speeds up by one, as far as its top speed and the limit allow" {

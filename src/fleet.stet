@@ -52,7 +52,10 @@ internal type Fleet {
   // In the order that they got on the road.
   pub readonly travelers: Map<VehicleId, Traveler> = Map(),
   pub readonly finished: Int = 0,
+  // No traveler is faster, which limits how far back a driver has to look.
+  pub readonly highest_speed: Size = 0,
 }
+  claim every _, traveler in @travelers { traveler.speed <= @highest_speed }
   claim @arrived == @queues.values().sum(queue => queue.size) + @travelers.size + @finished
   claim every lane, queue in @queues {
     every arrival in queue { starts_in(arrival.vehicle, lane) }
@@ -135,6 +138,7 @@ internal fn Fleet.admit(edit self, lane: Lane, now: Int) -> VehicleId {
 
   Arrival { id, vehicle, at } = @queues[lane].pop_front() else panic("nobody is waiting there")
   add_new(edit @travelers, id, Traveler { vehicle, arrived_at: at, entered_at: now, speed: 1 })
+  @highest_speed = max(@highest_speed, 1)
   id
 }
 
@@ -157,6 +161,7 @@ internal fn Fleet.record_move(edit self, id: VehicleId, speed: Size, roads_left_
   edit traveler = @travelers[id]
   traveler.speed = speed
   traveler.leg += roads_left_behind
+  @highest_speed = max(@highest_speed, speed)
 }
 
 // Removes the vehicles that have left their last road behind.
@@ -181,5 +186,14 @@ internal fn Fleet.retire(edit self, now: Int) -> List<Trip> {
 
   @travelers.retain((_, traveler) => not traveler.is_done())
   @finished += trips.size
+  @highest_speed = highest_speed_of(@travelers)
   trips
+}
+
+fn highest_speed_of(travelers: Map<VehicleId, Traveler>) -> Size {
+  claim every _, traveler in travelers { traveler.speed <= result }
+
+  var highest: Size = 0
+  for _, traveler in travelers { highest = max(highest, traveler.speed) }
+  highest
 }

@@ -2,23 +2,10 @@
 // follows in its tracks, so a long vehicle can nose into a queue, even from across a junction.
 
 import ./driving { Driver, Scene, brake, speed_up }
-import ./fleet { Fleet }
 import ./network { Place }
-import ./occupancy { VehicleId }
-
-// How fast everyone is going. Nobody more than `highest` cells behind a cell could reach it.
-internal type Speeds { fleet: read Fleet, highest: Size }
-
-internal fn Speeds.new(fleet: Fleet) -> Speeds {
-  var highest: Size = 0
-  for _, traveler in fleet.travelers { highest = max(highest, traveler.speed) }
-  Speeds { fleet, highest }
-}
-
-fn Speeds.of(self, id: VehicleId) -> Size { @fleet.travelers[id].speed }
 
 // Returns the cell beside the vehicle's front that it should step onto, if any.
-internal fn choose_change(scene: Scene, speeds: Speeds, driver: Driver, overtakes: Bool) -> Place? {
+internal fn choose_change(scene: Scene, driver: Driver, overtakes: Bool) -> Place? {
   claim if result is some(side) {
     scene.occupancy.is_vacant(side)
       and side.cell == driver.front.cell
@@ -29,17 +16,17 @@ internal fn choose_change(scene: Scene, speeds: Speeds, driver: Driver, overtake
   lane = driver.front.lane
   needed = scene.network.needed_lane(lane, driver.route)
   if needed != lane.index {
-    return safe_side(scene, speeds, driver.front, if needed > lane.index { 1 } else { -1 })
+    return safe_side(scene, driver.front, if needed > lane.index { 1 } else { -1 })
   }
 
-  if overtakes { faster_side(scene, speeds, driver) } else { none }
+  if overtakes { faster_side(scene, driver) } else { none }
 }
 
 // Returns the side where the vehicle could go fastest, if that beats its own lane.
-fn faster_side(scene: Scene, speeds: Speeds, driver: Driver) -> Place? {
+fn faster_side(scene: Scene, driver: Driver) -> Place? {
   var best: Place? = none
   for direction in [1, -1] {
-    side = safe_side(scene, speeds, driver.front, direction) else continue
+    side = safe_side(scene, driver.front, direction) else continue
     if scene.network.needed_lane(side.lane, driver.route) != side.lane.index { continue }
     to_beat = speed_from(scene, driver, best else driver.front)
     if to_beat == speed_up(driver) { break }
@@ -53,21 +40,21 @@ fn speed_from(scene: Scene, driver: Driver, front: Place) -> Size {
   brake(scene, driver, front, speed_up(driver)).speed
 }
 
-fn safe_side(scene: Scene, speeds: Speeds, front: Place, direction: Int) -> Place? {
+fn safe_side(scene: Scene, front: Place, direction: Int) -> Place? {
   road = front.lane.road
   index = front.lane.index + direction
   if not 0 <= index < scene.network.lane_count(road) { return none }
   side = road.lane(index).at(front.cell)
-  if scene.occupancy.is_free(side) and not cuts_off(scene, speeds, side) { side } else { none }
+  if scene.occupancy.is_free(side) and not cuts_off(scene, side) { side } else { none }
 }
 
 // Says whether the vehicle behind this cell, on the same road, would reach it at its present speed.
-fn cuts_off(scene: Scene, speeds: Speeds, side: Place) -> Bool {
-  reach = min(speeds.highest, scene.network.speed_limit(side.lane.road))
+fn cuts_off(scene: Scene, side: Place) -> Bool {
+  reach = min(scene.fleet.highest_speed, scene.network.speed_limit(side.lane.road))
   for gap in 0..min(side.cell, reach) {
     behind = side.lane.at(side.cell - gap - 1)
     follower = scene.occupancy.holder(behind) else continue
-    return scene.occupancy.front(follower) == behind and speeds.of(follower) > gap
+    return scene.occupancy.front(follower) == behind and scene.speed_of(follower) > gap
   }
 
   false

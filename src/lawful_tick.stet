@@ -41,7 +41,14 @@ spec fn obeys_the_rules(earlier: Simulation, later: Simulation, stages: Stages) 
 
 spec fn Simulation.are_lawful(self, moves: [Move]) -> Bool {
   // This doesn't call `scene`, so that a slip there can't change the claim too.
-  scene = Scene { network: @network, occupancy: @occupancy, signals: @signals, now: @now }
+  scene = Scene {
+    network: @network,
+    occupancy: @occupancy,
+    fleet: @fleet,
+    signals: @signals,
+    now: @now,
+  }
+
   moves.size == @fleet.travelers.size and every at, move in moves {
     is_lawful(scene, @fleet.travelers[@fleet.travelers.key_at(at)], move)
   }

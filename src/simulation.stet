@@ -9,7 +9,7 @@ import ./driving { Driver, Move, Scene, must_hold_back }
 import ./fleet { Counts, Fleet, Traveler, Trip, Vehicle, starts_in }
 import ./flow { Flow }
 import ./jams { Jam, JamEvent, JamTracker }
-import ./lane_changes { Speeds, choose_change }
+import ./lane_changes { choose_change }
 import ./merge_rules { bids_truly, priority_decides }
 import ./merges { settle_merges, settling_obeys_priority }
 import ./network { Lane, LayoutError, Network, Place }

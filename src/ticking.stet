@@ -38,7 +38,7 @@ fn Simulation.run_tick(edit self, hesitations: [Bool]) -> Report {
 }
 
 fn Simulation.scene(self) -> Scene {
-  Scene { network: @network, occupancy: @occupancy, signals: @signals, now: @now }
+  Scene { network: @network, occupancy: @occupancy, fleet: @fleet, signals: @signals, now: @now }
 }
 
 // `at` is a position in the order of the fleet's travelers.
@@ -60,7 +60,6 @@ fn Simulation.change_lanes(edit self) {
   spec earlier = (old self).snapshot()
   claim only_lanes_changed(earlier, @snapshot())
 
-  speeds = Speeds(@fleet)
   for turn, id in @fleet.travelers.keys() {
     invariant every done in 0..turn { took_turn(earlier, @snapshot(), done) }
     invariant every next in turn..earlier.travelers.size {
@@ -68,7 +67,7 @@ fn Simulation.change_lanes(edit self) {
     }
 
     vehicle = @fleet.travelers.value_at(turn).vehicle
-    if choose_change(@scene(), speeds, @driver(turn), vehicle.overtakes) is some(side) {
+    if choose_change(@scene(), @driver(turn), vehicle.overtakes) is some(side) {
       @occupancy.advance(id, vehicle.length, side)
     }
   }
