@@ -7,6 +7,7 @@ import ./src/fleet
 import ./src/jams
 import ./src/network
 import ./src/occupancy
+import ./src/sign
 import ./src/signal
 import ./src/simulation
 
@@ -18,6 +19,7 @@ pub type Positive = network.Positive
 pub type LayoutError = network.LayoutError
 pub type Signal = signal.Signal
 pub type Cycle = signal.Cycle
+pub type Sign = sign.Sign
 
 pub type Vehicle = fleet.Vehicle
 pub type VehicleId = occupancy.VehicleId

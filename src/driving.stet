@@ -10,6 +10,7 @@ import ./road_rules {
   end_of, follows, junctions_crossed, keeps_to_route, obeys_limits, reached, runs_no_red,
   skips_no_cell,
 }
+import ./sign { Sign }
 import ./signal { Signal }
 
 // A bid to cross a merge, which is `distance` free cells ahead.
@@ -35,6 +36,7 @@ internal data Scene {
   occupancy: read Occupancy,
   fleet: read Fleet,
   signals: read Map<Lane, Signal>,
+  signs: read Map<Lane, Sign>,
   now: Size,
 }
 
@@ -115,6 +117,9 @@ internal fn brake(scene: Scene, driver: Driver, front: Place, speed: Size) -> Mo
       if must_hold_back(roads, here, route[leg..]) { break }
     } else {
       if not scene.is_green(here.lane) { break }
+
+      // From speed 0, only a front that's already on the last cell gets this far.
+      if scene.signs.get(here.lane) is some(:stop(_)) and driver.speed > 0 { break }
       leg += 1
       if leg == route.size { return move }
       link = choose_exit(roads, here.lane, route[leg..]) else break

@@ -24,7 +24,12 @@ fn Chain.plan(self, speed: Size, blocked_at: Size? = none, hesitates: Bool = fal
 
   fleet = Fleet()
   signals = Map<Lane, Signal>()
-  plan(Scene { network: @roads, occupancy: cells, fleet, signals, now: 0 }, driver, hesitates)
+  signs = Map<Lane, Sign>()
+  plan(
+    Scene { network: @roads, occupancy: cells, fleet, signals, signs, now: 0 },
+    driver,
+    hesitates,
+  )
 }
 
 test "a vehicle speeds up by one, as far as its top speed and the limit allow" {

@@ -46,6 +46,7 @@ spec fn Simulation.are_lawful(self, moves: [Move]) -> Bool {
     occupancy: @occupancy,
     fleet: @fleet,
     signals: @signals,
+    signs: @signs,
     now: @now,
   }
 

@@ -16,6 +16,7 @@ import ./network { Lane, LayoutError, Network, Place }
 import ./occupancy { Occupancy, VehicleId }
 import ./passing { paths_are_apart }
 import ./road_rules { is_cell, is_lawful }
+import ./sign { Sign }
 import ./signal { Signal }
 import ./tick_rules {
   Snapshot, has_advanced, has_moved, is_unchanged, is_unused, only_lanes_changed,
@@ -28,6 +29,7 @@ pub type Simulation {
   flow: Flow,
   fleet: Fleet = Fleet(),
   signals: Map<Lane, Signal> = Map(),
+  signs: Map<Lane, Sign> = Map(),
   jam_rule: JamRule,
   jam_tracker: JamTracker = JamTracker(),
   // The number of ticks that have been run.
@@ -40,6 +42,7 @@ pub type Simulation {
   }
   claim every pub method { identical(@network, old @network) }
   claim every pub method except [set_signal] { identical(@signals, old @signals) }
+  claim every pub method except [set_sign] { identical(@signs, old @signs) }
   claim every pub method except [tick] { leaves_everyone_alone(old self, self) }
 
 spec fn leaves_everyone_alone(earlier: Simulation, later: Simulation) -> Bool {
@@ -164,7 +167,7 @@ pub fn Simulation.set_signal(edit self, lane: Lane, signal: Signal) fails Layout
   @signals[lane] = signal
 }
 
-// Says whether vehicles may leave this lane in the next tick.
+// Says whether this lane's signal lets vehicles leave it in the next tick.
 pub fn Simulation.is_green(self, lane: Lane) -> Bool fails LayoutError {
   claim if succeeds {
     result == (not @signals.has(lane) or @signals[lane].is_green(@now))
@@ -172,6 +175,18 @@ pub fn Simulation.is_green(self, lane: Lane) -> Bool fails LayoutError {
 
   @network.check_lane(lane)
   @scene().is_green(lane)
+}
+
+// Sets or replaces the sign at the end of a lane, from the next tick on. With none, removes it.
+pub fn Simulation.set_sign(edit self, lane: Lane, sign: Sign?) fails LayoutError {
+  claim if fails { identical(self, old self) }
+  claim if succeeds { @signs.get(lane) == sign }
+  claim every other: Lane {
+    other == lane or @signs.get(other) == (old @signs).get(other)
+  }
+
+  @network.check_lane(lane)
+  if sign is some(posted) { @signs[lane] = posted } else { @signs.swap_remove(lane) }
 }
 
 // Runs one tick. `random` is called once for each traveling vehicle, in the order of `positions()`,

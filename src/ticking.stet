@@ -38,7 +38,14 @@ fn Simulation.run_tick(edit self, hesitations: [Bool]) -> Report {
 }
 
 fn Simulation.scene(self) -> Scene {
-  Scene { network: @network, occupancy: @occupancy, fleet: @fleet, signals: @signals, now: @now }
+  Scene {
+    network: @network,
+    occupancy: @occupancy,
+    fleet: @fleet,
+    signals: @signals,
+    signs: @signs,
+    now: @now,
+  }
 }
 
 // `at` is a position in the order of the fleet's travelers.

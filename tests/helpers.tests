@@ -1,4 +1,4 @@
-import traffic { Simulation, Trip }
+import traffic { Place, RoadId, Simulation, Trip, Vehicle, VehicleId }
 
 // Runs some ticks in which only a vehicle whose `dawdle` is 1 hesitates.
 pub fn run(edit sim: Simulation, ticks: Int) -> ignorable List<Trip> {
@@ -6,3 +6,12 @@ pub fn run(edit sim: Simulation, ticks: Int) -> ignorable List<Trip> {
   for _ in 0..ticks { trips.append(sim.tick(_ => 0.999).trips) }
   trips
 }
+
+pub fn front_after(edit sim: Simulation, id: VehicleId, ticks: Int) -> Place? {
+  run(edit sim, ticks)
+  sim.position(id)?.front
+}
+
+pub fn car(route: [RoadId], length: Int = 1) -> Vehicle { Vehicle { route, length, dawdle: 0.0 } }
+
+pub fn cell(road: RoadId, index: Int) -> Place { road.lane(0).at(index) }

@@ -1,8 +1,8 @@
 // Roads that are marked to keep clear.
 
 import random
-import traffic { Cycle, Network, Place, RoadId, Simulation, Vehicle, VehicleId }
-import ./helpers { run }
+import traffic { Cycle, Network, Place, RoadId, Simulation, Vehicle }
+import ./helpers { car, cell, front_after, run }
 
 const a = RoadId(0)
 const b = RoadId(1)
@@ -20,20 +20,11 @@ fn crossroads(keep_clear: Bool = true) -> Simulation {
   Simulation(network)
 }
 
-fn car(route: [RoadId], length: Int = 1) -> Vehicle { Vehicle { route, length, dawdle: 0.0 } }
-
 fn park(edit sim: Simulation, place: Place) {
   sim.place(
     Vehicle { route: [place.lane.road], lane: place.lane.index, dawdle: 1.0, overtakes: false },
     place.cell,
   )
-}
-
-fn cell(road: RoadId, index: Int) -> Place { road.lane(0).at(index) }
-
-fn front_after(edit sim: Simulation, id: VehicleId, ticks: Int) -> Place? {
-  run(edit sim, ticks)
-  sim.position(id)?.front
 }
 
 test "a car with no way out waits, and one of lower priority goes" {
