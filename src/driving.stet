@@ -2,7 +2,8 @@
 // plans from the same picture. The fourth rule, advancing, waits until the merges are settled.
 
 import ./clearance_rules { enters_only_with_room, is_way_free, next_lane }
-import ./fleet { Fleet }
+import ./fleet { Fleet, Traveler }
+import ./giving_way { has_rival }
 import ./merge_rules { bids_truly }
 import ./network { Lane, Link, Network, Place, Positive, RoadId }
 import ./occupancy { Occupancy, VehicleId }
@@ -49,6 +50,26 @@ internal fn Scene.is_green(self, lane: Lane) -> Bool {
 
 internal fn Scene.speed_of(self, id: VehicleId) -> Size { @fleet.travelers[id].speed }
 
+// Which other vehicles are in a driver's way: all of them, or just those at speed 0.
+internal type Obstacles = everyone | standing
+
+// Says whether the lane has no such obstacle for this vehicle, from one cell up to just before
+// `end`.
+internal fn Scene.is_clear(
+  self,
+  id: VehicleId,
+  from: Place,
+  end: Size,
+  obstacles: Obstacles,
+) -> Bool {
+  for cell in from.cell..end {
+    other = @occupancy.holder(from.lane.at(cell)) else continue
+    if other != id and (obstacles is :everyone or @speed_of(other) == 0) { return false }
+  }
+
+  true
+}
+
 // `route` is what's left of it, starting with the road that `front` is on.
 internal data Driver {
   id: VehicleId,
@@ -57,6 +78,19 @@ internal data Driver {
   route: [RoadId],
   speed: Size,
   top_speed: Size,
+  caution: Size,
+}
+
+internal fn Driver.new(id: VehicleId, traveler: Traveler, occupancy: Occupancy) -> Driver {
+  Driver {
+    id,
+    length: traveler.vehicle.length,
+    front: occupancy.front(id),
+    route: traveler.route_left(),
+    speed: traveler.speed,
+    top_speed: traveler.vehicle.top_speed,
+    caution: traveler.vehicle.caution,
+  }
 }
 
 internal fn plan(scene: Scene, driver: Driver, hesitates: Bool) -> Move {
@@ -118,18 +152,29 @@ internal fn brake(scene: Scene, driver: Driver, front: Place, speed: Size) -> Mo
     } else {
       if not scene.is_green(here.lane) { break }
 
+      sign = scene.signs.get(here.lane)
+
       // From speed 0, only a front that's already on the last cell gets this far.
-      if scene.signs.get(here.lane) is some(:stop(_)) and driver.speed > 0 { break }
+      if sign is some(:stop(_)) and driver.speed > 0 { break }
       leg += 1
       if leg == route.size { return move }
       link = choose_exit(roads, here.lane, route[leg..]) else break
       limit = roads.speed_limit(link.into.road)
       if move.path.size >= limit { break }
-      if roads.keeps_clear(link.into.road) and not has_room(scene, driver, link.into, leg) { break }
+      if roads.keeps_clear(link.into.road)
+          and not has_room(scene, driver, link.into, leg, :everyone) {
+        break
+      }
+
       if link.is_merge {
         // With two bids each, three vehicles could each outrank the next, and no outcome would obey
         // every junction. So a second merge waits for the next tick.
         if move.bid is not none { break }
+        if sign is some(posted)
+            and has_rival(scene, driver.id, link, posted.gap() + driver.caution) {
+          break
+        }
+
         move.bid = Bid { into: link.into, rank: link.rank, distance: move.path.size }
       }
 
@@ -147,10 +192,18 @@ internal fn brake(scene: Scene, driver: Driver, front: Place, speed: Size) -> Mo
 
 // Says whether the driver could get clear of a marked road, which is this leg of its route, if it
 // drove onto this lane.
-fn has_room(scene: Scene, driver: Driver, entrance: Lane, first_leg: Size) -> Bool {
-  claim result == is_way_free(
-    scene.network, scene.occupancy, driver.id, driver.route, first_leg, entrance, driver.length,
-  )
+internal fn has_room(
+  scene: Scene,
+  driver: Driver,
+  entrance: Lane,
+  first_leg: Size,
+  obstacles: Obstacles,
+) -> Bool {
+  claim if obstacles is :everyone {
+    result == is_way_free(
+      scene.network, scene.occupancy, driver.id, driver.route, first_leg, entrance, driver.length,
+    )
+  }
 
   roads = scene.network
   var lane = entrance, leg = first_leg, needed: Size = driver.length
@@ -161,10 +214,7 @@ fn has_room(scene: Scene, driver: Driver, entrance: Lane, first_leg: Size) -> Bo
       needed -= cells
     }
 
-    for cell in 0..cells {
-      if scene.occupancy.holder(lane.at(cell)) is some(id) and id != driver.id { return false }
-    }
-
+    if not scene.is_clear(driver.id, lane.at(0), cells, obstacles) { return false }
     leg += 1
     if needed == 0 or leg == driver.route.size { return true }
     link = choose_exit(roads, lane, driver.route[leg..]) else return true

@@ -20,6 +20,7 @@ fn Chain.plan(self, speed: Size, blocked_at: Size? = none, hesitates: Bool = fal
     route: @route,
     speed,
     top_speed: 5,
+    caution: 0,
   }
 
   fleet = Fleet()

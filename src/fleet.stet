@@ -18,6 +18,8 @@ pub data Vehicle {
   dawdle: Chance = 0.25,
   // Whether it changes lanes to go faster. It always does when its route needs it to.
   overtakes: Bool = true,
+  // How many ticks it adds to the gap of each sign that it obeys.
+  caution: Size = 0,
 }
 
 // A finished trip. Each time is the number of ticks that had been run by then.

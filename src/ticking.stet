@@ -50,16 +50,7 @@ fn Simulation.scene(self) -> Scene {
 
 // `at` is a position in the order of the fleet's travelers.
 fn Simulation.driver(self, at: Size) -> Driver {
-  id = @fleet.travelers.key_at(at)
-  traveler = @fleet.travelers.value_at(at)
-  Driver {
-    id,
-    length: traveler.vehicle.length,
-    front: @occupancy.front(id),
-    route: traveler.route_left(),
-    speed: traveler.speed,
-    top_speed: traveler.vehicle.top_speed,
-  }
+  Driver(@fleet.travelers.key_at(at), @fleet.travelers.value_at(at), @occupancy)
 }
 
 // Vehicles take turns, so that two can't pick one cell, and a platoon doesn't swerve as one.

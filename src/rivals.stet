@@ -1,0 +1,46 @@
+// Decides whether one vehicle is a rival, which a driver at a sign has to wait for.
+
+import ./driving { Driver, Scene, choose_exit, has_room, speed_up }
+import ./network { Link }
+
+// `link` is the way out of the signed lane, and `ticks` is the gap plus the waiting driver's
+// caution. That times a speed needs more than 64 bits.
+internal fn is_rival(scene: Scene, other: Driver, link: Link, ticks: Int) -> Bool {
+  pace = min(speed_up(other), scene.network.speed_limit(other.front.lane.road))
+  is_due(scene, other, link, i128(pace) * ticks) and not is_held_up(scene, other, link)
+}
+
+// Says whether its way gets through the merge within `reach` cells, from a lane of higher priority,
+// with no red signal and no earlier sign.
+fn is_due(scene: Scene, other: Driver, link: Link, reach: i128) -> Bool {
+  roads = scene.network
+  var lane = other.front.lane, left = reach + other.front.cell
+  for leg in 1..other.route.size {
+    left -= roads.cells(lane.road)
+    if left < 0 or not scene.is_green(lane) { return false }
+    exit = choose_exit(roads, lane, other.route[leg..]) else return false
+    if exit.into == link.into { return exit.rank < link.rank }
+    if scene.signs.has(lane) { return false }
+    lane = exit.into
+  }
+
+  false
+}
+
+// Says whether another vehicle stands on its way to the merge, or in the room that it needs for a
+// marked road up to there.
+fn is_held_up(scene: Scene, other: Driver, link: Link) -> Bool {
+  roads = scene.network
+  var lane = other.front.lane
+  for leg in 1..other.route.size {
+    lane = choose_exit(roads, lane, other.route[leg..])?.into else break
+    if roads.keeps_clear(lane.road) and not has_room(scene, other, lane, leg, :standing) {
+      return true
+    }
+
+    if lane == link.into { break }
+    if not scene.is_clear(other.id, lane.at(0), roads.cells(lane.road), :standing) { return true }
+  }
+
+  not scene.is_clear(other.id, other.front, roads.cells(other.front.lane.road), :standing)
+}
