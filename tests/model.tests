@@ -97,14 +97,56 @@ pub fn Model.next_step(self, car: Car, from: Step) -> Step? {
   Step { place: lane.at(0), leg: leg + 1 }
 }
 
-// Says whether no other vehicle is on its way from here, until its length in unmarked cells.
-fn Model.has_room(self, car: Car, entrance: Step) -> Bool {
+// Returns the room that it needs to take this step. Onto a marked road, that's its way from there
+// until its length in unmarked cells.
+fn Model.room(self, car: Car, entrance: Step) -> List<Step> {
+  if entrance.place.cell > 0 or not @road(entrance.place).keep_clear { return [] }
   var way: List<Step> = [entrance]
   while way.count(step => not @road(step.place).keep_clear) < car.vehicle.length {
     way.push(@next_step(car, way[way.size - 1]) else break)
   }
 
-  not @cars.any(other => other.id != car.id and way.any(step => other.cells.has(step.place)))
+  way
+}
+
+fn Model.others_on(self, car: Car, steps: [Step]) -> List<Car> {
+  @cars.filter(other => other.id != car.id and steps.any(step => other.cells.has(step.place)))
+}
+
+// Returns its front and its way from there, until that first enters this lane.
+fn Model.way_into(self, car: Car, lane: Lane) -> List<Step>? {
+  var way: List<Step> = [car.front()]
+  loop {
+    step = try @next_step(car, way[way.size - 1])
+    way.push(step)
+    if step.place == lane.at(0) { return way }
+  }
+}
+
+fn Model.is_rival(self, car: Car, signed: Lane, into: Lane, ticks: Int) -> Bool {
+  way = @way_into(car, into) else return false
+  distance = way.size - 1
+  passed = way[..distance].filter(step => step.place.cell + 1 == @road(step.place).cells)
+  feeders = @world.junctions[into]
+  higher = feeders[..feeders.find(signed) else panic("the signed lane feeds it")]
+  pace = min(min(car.speed + 1, car.vehicle.top_speed), @road(way[0].place).limit)
+  needed = way[1..distance] + way[1..].flat_map(step => @room(car, step))
+
+  higher.has(way[distance - 1].place.lane)
+    and distance <= pace * ticks
+    and passed.all(step => @is_green(step.place.lane))
+    and passed[..passed.size - 1].all(step => not @world.signs.has(step.place.lane))
+    and @others_on(car, needed).all(other => other.speed > 0)
+}
+
+fn Model.must_give_way(self, car: Car, from: Lane, onto: Place) -> Bool {
+  if onto.cell > 0 { return false }
+  match @world.signs.get(from) {
+    none => false
+    some(:give_way(gap) | :stop(gap)) => @cars.any(other => {
+      other.id != car.id and @is_rival(other, from, onto.lane, gap + car.vehicle.caution)
+    })
+  }
 }
 
 // Returns the start and every step of a move at exactly this speed, or none if that isn't allowed.
@@ -116,6 +158,8 @@ fn Model.track(self, car: Car, start: Step, speed: Int) -> List<Step>? {
     if place.cell + 1 == last_cell and @pull(car, track[at]) < 0 { return none }
     if place.cell == last_cell {
       if not @is_green(place.lane) { return none }
+      has_stood = at == 0 and car.speed == 0
+      if @world.signs.get(place.lane) is some(:stop(_)) and not has_stood { return none }
       if leg + 1 == car.vehicle.route.size { break }
     }
 
@@ -124,8 +168,11 @@ fn Model.track(self, car: Car, start: Step, speed: Int) -> List<Step>? {
 
   if track[1..].any(step => not @is_free(step.place)) { return none }
   if track.any(step => speed > @road(step.place).limit) or @merges(track).size > 1 { return none }
-  entrances = track[1..].filter(step => step.place.cell == 0 and @road(step.place).keep_clear)
-  if entrances.any(step => not @has_room(car, step)) { return none }
+  if not @others_on(car, track[1..].flat_map(step => @room(car, step))).is_empty() { return none }
+  for at in 1..track.size {
+    if @must_give_way(car, track[at - 1].place.lane, track[at].place) { return none }
+  }
+
   track
 }
 
@@ -286,11 +333,12 @@ fn Trial.tick(edit self) -> Report {
   report
 }
 
-// Runs a tick, after some placings and arrivals, and perhaps a change of signal.
+// Runs a tick, after some placings and arrivals, and perhaps a change of signal or sign.
 pub fn Trial.step(edit self, placings: Int) -> ignorable Report {
   for _ in 0..placings { @place() }
   for _ in 0..@rng.below(3) { @arrive() }
   if @rng.chance(0.2) { @model.world.change_signal(edit @sim, edit @rng) }
+  if @rng.chance(0.2) { @model.world.change_sign(edit @sim, edit @rng) }
   @tick()
 }
 

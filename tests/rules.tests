@@ -63,6 +63,7 @@ test "without loops, everyone who's accepted finishes, wherever they're placed" 
 
     for _ in 0..rng.below(20) {
       if rng.chance(0.2) { world.change_signal(edit sim, edit rng) }
+      if rng.chance(0.2) { world.change_sign(edit sim, edit rng) }
       sim.tick(_ => rng.float())
     }
   }

@@ -1,7 +1,7 @@
 // Small, crowded networks made from a seed.
 
 import random
-import traffic { Cycle, JamRule, Lane, Network, RoadId, Signal, Simulation, Vehicle }
+import traffic { Cycle, JamRule, Lane, Network, RoadId, Sign, Signal, Simulation, Vehicle }
 
 pub data Road { cells: Int, limit: Int, lanes: Int, keep_clear: Bool = false }
 
@@ -10,9 +10,11 @@ pub data World {
   roads: List<Road>,
   junctions: Map<Lane, List<Lane>> = Map(),
   signals: Map<Lane, Signal> = Map(),
+  signs: Map<Lane, Sign> = Map(),
 }
 
-// Its signals are all timed, so none starts out red for good. Half of them may have marked roads.
+// Its signals are all timed, so none starts out red for good. Half of them may have marked roads,
+// and half may have signs.
 pub fn random_world(edit rng: random.Rng, has_loops: Bool) -> World {
   var world = World { roads: [] }, lanes = List<Lane>()
   for id in 0..rng.between(1, 6) {
@@ -38,7 +40,22 @@ pub fn random_world(edit rng: random.Rng, has_loops: Bool) -> World {
     for edit road in world.roads { road.keep_clear = rng.chance(0.5) }
   }
 
+  if rng.chance(0.5) {
+    for lane in lanes {
+      if rng.chance(0.5) { world.signs[lane] = random_sign(edit rng) }
+    }
+  }
+
   world
+}
+
+fn random_sign(edit rng: random.Rng) -> Sign {
+  gap = random_ticks(edit rng)
+  if rng.chance(0.3) { :stop(gap) } else { :give_way(gap) }
+}
+
+fn random_ticks(edit rng: random.Rng) -> Int {
+  if rng.chance(0.1) { Size.largest() } else { rng.between(1, 5) }
 }
 
 fn timed_signal(edit rng: random.Rng) -> Signal {
@@ -58,6 +75,14 @@ pub fn World.change_signal(edit self, edit sim: Simulation, edit rng: random.Rng
   sim.set_signal(lane, signal)
 }
 
+// Sets or removes some lane's sign in the same way, unless this is a world with no signs.
+pub fn World.change_sign(edit self, edit sim: Simulation, edit rng: random.Rng) {
+  if @signs.is_empty() { return }
+  lane = @junctions.key_at(rng.below(@junctions.size))
+  if rng.chance(0.5) { @signs[lane] = random_sign(edit rng) } else { @signs.swap_remove(lane) }
+  sim.set_sign(lane, @signs.get(lane))
+}
+
 pub fn World.start(self, jam_rule: JamRule = JamRule {}) -> Simulation {
   var network = Network()
   for road in @roads {
@@ -67,6 +92,7 @@ pub fn World.start(self, jam_rule: JamRule = JamRule {}) -> Simulation {
   for into, feeders in @junctions { network.join(feeders, into) }
   var sim = Simulation(network, jam_rule)
   for lane, signal in @signals { sim.set_signal(lane, signal) }
+  for lane, sign in @signs { sim.set_sign(lane, sign) }
   sim
 }
 
@@ -99,6 +125,7 @@ pub fn World.random_vehicle(self, edit rng: random.Rng) -> Vehicle {
     top_speed: rng.between(1, 6),
     dawdle: F64(rng.below(3)) / 4.0,
     overtakes: rng.chance(0.8),
+    caution: if rng.chance(0.7) { 0 } else { random_ticks(edit rng) },
   }
 }
 
