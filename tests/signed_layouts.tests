@@ -1,0 +1,96 @@
+// What signs do for a roundabout and a ramp.
+
+import random
+import traffic { Network, RoadId, Sign, Simulation, Vehicle, VehicleId }
+import ./helpers { car, cell, run }
+
+fn arc(arm: Int) -> RoadId { RoadId(arm % 4) }
+
+fn entry(arm: Int) -> RoadId { RoadId(4 + arm) }
+
+fn exit(arm: Int) -> RoadId { RoadId(8 + arm % 4) }
+
+fn roundabout(signed_arms: [Int]) -> Simulation {
+  var network = Network()
+  for _ in 0..4 { _ = network.add_road(2, 2) }
+  for _ in 0..8 { _ = network.add_road(20, 5) }
+  for arm in 0..4 {
+    network.join([arc(arm + 3).lane(0), entry(arm).lane(0)], arc(arm).lane(0))
+    network.join([arc(arm).lane(0)], exit(arm).lane(0))
+  }
+
+  var sim = Simulation(network)
+  for arm in signed_arms { sim.set_sign(entry(arm).lane(0), :give_way(3)) }
+  sim
+}
+
+fn route_around(arm: Int, arcs: Int) -> List<RoadId> {
+  [entry(arm)] + List.filled_by(arcs, at => arc(arm + at)) + [exit(arm + arcs - 1)]
+}
+
+test "a car at another entry is a rival only if it has no sign of its own" {
+  is_first_signed = each(true, false)
+  var sim = if is_first_signed { roundabout([0, 1, 2, 3]) } else { roundabout([1, 2, 3]) }
+  for arm in 0..4 { sim.place(car(route_around(arm, 2)), 19) }
+  run(edit sim, 1)
+  second = if is_first_signed { cell(arc(1), 0) } else { cell(entry(1), 19) }
+  expect sim.positions().map(position => position.front)
+    == [cell(arc(0), 0), second, cell(arc(2), 0), cell(arc(3), 0)]
+}
+
+// Returns how many are left by tick 4,000.
+fn stuck_on_roundabout(seed: u64, signed_arms: [Int]) -> Int {
+  var sim = roundabout(signed_arms), rng = random.new(seed)
+  for now in 0..4000 {
+    for arm in 0..4 {
+      if now < 600 and rng.chance(0.3) {
+        sim.arrive(Vehicle { route: route_around(arm, 1 + rng.below(3)) })
+      }
+    }
+
+    sim.tick(_ => rng.float())
+  }
+
+  sim.counts().arrived - sim.counts().finished
+}
+
+test "a busy roundabout with signs doesn't lock" (seed: u64) {
+  expect stuck_on_roundabout(seed, [0, 1, 2, 3]) == 0
+}
+
+test "the same roundabout locks without them" { expect stuck_on_roundabout(1, []) > 0 }
+
+data RampHour { main_mean_travel: F64, ramp_finished: Int }
+
+fn ramp_hour(seed: u64, sign: Sign?) -> RampHour {
+  var network = Network()
+  (main, ramp, onward) =
+    (network.add_road(100, 5), network.add_road(40, 3), network.add_road(100, 5))
+  network.join([main.lane(0), ramp.lane(0)], onward.lane(0))
+  var sim = Simulation(network), rng = random.new(seed)
+  sim.set_sign(ramp.lane(0), sign)
+
+  var from_main = Set<VehicleId>(), times = List<Int>()
+  for _ in 0..3600 {
+    if rng.chance(0.4) { from_main.add(sim.arrive(Vehicle { route: [main, onward] })) }
+    if rng.chance(0.2) { sim.arrive(Vehicle { route: [ramp, onward] }) }
+    for trip in sim.tick(_ => rng.float()).trips {
+      if from_main.has(trip.id) { times.push(trip.travel_time()) }
+    }
+  }
+
+  RampHour {
+    main_mean_travel: F64(times.sum()) / F64(times.size),
+    ramp_finished: sim.counts().finished - times.size,
+  }
+}
+
+test "a sign on a ramp keeps the main road moving, and lets some of the ramp in" (seed: u64) {
+  hour = ramp_hour(seed, :give_way(3))
+  expect hour.main_mean_travel < 48.0
+  expect 100 <= hour.ramp_finished <= 300
+}
+
+test "without the sign, the ramp doubles the main road's travel time" {
+  expect 90.0 <= ramp_hour(1, none).main_mean_travel <= 130.0
+}
