@@ -190,6 +190,8 @@ internal fn Network.exits(self, lane: Lane) -> [Link] {
   @ends(lane).exits
 }
 
+internal fn Network.feeders(self, lane: Lane) -> [Lane] { @ends(lane).feeders }
+
 internal fn Network.leads_to(self, lane: Lane, road: RoadId) -> Bool {
   @exits(lane).any(link => link.into.road == road)
 }
