@@ -14,6 +14,7 @@ internal fn choose_change(scene: Scene, driver: Driver, overtakes: Bool) -> Plac
   }
 
   lane = driver.front.lane
+  if scene.network.lane_count(lane.road) == 1 { return none }
   needed = scene.network.needed_lane(lane, driver.route)
   if needed != lane.index {
     return safe_side(scene, driver.front, if needed > lane.index { 1 } else { -1 })
@@ -54,7 +55,7 @@ fn cuts_off(scene: Scene, side: Place) -> Bool {
   for gap in 0..min(side.cell, reach) {
     behind = side.lane.at(side.cell - gap - 1)
     follower = scene.occupancy.holder(behind) else continue
-    return scene.occupancy.front(follower) == behind and scene.speed_of(follower) > gap
+    return scene.speed_of(follower) > gap and scene.occupancy.front(follower) == behind
   }
 
   false
