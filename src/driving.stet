@@ -12,6 +12,7 @@ import ./road_rules {
   skips_no_cell,
 }
 import ./sign { Sign }
+import ./sign_rules { gives_way, nobody_stands_in_room, nobody_stands_on, obeys_signs }
 import ./signal { Signal }
 
 // A bid to cross a merge, which is `distance` free cells ahead.
@@ -62,6 +63,14 @@ internal fn Scene.is_clear(
   end: Size,
   obstacles: Obstacles,
 ) -> Bool {
+  claim if obstacles is :everyone {
+    result == every cell in from.cell..end { @occupancy.holds_no_other(from.lane.at(cell), id) }
+  }
+
+  claim if obstacles is :standing and nobody_stands_on(self, id, from.lane, from.cell, end) {
+    result
+  }
+
   for cell in from.cell..end {
     other = @occupancy.holder(from.lane.at(cell)) else continue
     if other != id and (obstacles is :everyone or @speed_of(other) == 0) { return false }
@@ -102,6 +111,7 @@ internal fn plan(scene: Scene, driver: Driver, hesitates: Bool) -> Move {
   claim enters_only_with_room(
     scene.network, scene.occupancy, driver.id, driver.length, driver.route, result.path,
   )
+  claim obeys_signs(scene, driver.id, driver.speed, driver.caution, result)
   claim if driver.route.first() == driver.front.lane.road {
     keeps_to_route(scene.network, driver.route, result)
   }
@@ -127,6 +137,10 @@ internal fn brake(scene: Scene, driver: Driver, front: Place, speed: Size) -> Mo
   claim enters_only_with_room(
     scene.network, scene.occupancy, driver.id, driver.length, driver.route, result.path,
   )
+  claim if speed <= driver.speed + 1 {
+    obeys_signs(scene, driver.id, driver.speed, driver.caution, result)
+  }
+
   claim if driver.route.first() == front.lane.road {
     keeps_to_route(scene.network, driver.route, result)
   }
@@ -142,6 +156,13 @@ internal fn brake(scene: Scene, driver: Driver, front: Place, speed: Size) -> Mo
     invariant enters_only_with_room(
       roads, scene.occupancy, driver.id, driver.length, route, move.path,
     )
+    invariant if speed <= driver.speed + 1 {
+      obeys_signs(scene, driver.id, driver.speed, driver.caution, Move {
+        ..move,
+        speed: move.path.size,
+      })
+    }
+
     invariant if route.first() == front.lane.road {
       follows(route, move.path) and route.get(leg) == here.lane.road
     }
@@ -178,6 +199,7 @@ internal fn brake(scene: Scene, driver: Driver, front: Place, speed: Size) -> Mo
         move.bid = Bid { into: link.into, rank: link.rank, distance: move.path.size }
       }
 
+      prove gives_way(scene, driver.id, driver.caution, here.lane, link.into)
       move.speed = min(move.speed, limit)
       here = link.into.at(0)
     }
@@ -199,15 +221,25 @@ internal fn has_room(
   first_leg: Size,
   obstacles: Obstacles,
 ) -> Bool {
-  claim if obstacles is :everyone {
-    result == is_way_free(
-      scene.network, scene.occupancy, driver.id, driver.route, first_leg, entrance, driver.length,
-    )
-  }
+  spec is_free = is_way_free(
+    scene.network, scene.occupancy, driver.id, driver.route, first_leg, entrance, driver.length,
+  )
+  spec is_open =
+    nobody_stands_in_room(scene, driver.id, driver.route, first_leg, entrance, driver.length)
+  claim if obstacles is :everyone { result == is_free }
+  claim if obstacles is :standing and is_open { result }
 
   roads = scene.network
   var lane = entrance, leg = first_leg, needed: Size = driver.length
   loop {
+    invariant if obstacles is :everyone {
+      is_way_free(roads, scene.occupancy, driver.id, driver.route, leg, lane, needed) == is_free
+    }
+
+    invariant if is_open {
+      nobody_stands_in_room(scene, driver.id, driver.route, leg, lane, needed)
+    }
+
     var cells: Size = roads.cells(lane.road)
     if not roads.keeps_clear(lane.road) {
       cells = min(cells, needed)

@@ -18,8 +18,8 @@ spec fn obeys_the_rules(earlier: Simulation, later: Simulation, stages: Stages) 
     and identical(later.signals, earlier.signals)
     // Up to the middle, vehicles only step sideways.
     and identical(
-      (middle.network, middle.signals, middle.now, middle.fleet),
-      (earlier.network, earlier.signals, earlier.now, earlier.fleet),
+      (middle.network, middle.signals, middle.signs, middle.now, middle.fleet),
+      (earlier.network, earlier.signals, earlier.signs, earlier.now, earlier.fleet),
     )
     and only_lanes_changed(earlier.snapshot(), traffic)
     // Nobody passes through anyone, or leaves their route.
@@ -29,6 +29,8 @@ spec fn obeys_the_rules(earlier: Simulation, later: Simulation, stages: Stages) 
     and middle.are_lawful(moves)
     // Nobody drives onto a marked road without room to get clear of it.
     and middle.keep_roads_clear(moves)
+    // Nobody passes a sign while they have a rival, or a stop sign without standing at it.
+    and middle.obey_signs(moves)
     // The moves are what the drivers wanted, but for those who lost a merge.
     and middle.plan_moves(hesitations) returns _
     and priority_decides(middle.network, middle.plan_moves(hesitations), moves)
@@ -39,9 +41,9 @@ spec fn obeys_the_rules(earlier: Simulation, later: Simulation, stages: Stages) 
     and entries_give_way(middle, later, moves)
 }
 
-spec fn Simulation.are_lawful(self, moves: [Move]) -> Bool {
-  // This doesn't call `scene`, so that a slip there can't change the claim too.
-  scene = Scene {
+// This doesn't call `scene`, so that a slip there can't change the claims too.
+spec fn Simulation.true_scene(self) -> Scene {
+  Scene {
     network: @network,
     occupancy: @occupancy,
     fleet: @fleet,
@@ -49,9 +51,11 @@ spec fn Simulation.are_lawful(self, moves: [Move]) -> Bool {
     signs: @signs,
     now: @now,
   }
+}
 
+spec fn Simulation.are_lawful(self, moves: [Move]) -> Bool {
   moves.size == @fleet.travelers.size and every at, move in moves {
-    is_lawful(scene, @fleet.travelers[@fleet.travelers.key_at(at)], move)
+    is_lawful(@true_scene(), @fleet.travelers[@fleet.travelers.key_at(at)], move)
   }
 }
 
@@ -68,6 +72,14 @@ spec fn Simulation.keep_roads_clear(self, moves: [Move]) -> Bool {
         vehicle.route[leg..],
         move.path,
       )
+  }
+}
+
+spec fn Simulation.obey_signs(self, moves: [Move]) -> Bool {
+  moves.size == @fleet.travelers.size and every at, move in moves {
+    id = @fleet.travelers.key_at(at)
+    Traveler { vehicle, speed, .. } = @fleet.travelers[id]
+    obeys_signs(@true_scene(), id, speed, vehicle.caution, move)
   }
 }
 
@@ -105,4 +117,9 @@ proof fn settled_moves_are_lawful(simulation: Simulation, plans: [Move], moves: 
 proof fn settled_moves_keep_roads_clear(simulation: Simulation, plans: [Move], moves: [Move]) {
   require simulation.keep_roads_clear(plans), priority_decides(simulation.network, plans, moves)
   claim simulation.keep_roads_clear(moves)
+}
+
+proof fn settled_moves_obey_signs(simulation: Simulation, plans: [Move], moves: [Move]) {
+  require simulation.obey_signs(plans), priority_decides(simulation.network, plans, moves)
+  claim simulation.obey_signs(moves)
 }

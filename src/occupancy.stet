@@ -14,6 +14,11 @@ internal type Occupancy { grid: Grid, bodies: Map<VehicleId, List<Place>> }
   claim every id, body in @bodies {
     every place in body { is_held_by(@grid, place, id) }
   }
+  claim every place: Place {
+    every id: VehicleId {
+      if is_held_by(@grid, place, id) { @bodies.has(id) and @bodies[id].has(place) }
+    }
+  }
   claim every _, body in @bodies {
     every i in 0..body.size {
       every j in 0..i { body[i] != body[j] }
@@ -142,9 +147,16 @@ internal fn Occupancy.remove(edit self, id: VehicleId) {
     other == id or @bodies.get(other) == (old @bodies).get(other)
   }
 
-  for place in @bodies[id] {
+  for at, place in @bodies[id] {
     invariant every other, body in @bodies {
       other == id or every kept in body { is_held_by(@grid, kept, other) }
+    }
+
+    invariant every freed in @bodies[id][..at] { is_held_by(@grid, freed, none) }
+    invariant every cell: Place {
+      every holder: VehicleId {
+        if is_held_by(@grid, cell, holder) { is_held_by(old @grid, cell, holder) }
+      }
     }
 
     set_holder(edit @grid, place, none)

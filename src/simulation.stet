@@ -17,6 +17,7 @@ import ./occupancy { Occupancy, VehicleId }
 import ./passing { paths_are_apart }
 import ./road_rules { is_cell, is_lawful }
 import ./sign { Sign }
+import ./sign_rules { obeys_signs }
 import ./signal { Signal }
 import ./tick_rules {
   Snapshot, has_advanced, has_moved, is_unchanged, is_unused, only_lanes_changed,
@@ -87,6 +88,7 @@ pub CellTaken is Shown {
 
 pub fn Simulation.new(take network: Network, jam_rule: JamRule = JamRule {}) -> Simulation {
   claim identical(result.network, old network) and result.signals.is_empty() and result.now == 0
+  claim result.signs.is_empty()
   claim result.counts() == Counts { arrived: 0, waiting: 0, traveling: 0, finished: 0 }
 
   Simulation { occupancy: Occupancy(network), flow: Flow(network), network, jam_rule }

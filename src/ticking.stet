@@ -19,6 +19,7 @@ fn Simulation.run_tick(edit self, hesitations: [Bool]) -> Report {
   proof settled_moves_can_be_driven(@network, @snapshot(), plans, moves)
   proof settled_moves_are_lawful(self, plans, moves)
   proof settled_moves_keep_roads_clear(self, plans, moves)
+  proof settled_moves_obey_signs(self, plans, moves)
   entrances = @open_entrances(moves)
 
   @now += 1
