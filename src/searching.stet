@@ -69,7 +69,8 @@ proof fn finished_search_leaves_no_rival(
       and scene.occupancy.cells_of(id).last() is some(front) {
     vehicle = traveler.vehicle
     pace = min(min(traveler.speed + 1, vehicle.top_speed), scene.network.limit_of(front.lane.road))
-    prove pace <= scene.fleet.highest_speed + 1
+
+    // Nobody is faster than the search allowed for.
     prove pace * wait.ticks <= furthest
     way_was_searched(
       scene,

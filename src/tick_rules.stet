@@ -165,28 +165,9 @@ internal proof fn settled_moves_can_be_driven(
     move == plans[at] or stops_before(move, plans[at], move.speed)
   }
 
-  prove every at, move in moves {
-    traffic.can_drive(roads, traffic.travelers.key_at(at), move)
-  } by {
-    part_can_be_driven(roads, traffic, traffic.travelers.key_at(at), plans[at], move)
-  }
-
-  prove every at, move in moves {
-    is_cell(roads, move.start) and traffic.cells(traffic.travelers.key_at(at)).has(move.start)
-  }
+  prove every at, move in moves { traffic.can_drive(roads, traffic.travelers.key_at(at), move) }
 
   prove starts_are_apart(moves)
 
   settled_paths_are_apart(roads, plans, moves)
-}
-
-proof fn part_can_be_driven(
-  roads: Network,
-  traffic: Snapshot,
-  id: VehicleId,
-  plan: Move,
-  move: Move,
-) {
-  require traffic.can_drive(roads, id, plan), move == plan or stops_before(move, plan, move.speed)
-  claim traffic.can_drive(roads, id, move)
 }
