@@ -46,20 +46,25 @@ fn is_held_up(scene: Scene, other: Driver, link: Link) -> Bool {
   }
 
   roads = scene.network
-  var lane = other.front.lane
+  var lane = other.front.lane, was_marked = false
   for leg in 1..other.route.size {
     invariant if is_open and scene.fleet.travelers.has(other.id) {
       nobody_stands_beyond(scene, other.id, other.route, leg - 1, lane, link.into)
     }
 
     lane = choose_exit(roads, lane, other.route[leg..])?.into else break
-    if roads.keeps_clear(lane.road) and not has_room(scene, other, lane, leg, :standing) {
+
+    // The room for a marked road includes the room for any that follow it directly.
+    is_marked = roads.keeps_clear(lane.road)
+    if is_marked and not was_marked and not has_room(scene, other, lane, leg, :standing) {
       return true
     }
 
+    was_marked = is_marked
     if lane == link.into { break }
     if not scene.is_clear(other.id, lane.at(0), roads.cells(lane.road), :standing) { return true }
   }
 
+  // Its own lane comes last, or each of a long stream would scan it before being ruled out above.
   not scene.is_clear(other.id, other.front, roads.cells(other.front.lane.road), :standing)
 }

@@ -57,8 +57,8 @@ test "a rival's distance is by its own way, where two lead to the merge" {
   expect front_after(edit sim, waiting, 1) == cell(reached, 0)
 }
 
-// These three check costs. They run out of steps if a driver looks along each way to the merge, at
-// every vehicle in the network, or along the whole way of each vehicle that it sees.
+// The rest check costs. They run out of time if a driver looks at the same cells over and over, or
+// at every vehicle in the network.
 test "a road that forks and rejoins sixty times is searched once" {
   var network = Network()
   route = List.filled_by(61, _ => network.add_road(1, 5, lanes: 2))
@@ -113,4 +113,17 @@ test "a long stream of vehicles that aren't rivals is quick to rule out" {
   run(edit sim, 1)
   waiting = sim.place(car([side, box, free]), 0)
   expect front_after(edit sim, waiting, 1) == cell(box, 0)
+}
+
+test "a rival's room on a marked ring is looked at once, and not for each lap" {
+  var network = Network()
+  ring = network.add_road(20, 5, keep_clear: true)
+  (side, exit) = (network.add_road(1, 5), network.add_road(9, 5))
+  network.join([ring.lane(0)], ring.lane(0))
+  network.join([ring.lane(0), side.lane(0)], exit.lane(0))
+  var sim = Simulation(network)
+  sim.set_sign(side.lane(0), :give_way(most))
+  sim.place(car(List.filled(100_000, ring) + [exit]), 0)
+  waiting = sim.place(car([side, exit]), 0)
+  expect front_after(edit sim, waiting, 1) == cell(side, 0)
 }
