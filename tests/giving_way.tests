@@ -110,6 +110,18 @@ test "a queue at a sign is a jam" {
   expect sim.jams().map(jam => jam.vehicles) == [queue]
 }
 
+test "a driver may step out of a signed lane, even in front of its rival" {
+  var network = Network()
+  (wide, narrow) = (network.add_road(9, 5, lanes: 2), network.add_road(9, 5))
+  network.join([wide.lane(0), wide.lane(1)], narrow.lane(0))
+  var sim = Simulation(network)
+  sim.set_sign(wide.lane(1), :give_way(3))
+  sim.place(car([wide, narrow]), 6)
+  (overtakes, front) = each((true, cell(narrow, 0)), (false, wide.lane(1).at(8)))
+  id = sim.place(Vehicle { ..car([wide, narrow]), lane: 1, overtakes }, 8)
+  expect front_after(edit sim, id, 1) == front
+}
+
 const straight_on = RoadId(3)
 const box = RoadId(4)
 
