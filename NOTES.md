@@ -1,7 +1,8 @@
 # Notes
 
 ## Open questions
-None.
+Each gives what the package does today, and then the alternative.
+1. **Should a driver be able to step around a sign, in front of its rival?** It can, since signs don't prevent stepping sideways. So where two lanes of one road merge, a sign on one does little to vehicles that overtake. Such a step could be refused while the driver has a rival in that lane.
 
 ## Rules that must always hold
 1. No two vehicles ever share a cell.

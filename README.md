@@ -1,6 +1,6 @@
 # traffic
 
-A Stet package that moves vehicles along lanes of cells by Nagel and Schreckenberg's four rules, with merges, signals and lane changes. It gives you positions, trip times and flow counts, and follows each jam as it forms, drifts backward and clears. It reads no clock and makes no random numbers, so the same inputs give the same run.
+A Stet package that moves vehicles along lanes of cells by Nagel and Schreckenberg's four rules, with merges, signals, signs and lane changes. It gives you positions, trip times and flow counts, and follows each jam as it forms, drifts backward and clears. It reads no clock and makes no random numbers, so the same inputs give the same run.
 
 ## Start here
 
@@ -50,7 +50,8 @@ demo/main.stet draws stop-and-go waves on a ring road. To see it, run `stet buil
 | `network.join(feeders, into)` | Joins the ends of lanes to the start of one, highest priority first. A lane that feeds several is a fork, and one that feeds itself is a ring. |
 | `Simulation(network, jam_rule)` | Starts at `now` = 0, with empty roads. The `JamRule` is optional. |
 | `sim.set_signal(lane, signal)` | Sets the signal at a lane's end to `:green`, `:red` or `:timed(cycle)`, at any time. |
-| `sim.arrive(vehicle)` | Queues a vehicle at the start of its route, and returns its id. A `Vehicle` has a `route` of roads, and optionally a starting `lane` (0), `length` (1), `top_speed` (no limit), `dawdle` chance (0.25) and `overtakes` (true). |
+| `sim.set_sign(lane, sign)` | Sets or replaces the sign at a lane's end with `:give_way(gap)` or `:stop(gap)`, or removes it with `none`, at any time. The gap is in ticks, and at least 1. A lane's sign and signal both apply. |
+| `sim.arrive(vehicle)` | Queues a vehicle at the start of its route, and returns its id. A `Vehicle` has a `route` of roads, and optionally a starting `lane` (0), `length` (1), `top_speed` (no limit), `dawdle` chance (0.25), `overtakes` (true) and `caution` (0), the ticks that it adds to each sign's gap. |
 | `sim.place(vehicle, cell)` | Stands a vehicle directly on its first road, with its front on that cell. On the road's last cell, it fails with the `LayoutError` `:too_late_to_change_lanes(place)` if its route needs a lower lane, since it could block a neighbor for good. The lane that it needs is the nearest that leads to its next road, or the lower of two as near. Any other refusal comes first. |
 | `sim.tick(random)` | Runs a tick, asking you for one number from 0 up to 1 for each traveling vehicle. Returns the `trips` that finished, and `jam_events` for the jams that began or ended. These aren't kept. |
 | `sim.positions()`, `sim.position(id)` | The cells and speed of each traveling vehicle, or of one. |
@@ -59,7 +60,7 @@ demo/main.stet draws stop-and-go waves on a ring road. To see it, run `stet buil
 | `sim.is_green(lane)` | What a lane's signal shows for the next tick. |
 | `sim.jams()` | Each present jam's id, origin, front, back, length, vehicles, peak size and backward drift. |
 
-A call fails, and changes nothing, if it's given an unknown lane, a route that can't be driven, a taken cell, a cell that's too late for a change of lane or a bad random number. Sizes and chances have ranged types, so a length of 0 or a chance of 2 is a panic. Check outside input with `Positive.of` and `Chance.of`.
+A call fails, and changes nothing, if it's given an unknown lane, a route that can't be driven, a taken cell, a cell that's too late for a change of lane or a bad random number. Sizes and chances have ranged types, so a length or a gap of 0, a negative caution or a chance of 2 is a panic. Check outside input with `Positive.of`, `Size.of` and `Chance.of`.
 
 Two things to allow for in a layout:
 - A long vehicle frees all its cells as soon as its front finishes. If its tail matters, add a road after the exit.
@@ -86,12 +87,47 @@ A vehicle drives onto a marked road only if no other is on its way across, or on
 
 A vehicle can still be stopped on a marked road: by a signal, by another that takes its room first, or with its tail there while it waits at a junction just beyond. Entering from a queue, placing and stepping sideways need no room. And a loop that fills up still locks. Don't mark every road of a loop, since two vehicles can be enough to lock that.
 
+## Signs and a roundabout
+
+Priority alone only decides between vehicles that cross in the same tick, so a side road pulls out in front of the main road, and a small roundabout soon locks. A sign makes drivers wait for a gap. Here each arc is fed first by the arc before it, and then by an entry that gives way.
+
+```stet
+var network = Network()
+arcs = List.filled_by(4, _ => network.add_road(cells: 2, speed_limit: 2))
+entries = List.filled_by(4, _ => network.add_road(20, 5))
+exits = List.filled_by(4, _ => network.add_road(20, 5))
+for arm, arc in arcs {
+  network.join([arcs[(arm + 3) % 4].lane(0), entries[arm].lane(0)], into: arc.lane(0))
+  network.join([arc.lane(0)], into: exits[arm].lane(0))
+}
+
+var sim = Simulation(network)
+for entry in entries { sim.set_sign(entry.lane(0), :give_way(gap: 3)) }
+sim.arrive(Vehicle { route: [entries[0], arcs[0], arcs[1], exits[1]] })
+sim.arrive(Vehicle { route: [entries[1], arcs[1], exits[1]], caution: 2 })
+```
+
+At either kind of sign, a driver waits as at a red signal while it has a *rival*. That's a vehicle that would enter the same lane from a feeder of higher priority within the gap plus the driver's caution, going at its speed plus one, or as fast as it's allowed if that's less. One doesn't count if a red signal, an earlier sign or a standing vehicle would hold it up first. At a stop sign, a driver also has to stand on the last cell, even where there's no merge. NOTES.md has the exact rule.
+
+A longer gap delays the main road less, and lets less of the side road in. In this table, a ramp joins halfway along a main road of 200 cells, and vehicles arrive with chances of 0.2 and 0.4 a tick for 3,600 ticks. Each row is the mean of 100 runs.
+
+| The ramp's gap | Main road's travel time, in ticks | Ramp vehicles that finish, of about 720 |
+|-|-:|-:|
+| No sign | 111 | 525 |
+| 1 | 65 | 446 |
+| 2 | 47 | 383 |
+| 3 | 45 | 208 |
+| 4 | 45 | 115 |
+| 6 | 45 | 37 |
+
+So start with 2 or 3. A busy main road can hold a signed lane for as long as it stays busy. Entering from a queue, placing and stepping sideways ignore signs, so a driver may overtake into a lane with no sign, even in front of its rival. To hold a whole road, sign each of its lanes.
+
 ## One tick
 
 First, a vehicle may step one lane sideways, if its route needs that or it could go faster there. Then all of them:
 
 1. **Speed up** by one, to at most their top speed and the speed limit.
-2. **Brake** for the vehicle ahead, a red signal, a marked road that they have no room to get clear of, or the end of a lane that doesn't go their way.
+2. **Brake** for the vehicle ahead, a red signal, a sign that they have to wait at, a marked road that they have no room to get clear of, or the end of a lane that doesn't go their way.
 3. **Dawdle,** slowing by one if their random number is below their `dawdle`.
 4. **Advance** together. Of those that would cross the same merge, the one with priority goes, and the others stop on the last cell before it.
 
@@ -99,7 +135,9 @@ Waiting vehicles then enter where there's room. By default, a jam forms when 3 v
 
 A jam's `drift` is how far its front has moved backward, so drift divided by age is its wave's speed. A tick adds nothing to it if vehicles at the front came from another jam or went to one, if the jam goes all the way around a loop, or if its vehicles disagree on how far the front moved. So `origin` and `drift` don't give `front`, and the skipped ticks can make a wave's speed read low. The front still leaps when several vehicles join it or pull away at once, and that counts, so read speeds from jams that have lasted some tens of ticks. NOTES.md has the finer rules.
 
-A tick's time grows with the number of vehicles. bench/main.stet measured about 3 ms for 10,000, and 0.7 s and 530 MB for a million. A vehicle that reaches a marked road also looks at each cell of its way across.
+A tick's time grows with the number of vehicles. bench/main.stet measured about 3 ms for 10,000, and 0.7 s and 540 MB for a million. A vehicle that reaches a marked road also looks at each cell of its way across.
+
+One that reaches a sign looks back until it finds a rival, at most as far as the network's fastest vehicle could come within the gap. With a gap of 3, bench/junctions.stet costs about the same per vehicle for a thousand junctions as for ten. A huge gap or caution works too, but each driver may then search all the roads that lead to its merge, which made a thousand junctions about ten times as slow.
 
 ## What's proved and what's tested
 
@@ -112,14 +150,16 @@ These are proved for every network and any random numbers, of calls that return.
 | **Priority decides a merge.** Of those that plan to cross the same merge, any whose lane comes later in `join`'s list than another's stops on the last cell before it. Everyone else moves just as they planned. | That a plan is as fast as the rules allow, less any dawdling, is only tested. Vehicles that never moved would pass the proofs. |
 | **Nobody runs a red signal or speeds.** A front leaves a lane's end only on green, as last set by `set_signal` and as `is_green` shows. A speed rises by at most one, and is within the vehicle's top speed and the limit of each road that its front touches. | |
 | **Nobody drives onto a marked road without room.** When a front drives through a junction onto a road that was added with `keep_clear`, no other vehicle was on its way after the lane changes, up to its length in unmarked cells or to where the way ends. | That a vehicle with room does go is only tested. The room isn't held for it afterward. |
+| **Nobody passes a sign while they have a rival, or runs a stop sign.** When a front crosses from a lane with a sign, as last set by `set_sign`, no traveling vehicle was its rival after the lane changes, for any gap and caution. A front that leaves a lane at a stop sign, even to finish, was on its last cell at speed 0 after the lane changes. | That a driver with no rival does go is only tested. |
 | **Nobody leaves their route.** A vehicle starts in the lane that it asks for, takes its route's roads in order, and finishes only by driving off the end of the last. | That a queue hands on each `Vehicle` as it was given, and in order, is only tested. So is the choice of lane at a fork. |
 | **Nobody is lost or counted twice.** The count that arrived equals the counts waiting, traveling and finished. Each accepted vehicle adds one to the arrivals and gets a new id. A tick adds none, and its trips name just those that left the road, and are as many as it adds to the finished. | The trips' times are only tested. |
-| **A refused call changes nothing,** so it uses up no id. That covers `join`, `arrive`, `place`, `set_signal` and `tick`. | Which calls are refused, and for which reason, is only tested. |
+| **A refused call changes nothing,** so it uses up no id. That covers `join`, `arrive`, `place`, `set_signal`, `set_sign` and `tick`. | Which calls are refused, and for which reason, is only tested. |
 
 Stet proves `tick` for the `random` functions that this package passes it, so proved.stet passes one that may return anything. It isn't proved that a tick never panics. The code also checks at run time that a cell is free and an id is new, and those two checks are proved never to fail.
 
 Only tested:
-- All of the right-hand column. Positions, speeds, trips, flow counts and refused routes and placements are compared with a plain model, on random networks with up to seven lanes, marked roads, and signals that change in mid-run.
+- All of the right-hand column. Positions, speeds, trips, flow counts and refused routes and placements are compared with a plain model, on random networks with up to seven lanes, marked roads, and signals and signs that change in mid-run.
 - Everything about jams. Their vehicles, ends, lengths, drifts, ids and events are checked against the plain model on every tick, under the default rule and random ones.
-- That the flow on a ring matches the known exact results, and that every accepted vehicle, queued or placed, finishes on networks without loops, with or without marked roads.
-- That a short two-way street between marked crossroads doesn't lock.
+- That the flow on a ring matches the known exact results, and that every accepted vehicle, queued or placed, finishes on networks without loops, with or without marked roads and signs.
+- That a short two-way street between marked crossroads doesn't lock, and nor does the roundabout above.
+- That a sign with a gap of 3 keeps the main road moving past a ramp.
