@@ -1,6 +1,5 @@
 // Finding rivals through junctions and around loops, and what that costs.
 
-import arrays
 import traffic { Network, RoadId, Simulation, Vehicle }
 import ./helpers { car, cell, front_after, run }
 
@@ -46,7 +45,8 @@ test "a rival isn't hidden by its own tail" {
 
 test "a rival's distance is by its own way, where two lead to the merge" {
   var network = Network()
-  [stem, long, short, side, exit] = arrays.map([3, 4, 1, 1, 9], cells => network.add_road(cells, 5))
+  (stem, long, short) = (network.add_road(3, 5), network.add_road(4, 5), network.add_road(1, 5))
+  (side, exit) = (network.add_road(1, 5), network.add_road(9, 5))
   for branch in [long, short] { network.join([stem.lane(0)], branch.lane(0)) }
   network.join([long.lane(0), short.lane(0), side.lane(0)], exit.lane(0))
   var sim = Simulation(network)
