@@ -137,7 +137,7 @@ A jam's `drift` is how far its front has moved backward, so drift divided by age
 
 A tick's time grows with the number of vehicles. bench/main.stet measured about 3 ms for 10,000, and 0.7 s and 540 MB for a million. A vehicle that reaches a marked road also looks at each cell of its way across.
 
-One that reaches a sign looks back until it finds a rival, at most as far as the network's fastest vehicle could come within the gap. With a gap of 3, bench/junctions.stet costs about the same per vehicle for a thousand junctions as for ten. A huge gap or caution works too, but each driver may then search all the roads that lead to its merge, which made a thousand junctions about ten times as slow.
+One that reaches a sign looks back until it finds a rival, at most as far as the network's fastest vehicle could come within the gap. With a gap of 3, bench/junctions.stet does the same work per vehicle for ten junctions as for a thousand, and measured about 0.3 and 0.4 microseconds. A huge gap or caution works too, but each driver may then search all the roads that lead to its merge, which made a thousand junctions about ten times as slow.
 
 ## What's proved and what's tested
 
