@@ -2,7 +2,7 @@
 
 ## Open questions
 Each gives what the package does today, and then the alternative.
-1. **Should a driver be able to step around a sign, in front of its rival?** It can, since signs don't prevent stepping sideways. So where two lanes of one road merge, a sign on one does little to vehicles that overtake. Such a step could be refused while the driver has a rival in that lane.
+1. **How should a removed vehicle be counted?** It's taken out of `arrived`, since SPEC.md says that the arrivals always equal those waiting, traveling and finished, and it's none of those. So `arrived` can fall, and be less than the number of ids given. It could instead stay in `arrived`, with a fourth count for the removed, but that changes SPEC.md's rule.
 
 ## Rules that must always hold
 1. No two vehicles ever share a cell.
@@ -10,17 +10,25 @@ Each gives what the package does today, and then the alternative.
 3. The vehicles that arrived always equal those waiting, traveling and finished.
 4. When two want the same merge, the junction's priority decides, and the loser stops short of it.
 5. Nobody runs a red signal, breaks a speed limit or leaves their route.
-6. Where roads form no loop and signals turn green, every accepted vehicle, queued or placed, finishes once arrivals stop, unless someone hesitates forever. That holds with marked roads and any signs too.
+6. Where roads form no loop and signals turn green, every accepted vehicle, queued or placed, finishes once arrivals stop, unless it's removed or someone hesitates forever. That holds with marked roads and any signs too.
 7. A jam keeps its id from when it forms until it ends, and both are reported once.
 8. A refused call changes nothing.
 9. Nobody drives onto a road that's marked `keep_clear` without room to get clear of it.
 10. Nobody passes a sign while they have a rival, or a stop sign without first standing at it.
+11. A removed vehicle never comes back, its id is never given again, and removing it moves nobody else.
 
 ## Other rules
 Entering and finishing
 - Each lane has its own queue, first come, first served. A vehicle enters at speed 1, in a tick when the first cell is free after the lane changes and nobody drives onto it. So a lane takes at most about one vehicle every two ticks.
 - A vehicle finishes, and all its cells are freed, when its front drives off the end of any lane of its last road, however long it is. A signal there still applies.
 - Entering takes a tick, so the shortest waiting time is 1, or 0 for a vehicle that was placed.
+
+Removing
+- A waiting or traveling vehicle can be removed between ticks, and any other id is refused. Its cells are free at once. It makes no trip, and flow counts keep just what it has driven.
+- Everyone else keeps their id, cells, speed and times, and their order on the road or in their queue.
+- Its jam stops listing it at once. The jam's front, back, length, peak and drift stay as they were until the next tick, and it doesn't split before then.
+- A jam that's left with fewer than two vehicles ends at once, or with none if `min_vehicles` is 0 or 1. The next tick reports it as cleared, as the removal that ended it left it. A vehicle that remains is in no jam until then, so a jam that forms around it gets a new id.
+- The next tick measures drift from the front that the jam still shows, so the leap from a removed front vehicle counts. A jam that went all the way around a loop still counts as one before that tick.
 
 Junctions
 - A move is no longer than the speed limit of any road that the front touches in it.
@@ -49,6 +57,7 @@ Signs
 - At a stop sign, a front also leaves the lane only if it's on the last cell at speed 0 after the lane changes, even with no merge or at the end of its route. So one that's placed there, or steps there sideways at speed 0, may go at once.
 - A vehicle that weighs another lane judges its rivals there with everyone where they are at its turn, itself included.
 - A lane's sign and its signal both apply. Signs don't prevent entering from a queue, placing or stepping sideways, and queues at them are jams by the usual rule.
+- A driver may step sideways around a sign, even in front of its rival.
 
 Lane changes
 - Vehicles choose in the order that they got on the road, and each sees the changes before it. Those that entered in one tick are in order of arrival.
