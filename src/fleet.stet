@@ -49,6 +49,7 @@ internal fn Traveler.route_left(self) -> [RoadId] { @vehicle.route[@leg..] }
 fn Traveler.is_done(self) -> Bool { @leg == @vehicle.route.size }
 
 internal type Fleet {
+  pub readonly next_id: Int = 0,
   pub readonly arrived: Int = 0,
   queues: Map<Lane, Deque<Arrival>> = Map(),
   // In the order that they got on the road.
@@ -63,10 +64,10 @@ internal type Fleet {
     every arrival in queue { starts_in(arrival.vehicle, lane) }
   }
   // No vehicle is counted twice.
-  claim every id, _ in @travelers { Int(id) < @arrived }
+  claim every id, _ in @travelers { Int(id) < @next_id }
   claim every _, queue in @queues {
     every arrival in queue {
-      Int(arrival.id) < @arrived and not @travelers.has(arrival.id)
+      Int(arrival.id) < @next_id and not @travelers.has(arrival.id)
     }
   }
   claim every lane, queue in @queues {
@@ -101,12 +102,13 @@ internal fn Fleet.counts(self) -> Counts {
 
 internal fn Fleet.enqueue(edit self, lane: Lane, take vehicle: Vehicle, now: Int) -> VehicleId {
   proved require starts_in(vehicle, lane)
-  claim Int(result) == old @arrived
+  claim Int(result) == old @next_id
   claim every id: VehicleId {
     @is_waiting(id) == (id == result or (old self).is_waiting(id))
   }
 
-  id = VehicleId(@arrived)
+  id = VehicleId(@next_id)
+  @next_id += 1
   @arrived += 1
   @queues.get_or_insert(lane, Deque()).push_back(Arrival { id, vehicle, at: now })
   id
@@ -146,7 +148,8 @@ internal fn Fleet.admit(edit self, lane: Lane, now: Int) -> VehicleId {
 
 // Adds a vehicle that's already on the road, standing still.
 internal fn Fleet.add_standing(edit self, take vehicle: Vehicle, now: Int) -> VehicleId {
-  id = VehicleId(@arrived)
+  id = VehicleId(@next_id)
+  @next_id += 1
   @arrived += 1
   add_new(edit @travelers, id, Traveler { vehicle, arrived_at: now, entered_at: now, speed: 0 })
   id

@@ -44,11 +44,12 @@ pub type Simulation {
   claim every pub method { identical(@network, old @network) }
   claim every pub method except [set_signal] { identical(@signals, old @signals) }
   claim every pub method except [set_sign] { identical(@signs, old @signs) }
+  claim every pub method except [arrive, place] { @fleet.next_id == old @fleet.next_id }
   claim every pub method except [tick] { leaves_everyone_alone(old self, self) }
 
 spec fn leaves_everyone_alone(earlier: Simulation, later: Simulation) -> Bool {
   later.now == earlier.now and every id: VehicleId {
-    if Int(id) < earlier.fleet.arrived {
+    if Int(id) < earlier.fleet.next_id {
       is_unchanged(earlier.snapshot(), later.snapshot(), id)
         and later.fleet.is_waiting(id) == earlier.fleet.is_waiting(id)
     }
@@ -88,7 +89,7 @@ pub CellTaken is Shown {
 
 pub fn Simulation.new(take network: Network, jam_rule: JamRule = JamRule {}) -> Simulation {
   claim identical(result.network, old network) and result.signals.is_empty() and result.now == 0
-  claim result.signs.is_empty()
+  claim result.signs.is_empty() and result.fleet.next_id == 0
   claim result.counts() == Counts { arrived: 0, waiting: 0, traveling: 0, finished: 0 }
 
   Simulation { occupancy: Occupancy(network), flow: Flow(network), network, jam_rule }
@@ -100,8 +101,10 @@ pub fn Simulation.arrive(edit self, take vehicle: Vehicle) -> ignorable VehicleI
   claim if fails { identical(self, old self) }
   claim if succeeds { @counts().arrived == (old self).counts().arrived + 1 }
   claim if succeeds {
-    Int(result) == (old self).counts().arrived and @fleet.is_waiting(result)
+    Int(result) == old @fleet.next_id and @fleet.next_id == Int(result) + 1
   }
+
+  claim if succeeds { @fleet.is_waiting(result) }
 
   lane = @first_lane(vehicle)
   @fleet.enqueue(lane, vehicle, @now)
@@ -115,8 +118,11 @@ pub fn Simulation.place(edit self, take vehicle: Vehicle, cell: Size) -> ignorab
   claim if fails { identical(self, old self) }
   claim if succeeds { @counts().arrived == (old self).counts().arrived + 1 }
   claim if succeeds {
-    Int(result) == (old self).counts().arrived
-      and @fleet.travelers.get(result) is some(traveler)
+    Int(result) == old @fleet.next_id and @fleet.next_id == Int(result) + 1
+  }
+
+  claim if succeeds {
+    @fleet.travelers.get(result) is some(traveler)
       and identical(traveler.vehicle, old vehicle)
       and (traveler.leg, traveler.speed) == (0, 0)
       and @snapshot().cells(result).last() is some(front)
