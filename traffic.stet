@@ -26,6 +26,7 @@ pub type VehicleId = occupancy.VehicleId
 pub type Chance = fleet.Chance
 pub type Trip = fleet.Trip
 pub type Counts = fleet.Counts
+pub type NoSuchVehicle = fleet.NoSuchVehicle
 
 pub type Simulation = simulation.Simulation
 pub type Position = simulation.Position

@@ -1,4 +1,4 @@
-// Every vehicle that has arrived, as it goes from waiting to traveling to finished.
+// Every vehicle that has arrived, as it goes from waiting to traveling to finished, or is removed.
 
 import ./network { Lane, Positive, RoadId }
 import ./occupancy { VehicleId }
@@ -31,7 +31,14 @@ pub fn Trip.travel_time(self) -> Int { @finished_at - @entered_at }
 
 pub fn Trip.total_time(self) -> Int { @finished_at - @arrived_at }
 
+// A removed vehicle is in none of these, not even `arrived`.
 pub data Counts { arrived: Int, waiting: Int, traveling: Int, finished: Int }
+
+pub data NoSuchVehicle { id: VehicleId }
+
+pub NoSuchVehicle is Shown {
+  fn text(self) -> Text { "there's no vehicle {Int(@id)} waiting or traveling" }
+}
 
 type Arrival { id: VehicleId, vehicle: Vehicle, at: Int }
 
@@ -160,6 +167,29 @@ fn add_new(edit travelers: Map<VehicleId, Traveler>, id: VehicleId, take travele
   proved require not travelers.has(id)
 
   travelers[id] = traveler
+}
+
+// Forgets a waiting or traveling vehicle, and keeps the others in order.
+internal fn Fleet.remove(edit self, id: VehicleId) fails NoSuchVehicle {
+  if @travelers.has(id) {
+    @travelers.retain((other, _) => other != id)
+  } else {
+    (lane, at) = @find_waiting(id) else fail NoSuchVehicle { id }
+    @queues[lane].remove(at)
+  }
+
+  @arrived -= 1
+}
+
+// Returns its lane, and its position in that lane's queue.
+fn Fleet.find_waiting(self, id: VehicleId) -> (Lane, Size)? {
+  for lane, queue in @queues {
+    for at, arrival in queue {
+      if arrival.id == id { return (lane, at) }
+    }
+  }
+
+  none
 }
 
 internal fn Fleet.record_move(edit self, id: VehicleId, speed: Size, roads_left_behind: Size) {

@@ -6,7 +6,7 @@ import ./advancing { advance }
 import ./clearance_rules { enters_only_with_room }
 import ./clusters { JamRule, find_clusters }
 import ./driving { Driver, Move, Scene, must_hold_back }
-import ./fleet { Counts, Fleet, Traveler, Trip, Vehicle, starts_in }
+import ./fleet { Counts, Fleet, NoSuchVehicle, Traveler, Trip, Vehicle, starts_in }
 import ./flow { Flow }
 import ./jams { Jam, JamEvent, JamTracker }
 import ./lane_changes { choose_change }
@@ -45,15 +45,17 @@ pub type Simulation {
   claim every pub method except [set_signal] { identical(@signals, old @signals) }
   claim every pub method except [set_sign] { identical(@signs, old @signs) }
   claim every pub method except [arrive, place] { @fleet.next_id == old @fleet.next_id }
-  claim every pub method except [tick] { leaves_everyone_alone(old self, self) }
+  claim every pub method except [tick, remove] { leaves_everyone_alone(old self, self) }
 
 spec fn leaves_everyone_alone(earlier: Simulation, later: Simulation) -> Bool {
   later.now == earlier.now and every id: VehicleId {
-    if Int(id) < earlier.fleet.next_id {
-      is_unchanged(earlier.snapshot(), later.snapshot(), id)
-        and later.fleet.is_waiting(id) == earlier.fleet.is_waiting(id)
-    }
+    if Int(id) < earlier.fleet.next_id { leaves_alone(earlier, later, id) }
   }
+}
+
+spec fn leaves_alone(earlier: Simulation, later: Simulation, id: VehicleId) -> Bool {
+  is_unchanged(earlier.snapshot(), later.snapshot(), id)
+    and later.fleet.is_waiting(id) == earlier.fleet.is_waiting(id)
 }
 
 spec fn Simulation.snapshot(self) -> Snapshot {
@@ -161,6 +163,17 @@ fn Simulation.first_lane(self, vehicle: Vehicle) -> Lane fails LayoutError {
   lane = vehicle.route[0].lane(vehicle.lane)
   @network.check_lane(lane)
   lane
+}
+
+// Takes away a waiting or traveling vehicle at once. It makes no trip, and no longer counts as
+// arrived.
+pub fn Simulation.remove(edit self, id: VehicleId) fails NoSuchVehicle {
+  claim if fails { identical(self, old self) }
+  claim @now == old @now
+    and every other: VehicleId { other == id or leaves_alone(old self, self, other) }
+
+  @fleet.remove(id)
+  if @occupancy.has(id) { @occupancy.remove(id) }
 }
 
 // Sets the signal at the end of a lane, from the next tick on. Every lane starts out green.

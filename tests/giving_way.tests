@@ -1,7 +1,7 @@
 // Waiting for a gap at a sign.
 
 import traffic { Network, RoadId, Sign, Simulation, Vehicle, VehicleId }
-import ./helpers { car, cell, front_after, run }
+import ./helpers { car, cell, front_after, parked, run }
 
 const main = RoadId(0)
 const side = RoadId(1)
@@ -16,8 +16,6 @@ fn junction(sign: Sign = :give_way(3)) -> Simulation {
   sim.set_sign(side.lane(0), sign)
   sim
 }
-
-fn parked(route: [RoadId]) -> Vehicle { Vehicle { route, dawdle: 1.0 } }
 
 fn place_side_car(edit sim: Simulation, caution: Size = 0) -> VehicleId {
   sim.place(Vehicle { ..car([side, onward]), caution }, 4)

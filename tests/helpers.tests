@@ -14,4 +14,6 @@ pub fn front_after(edit sim: Simulation, id: VehicleId, ticks: Int) -> Place? {
 
 pub fn car(route: [RoadId], length: Int = 1) -> Vehicle { Vehicle { route, length, dawdle: 0.0 } }
 
+pub fn parked(route: [RoadId]) -> Vehicle { Vehicle { route, dawdle: 1.0 } }
+
 pub fn cell(road: RoadId, index: Int) -> Place { road.lane(0).at(index) }
