@@ -16,6 +16,10 @@ pub data JamRule {
   min_vehicles: Size = 3,
 }
 
+internal fn JamRule.can_last(self, vehicles: Size) -> Bool {
+  vehicles > 0 and vehicles >= min(@min_vehicles, 2)
+}
+
 // `depth` is how many cells its front is behind the cluster's front.
 internal data Member { id: VehicleId, speed: Size, depth: Int }
 
@@ -51,7 +55,7 @@ internal fn find_clusters(
     groups.get_or_insert(head.id, []).push(member)
   }
 
-  groups.retain((_, members) => members.size >= min(rule.min_vehicles, 2))
+  groups.retain((_, members) => rule.can_last(members.size))
   groups.map((head, members) => {
     is_loop = leaders[head] is some(next) and leaders.has(next.id)
     measure(occupancy, members.sorted_by(member => member.depth), is_loop)

@@ -1,7 +1,7 @@
 // Follows jams from tick to tick. A jam's vehicles keep changing, as they leave at the front and
 // join at the back, so a cluster continues the jam that it shares the most vehicles with.
 
-import ./clusters { Cluster }
+import ./clusters { Cluster, JamRule }
 import ./network { Place }
 import ./occupancy { VehicleId }
 
@@ -31,7 +31,7 @@ pub data Jam {
 // Each jam begins with `formed` or `split_from`, and ends with `cleared` or `merged_into`.
 pub type JamChange = formed | split_from(JamId) | merged_into(JamId) | cleared
 
-// A jam that has ended is given as it was one tick earlier.
+// A jam that has ended is given as it was one tick earlier, less any vehicles removed since.
 pub data JamEvent { change: JamChange, jam: Jam }
 
 // Where a vehicle was in the last tick. `jam` is a position in the tracker's list.
@@ -47,6 +47,8 @@ internal type JamTracker {
   pub readonly jams: List<Jam> = [],
   seats: Map<VehicleId, Seat> = Map(),
   next_id: Int = 0,
+  // The ends of jams that removals have brought about since the last tick.
+  unreported: List<JamEvent> = [],
 }
 
 internal fn JamTracker.new() -> JamTracker { JamTracker {} }
@@ -90,6 +92,7 @@ internal fn JamTracker.update(
     current[at] = jam
   }
 
+  events.append(replace(edit @unreported, []))
   for at, jam in @jams {
     if pairs.has(at) { continue }
     change: JamChange = if heirs.get(at) is some(heir) {
@@ -117,6 +120,24 @@ internal fn JamTracker.update(
   }
 
   events
+}
+
+// Takes a vehicle out of any jam that it's in, and ends that jam if it's left too small. The others
+// keep their depths, so the next tick measures drift from the front that the jam still shows.
+internal fn JamTracker.remove(edit self, id: VehicleId, rule: JamRule) {
+  seat = @seats.swap_remove(id) else return
+  @jams[seat.jam].vehicles.retain(other => other != id)
+  if not rule.can_last(@jams[seat.jam].vehicles.size) { @end_early(seat.jam) }
+}
+
+fn JamTracker.end_early(edit self, at: Size) {
+  jam = @jams.remove(at)
+  for id in jam.vehicles { @seats.swap_remove(id) }
+  for _, edit seat in @seats {
+    if seat.jam > at { seat.jam -= 1 }
+  }
+
+  @unreported.push(JamEvent { change: :cleared, jam })
 }
 
 // Returns the jam of the first of these vehicles that's in one.

@@ -166,7 +166,7 @@ fn Simulation.first_lane(self, vehicle: Vehicle) -> Lane fails LayoutError {
 }
 
 // Takes away a waiting or traveling vehicle at once. It makes no trip, and no longer counts as
-// arrived.
+// arrived. If that ends its jam, the next tick reports the jam as cleared.
 pub fn Simulation.remove(edit self, id: VehicleId) fails NoSuchVehicle {
   claim if fails { identical(self, old self) }
   claim @now == old @now
@@ -174,6 +174,7 @@ pub fn Simulation.remove(edit self, id: VehicleId) fails NoSuchVehicle {
 
   @fleet.remove(id)
   if @occupancy.has(id) { @occupancy.remove(id) }
+  @jam_tracker.remove(id, @jam_rule)
 }
 
 // Sets the signal at the end of a lane, from the next tick on. Every lane starts out green.

@@ -1,0 +1,70 @@
+import traffic { Jam, JamEvent, JamId, JamRule, Network, RoadId, Simulation, VehicleId }
+import ./helpers { car, cell, parked, run }
+
+const road = RoadId(0)
+
+// A jam of five at a red signal, with car 0 at its front.
+fn queue_of_five(rule: JamRule = JamRule {}) -> Simulation {
+  var network = Network()
+  _ = network.add_road(10, 5)
+  var sim = Simulation(network, rule)
+  sim.set_signal(road.lane(0), :red)
+  for at in [9, 8, 7, 6, 5] { sim.place(car([road]), at) }
+  run(edit sim, 1)
+  expect sim.jams().map(jam => (jam.vehicles.size, jam.length, jam.peak)) == [(5, 5, 5)]
+  sim
+}
+
+fn ids(numbers: [Int]) -> List<VehicleId> { numbers.map(number => VehicleId(number)) }
+
+fn next_events(edit sim: Simulation) -> List<JamEvent> { sim.tick(_ => 0.999).jam_events }
+
+test "a jam stops listing a removed vehicle at once, and is measured again by the next ticks" {
+  var sim = queue_of_five()
+  was = sim.jams()[0]
+  sim.remove(VehicleId(1))
+  expect sim.positions().map(position => position.id) == ids([0, 2, 3, 4])
+  expect sim.jams() == [Jam { ..was, vehicles: ids([0, 2, 3, 4]) }]
+
+  run(edit sim, 3)
+  expect sim.positions().map(position => position.front.cell) == [9, 8, 7, 6]
+  expect sim.jams().map(jam => (jam.id, jam.length, jam.peak, jam.drift)) == [(was.id, 4, 5, 0)]
+}
+
+test "the leap from a removed front vehicle is drift in the next tick" {
+  var sim = queue_of_five()
+  for id in ids([0, 1, 2]) { sim.remove(id) }
+  expect sim.jams().map(jam => (jam.front, jam.drift)) == [(cell(road, 9), 0)]
+  expect next_events(edit sim).is_empty()
+  expect sim.jams().map(jam => (jam.front, jam.drift)) == [(cell(road, 7), 2)]
+}
+
+test "a jam that's left too small ends at once, and the next tick reports that once" {
+  (min_vehicles, left) = each((0, 0), (1, 0), (2, 1), (3, 1), (5, 1))
+  var sim = queue_of_five(JamRule { min_vehicles })
+  was = sim.jams()[0]
+  for id in was.vehicles[left..] {
+    expect sim.jams().size == 1
+    sim.remove(id)
+  }
+
+  expect sim.jams().is_empty()
+  jam = Jam { ..was, vehicles: was.vehicles[..left] }
+  expect next_events(edit sim) == [JamEvent { change: :cleared, jam }]
+  expect next_events(edit sim).is_empty()
+}
+
+test "a refused tick doesn't lose the report of a jam's end" {
+  var sim = queue_of_five()
+  for id in ids([1, 2, 3, 4]) { sim.remove(id) }
+  expect sim.tick(_ => 1.0) fails traffic.BadRandomNumber { .. }
+  expect next_events(edit sim).map(event => event.change) == [:cleared]
+}
+
+test "a jam that forms around the last vehicle of one that ended is a new jam" {
+  var sim = queue_of_five()
+  for id in ids([1, 2, 3, 4]) { sim.remove(id) }
+  for at in [8, 7] { sim.place(parked([road]), at) }
+  changes = next_events(edit sim).map(event => (event.jam.id, event.change))
+  expect changes == [(JamId(1), :formed), (JamId(0), :cleared)]
+}
