@@ -175,8 +175,25 @@ fn check_ending(event: JamEvent, ended: Group, groups: [Group]) {
   }
 }
 
-// The jams of the last tick, oldest first, and how many have ever begun.
-data Watcher { rule: JamRule, earlier: List<Group> = [], begun: Int = 0 }
+// The jams of the last tick, oldest first, and how many have ever begun. `towed` has those that
+// removals have ended since.
+data Watcher { rule: JamRule, earlier: List<Group> = [], begun: Int = 0, towed: List<Jam> = [] }
+
+fn Watcher.check_removal(edit self, id: Int, jams: [Jam]) {
+  if @earlier.find_where(group => group.members.has(id)) is some(at) {
+    was = @earlier[at].jam else panic("the group should be a jam")
+    jam = Jam { ..was, vehicles: was.vehicles.filter(other => Int(other) != id) }
+    if jam.vehicles.size >= 2 or (jam.vehicles.size == 1 and @rule.min_vehicles <= 1) {
+      @earlier[at].jam = jam
+      @earlier[at].members.swap_remove(id)
+    } else {
+      _ = @earlier.remove(at)
+      @towed.push(jam)
+    }
+  }
+
+  expect jams == @earlier.filter_map(group => group.jam)
+}
 
 fn Watcher.check(edit self, model: Model, jams: [Jam], events: [JamEvent]) {
   var groups = find_groups(model, @rule)
@@ -200,6 +217,11 @@ fn Watcher.check(edit self, model: Model, jams: [Jam], events: [JamEvent]) {
     reported += 1
   }
 
+  for jam in replace(edit @towed, []) {
+    expect events[reported] == JamEvent { change: :cleared, jam }
+    reported += 1
+  }
+
   for ended in @earlier.filter(jam => with_id(groups, jam.id()) is none) {
     check_ending(events[reported], ended, groups)
     reported += 1
@@ -211,9 +233,14 @@ fn Watcher.check(edit self, model: Model, jams: [Jam], events: [JamEvent]) {
 
 fn watch(seed: u64, rule: JamRule) {
   var trial = Trial(seed, rule), watcher = Watcher { rule }
+  has_removals = each(false, true)
   for now in 0..50 {
     report = trial.step(placings: if now % 10 == 0 { 15 } else { 0 })
     watcher.check(trial.model, trial.sim.jams(), report.jam_events)
+    while has_removals and trial.rng.chance(0.5) {
+      id = trial.remove()
+      watcher.check_removal(id, trial.sim.jams())
+    }
   }
 }
 

@@ -2,7 +2,8 @@
 
 import random
 import traffic {
-  CellTaken, JamRule, Lane, LayoutError, Place, Report, RoadId, Simulation, Trip, Vehicle,
+  CellTaken, Counts, JamRule, Lane, LayoutError, NoSuchVehicle, Place, Report, RoadId, Simulation,
+  Trip, Vehicle, VehicleId,
 }
 import ./worlds { World, random_world }
 
@@ -25,6 +26,7 @@ pub data Model {
   now: Int = 0,
   waiting: List<Car> = [],
   cars: List<Car> = [],
+  finished: Int = 0,
   flow: Map<Place, Int> = Map(),
 }
 
@@ -37,7 +39,7 @@ fn Car.step_onto(edit self, step: Step) {
 }
 
 fn Car.trip(self, finished_at: Int) -> Trip {
-  Trip { id: traffic.VehicleId(@id), arrived_at: @arrived_at, entered_at: @entered_at, finished_at }
+  Trip { id: VehicleId(@id), arrived_at: @arrived_at, entered_at: @entered_at, finished_at }
 }
 
 pub fn Model.road(self, place: Place) -> worlds.Road { @world.roads[Int(place.lane.road)] }
@@ -225,6 +227,19 @@ fn Model.place(edit self, id: Int, vehicle: Vehicle, cell: Int) -> Placing {
   :accepted(id)
 }
 
+// Returns false if it's refused.
+fn Model.remove(edit self, id: Int) -> Bool {
+  if not (@waiting + @cars).any(car => car.id == id) { return false }
+  @waiting.retain(car => car.id != id)
+  @cars.retain(car => car.id != id)
+  true
+}
+
+fn Model.counts(self) -> Counts {
+  (waiting, traveling) = (@waiting.size, @cars.size)
+  Counts { arrived: waiting + traveling + @finished, waiting, traveling, finished: @finished }
+}
+
 fn Model.tick(edit self, numbers: [F64]) -> List<Trip> {
   for at in 0..@cars.size {
     if @lane_change(@cars[at]) is some(side) { @cars[at].step_onto(side) }
@@ -264,6 +279,7 @@ fn Model.tick(edit self, numbers: [F64]) -> List<Trip> {
   @now += 1
   trips = @cars.filter(car => finished.has(car.id)).map(car => car.trip(@now))
   @cars.retain(car => not finished.has(car.id))
+  @finished += trips.size
   for car in replace(edit @waiting, []) {
     entrance = car.vehicle.route[0].lane(car.vehicle.lane).at(0)
     if used.has(entrance) {
@@ -291,7 +307,7 @@ fn try_placing(edit sim: Simulation, vehicle: Vehicle, cell: Int) -> Placing {
 }
 
 // The package and the model side by side. Each method makes a call in both, and compares them.
-pub data Trial { sim: Simulation, model: Model, rng: random.Rng, arrived: Int = 0 }
+pub data Trial { sim: Simulation, model: Model, rng: random.Rng, next_id: Int = 0 }
 
 pub fn Trial.new(seed: u64, jam_rule: JamRule = JamRule {}) -> Trial {
   var rng = random.new(seed)
@@ -302,23 +318,37 @@ pub fn Trial.new(seed: u64, jam_rule: JamRule = JamRule {}) -> Trial {
 fn Trial.place(edit self) {
   vehicle = @model.world.random_vehicle(edit @rng)
   cell = @model.world.random_cell(vehicle.route[0], edit @rng)
-  placing = @model.place(@arrived, vehicle, cell)
+  placing = @model.place(@next_id, vehicle, cell)
   expect try_placing(edit @sim, vehicle, cell) == placing
-  if placing is :accepted(_) { @arrived += 1 }
+  if placing is :accepted(_) { @next_id += 1 }
 }
 
 fn Trial.arrive(edit self) {
   vehicle = @model.world.random_vehicle(edit @rng)
-  expect Int(@sim.arrive(vehicle)) == @arrived
-  @model.waiting.push(Car { id: @arrived, vehicle, arrived_at: @model.now })
-  @arrived += 1
+  expect Int(@sim.arrive(vehicle)) == @next_id
+  @model.waiting.push(Car { id: @next_id, vehicle, arrived_at: @model.now })
+  @next_id += 1
+}
+
+// Tries to remove a traveler, or any id at all, and returns that id.
+pub fn Trial.remove(edit self) -> ignorable Int {
+  var id = @rng.below(@next_id + 2) - 1
+  if @rng.chance(0.5) and @rng.choice(@model.cars) is some(car) { id = car.id }
+  if @model.remove(id) {
+    @sim.remove(VehicleId(id))
+  } else {
+    expect @sim.remove(VehicleId(id)) fails NoSuchVehicle { .. }
+  }
+
+  @compare()
+  id
 }
 
 fn Trial.tick(edit self) -> Report {
   for lane, _ in @model.world.junctions { expect @sim.is_green(lane) == @model.is_green(lane) }
 
   // Eighths often equal a vehicle's `dawdle` exactly.
-  numbers = List.filled_by(@arrived, _ => F64(@rng.below(8)) / 8.0)
+  numbers = List.filled_by(@next_id, _ => F64(@rng.below(8)) / 8.0)
   var asked = List<Int>()
   report = @sim.tick(id => {
     asked.push(Int(id))
@@ -327,10 +357,14 @@ fn Trial.tick(edit self) -> Report {
 
   expect asked == @model.cars.map(car => car.id)
   expect report.trips == @model.tick(numbers)
+  @compare()
+  report
+}
+
+fn Trial.compare(self) {
   seen = @sim.positions().map(position => (Int(position.id), position.cells, Int(position.speed)))
   expect seen == @model.cars.map(car => (car.id, car.cells, car.speed))
-  expect @sim.counts().waiting == @model.waiting.size
-  report
+  expect @sim.counts() == @model.counts()
 }
 
 // Runs a tick, after some placings and arrivals, and perhaps a change of signal or sign.
@@ -345,7 +379,11 @@ pub fn Trial.step(edit self, placings: Int) -> ignorable Report {
 test "the package agrees with the model on every tick" (seed: u64) {
   var trial = Trial(seed)
   placings_per_tick = each(0, 1)
-  for _ in 0..50 { trial.step(placings_per_tick) }
+  has_removals = each(false, true)
+  for _ in 0..50 {
+    trial.step(placings_per_tick)
+    while has_removals and trial.rng.chance(0.4) { trial.remove() }
+  }
 
   Trial { sim, model, .. } = trial
   for lane, _ in model.world.junctions {

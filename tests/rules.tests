@@ -78,6 +78,36 @@ test "without loops, everyone who's accepted finishes, wherever they're placed" 
   }
 }
 
+test "without loops, everyone else finishes once the breakdowns are removed" (seed: u64) {
+  var rng = random.new(seed)
+  world = random_world(edit rng, false)
+  var sim = world.start(), broken = List<VehicleId>(), sound = Set<VehicleId>()
+  for _ in 0..30 {
+    vehicle = world.random_vehicle(edit rng)
+    if rng.chance(0.8) {
+      sound.add(sim.arrive(vehicle))
+    } else {
+      parked = Vehicle { ..vehicle, dawdle: 1.0 }
+      cell = world.random_cell(vehicle.route[0], edit rng)
+      broken.push(sim.place(parked, cell) catch _ { sim.arrive(parked) })
+    }
+  }
+
+  var finished = Set<VehicleId>()
+  while not finished.has_all(sound) {
+    for trip in sim.tick(_ => rng.float()).trips {
+      expect sim.now <= 20 or sound.has(trip.id)
+      finished.add(trip.id)
+    }
+
+    if sim.now == 20 {
+      for id in broken.filter(id => not finished.has(id)) { sim.remove(id) }
+    }
+
+    expect sim.now < 10_000
+  }
+}
+
 // Returns the vehicles per tick that pass a cell of a ring, once the traffic has settled.
 fn ring_flow(percent_full: Int, speed_limit: Int, dawdle: F64) -> F64 {
   var network = Network()
