@@ -97,6 +97,22 @@ internal spec fn Fleet.is_waiting(self, id: VehicleId) -> Bool {
   }
 }
 
+// The vehicles that are waiting to enter a lane, in order.
+spec fn Fleet.queue(self, lane: Lane) -> [Arrival] {
+  if @queues.has(lane) { @queues[lane].items() } else { [] }
+}
+
+// It has just the other vehicles of `earlier`, as they were and in the same order.
+internal spec fn Fleet.has_all_but(self, id: VehicleId, earlier: Fleet) -> Bool {
+  identical(
+    @travelers.entry_list(),
+    earlier.travelers.entry_list().filter(entry => entry.key != id),
+  )
+    and every lane: Lane {
+      identical(@queue(lane), earlier.queue(lane).filter(arrival => arrival.id != id))
+    }
+}
+
 internal fn Fleet.new() -> Fleet { Fleet {} }
 
 internal fn Fleet.counts(self) -> Counts {
@@ -171,6 +187,13 @@ fn add_new(edit travelers: Map<VehicleId, Traveler>, id: VehicleId, take travele
 
 // Forgets a waiting or traveling vehicle, and keeps the others in order.
 internal fn Fleet.remove(edit self, id: VehicleId) fails NoSuchVehicle {
+  claim succeeds == ((old @travelers).has(id) or (old self).is_waiting(id))
+  claim if fails { identical(self, old self) }
+  claim if succeeds { @has_all_but(id, old self) }
+  claim every other: VehicleId {
+    @is_waiting(other) == (other != id and (old self).is_waiting(other))
+  }
+
   if @travelers.has(id) {
     @travelers.retain((other, _) => other != id)
   } else {
@@ -183,6 +206,9 @@ internal fn Fleet.remove(edit self, id: VehicleId) fails NoSuchVehicle {
 
 // Returns its lane, and its position in that lane's queue.
 fn Fleet.find_waiting(self, id: VehicleId) -> (Lane, Size)? {
+  claim (result is not none) == @is_waiting(id)
+  claim if result is some((lane, at)) { @queue(lane).get(at)?.id == id }
+
   for lane, queue in @queues {
     for at, arrival in queue {
       if arrival.id == id { return (lane, at) }

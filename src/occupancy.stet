@@ -139,6 +139,7 @@ internal fn Occupancy.drive_along(edit self, id: VehicleId, length: Positive, pa
 internal fn Occupancy.remove(edit self, id: VehicleId) {
   require @has(id)
   claim not @has(id)
+  claim every place in (old self).cells_of(id) { @is_vacant(place) }
   claim every place: Place {
     if (old self).is_vacant(place) { @is_vacant(place) }
   }

@@ -46,6 +46,22 @@ pub type Simulation {
   claim every pub method except [set_sign] { identical(@signs, old @signs) }
   claim every pub method except [arrive, place] { @fleet.next_id == old @fleet.next_id }
   claim every pub method except [tick, remove] { leaves_everyone_alone(old self, self) }
+  claim every pub method { nobody_comes_back(old self, self) }
+
+spec fn Simulation.is_present(self, id: VehicleId) -> Bool {
+  @fleet.is_waiting(id) or @fleet.travelers.has(id)
+}
+
+// It has finished or been removed.
+spec fn Simulation.is_gone(self, id: VehicleId) -> Bool {
+  Int(id) < @fleet.next_id and not @is_present(id)
+}
+
+spec fn nobody_comes_back(earlier: Simulation, later: Simulation) -> Bool {
+  every id: VehicleId {
+    if earlier.is_gone(id) { later.is_gone(id) }
+  }
+}
 
 spec fn leaves_everyone_alone(earlier: Simulation, later: Simulation) -> Bool {
   later.now == earlier.now and every id: VehicleId {
@@ -168,9 +184,14 @@ fn Simulation.first_lane(self, vehicle: Vehicle) -> Lane fails LayoutError {
 // Takes away a waiting or traveling vehicle at once. It makes no trip, and no longer counts as
 // arrived. If that ends its jam, the next tick reports the jam as cleared.
 pub fn Simulation.remove(edit self, id: VehicleId) fails NoSuchVehicle {
+  claim succeeds == (old self).is_present(id)
   claim if fails { identical(self, old self) }
-  claim @now == old @now
-    and every other: VehicleId { other == id or leaves_alone(old self, self, other) }
+  claim if succeeds { @is_gone(id) and @fleet.has_all_but(id, old @fleet) }
+  claim if succeeds { @counts().arrived == (old self).counts().arrived - 1 }
+  claim every place in (old self).snapshot().cells(id) { @occupancy.is_vacant(place) }
+  claim every other: VehicleId { other == id or leaves_alone(old self, self, other) }
+  claim @counts().finished == (old self).counts().finished
+  claim @now == old @now and identical(@flow, old @flow)
 
   @fleet.remove(id)
   if @occupancy.has(id) { @occupancy.remove(id) }
