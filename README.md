@@ -53,14 +53,15 @@ demo/main.stet draws stop-and-go waves on a ring road. To see it, run `stet buil
 | `sim.set_sign(lane, sign)` | Sets or replaces the sign at a lane's end with `:give_way(gap)` or `:stop(gap)`, or removes it with `none`, at any time. The gap is in ticks, and at least 1. A lane's sign and signal both apply. |
 | `sim.arrive(vehicle)` | Queues a vehicle at the start of its route, and returns its id. A `Vehicle` has a `route` of roads, and optionally a starting `lane` (0), `length` (1), `top_speed` (no limit), `dawdle` chance (0.25), `overtakes` (true) and `caution` (0), the ticks that it adds to each sign's gap. |
 | `sim.place(vehicle, cell)` | Stands a vehicle directly on its first road, with its front on that cell. On the road's last cell, it fails with the `LayoutError` `:too_late_to_change_lanes(place)` if its route needs a lower lane, since it could block a neighbor for good. The lane that it needs is the nearest that leads to its next road, or the lower of two as near. Any other refusal comes first. |
+| `sim.remove(id)` | Takes away a waiting or traveling vehicle at once, between ticks. For any other id, it fails with `NoSuchVehicle { id }`. |
 | `sim.tick(random)` | Runs a tick, asking you for one number from 0 up to 1 for each traveling vehicle. Returns the `trips` that finished, and `jam_events` for the jams that began or ended. These aren't kept. |
 | `sim.positions()`, `sim.position(id)` | The cells and speed of each traveling vehicle, or of one. |
-| `sim.counts()` | How many have arrived, and are waiting, traveling and finished. |
+| `sim.counts()` | How many have arrived, and are waiting, traveling and finished. A removed vehicle is in none of these, so `arrived` can fall. |
 | `sim.flow_count(place)` | How many vehicles' fronts have driven forward out of a cell. |
 | `sim.is_green(lane)` | What a lane's signal shows for the next tick. |
 | `sim.jams()` | Each present jam's id, origin, front, back, length, vehicles, peak size and backward drift. |
 
-A call fails, and changes nothing, if it's given an unknown lane, a route that can't be driven, a taken cell, a cell that's too late for a change of lane or a bad random number. Sizes and chances have ranged types, so a length or a gap of 0, a negative caution or a chance of 2 is a panic. Check outside input with `Positive.of`, `Size.of` and `Chance.of`.
+A call fails, and changes nothing, if it's given an unknown lane, a route that can't be driven, a taken cell, a cell that's too late for a change of lane, a vehicle to remove that isn't there or a bad random number. Sizes and chances have ranged types, so a length or a gap of 0, a negative caution or a chance of 2 is a panic. Check outside input with `Positive.of`, `Size.of` and `Chance.of`.
 
 Two things to allow for in a layout:
 - A long vehicle frees all its cells as soon as its front finishes. If its tail matters, add a road after the exit.
@@ -122,6 +123,31 @@ A longer gap delays the main road less, and lets less of the side road in. In th
 
 So start with 2 or 3. A busy main road can hold a signed lane for as long as it stays busy. Entering from a queue, placing and stepping sideways ignore signs, so a driver may overtake into a lane with no sign, even in front of its rival. To hold a whole road, sign each of its lanes.
 
+## A breakdown
+
+A vehicle that always hesitates stands where it's placed. Remove it, and the road recovers.
+
+```stet
+var network = Network()
+road = network.add_road(cells: 50, speed_limit: 5)
+var sim = Simulation(network), rng = random.new(7)
+
+broken = sim.place(Vehicle { route: [road], dawdle: 1.0 }, cell: 30)
+for _ in 0..10 { sim.arrive(Vehicle { route: [road] }) }
+for _ in 0..60 { sim.tick(_ => rng.float()) }
+Console.print("{sim.jams()[0].vehicles.size} are stuck")  // 11 are stuck
+
+sim.remove(broken)
+for _ in 0..60 { sim.tick(_ => rng.float()) }
+Console.print("{sim.counts().finished} finished, {sim.jams().size} jams")  // 10 finished, 0 jams
+```
+
+`remove` also lets a driver give up waiting to enter. Either way, the vehicle is gone at once, and its cells are free. It makes no trip, flow counts keep what it has driven, and its id is never given again. It's taken out of `counts().arrived`, so that the counts still add up.
+
+Its jam stops listing it at once, but keeps its front, back, length, peak and drift until the next tick. A jam that's left too small to last is gone from `sim.jams()` at once, and the next tick reports it as `:cleared`.
+
+A removal's time grows with the number of vehicles. bench/removing.stet measured about 0.15 ms among 10,000 that are traveling and 30 ms among a million, and a third of that or less among as many that are waiting.
+
 ## One tick
 
 First, a vehicle may step one lane sideways, if its route needs that or it could go faster there. Then all of them:
@@ -152,14 +178,15 @@ These are proved for every network and any random numbers, of calls that return.
 | **Nobody drives onto a marked road without room.** When a front drives through a junction onto a road that was added with `keep_clear`, no other vehicle was on its way after the lane changes, up to its length in unmarked cells or to where the way ends. | That a vehicle with room does go is only tested. The room isn't held for it afterward. |
 | **Nobody passes a sign while they have a rival, or runs a stop sign.** When a front crosses from a lane with a sign, as last set by `set_sign`, no traveling vehicle was its rival after the lane changes, for any gap and caution. A front that leaves a lane at a stop sign, even to finish, was on its last cell at speed 0 after the lane changes. | That a driver with no rival does go is only tested. |
 | **Nobody leaves their route.** A vehicle starts in the lane that it asks for, takes its route's roads in order, and finishes only by driving off the end of the last. | That a queue hands on each `Vehicle` as it was given, and in order, is only tested. So is the choice of lane at a fork. |
-| **Nobody is lost or counted twice.** The count that arrived equals the counts waiting, traveling and finished. Each accepted vehicle adds one to the arrivals and gets a new id. A tick adds none, and its trips name just those that left the road, and are as many as it adds to the finished. | The trips' times are only tested. |
-| **A refused call changes nothing,** so it uses up no id. That covers `join`, `arrive`, `place`, `set_signal`, `set_sign` and `tick`. | Which calls are refused, and for which reason, is only tested. |
+| **Nobody is lost or counted twice.** The count that arrived equals the counts waiting, traveling and finished. Each accepted vehicle adds one to the arrivals and gets a new id, and each removal takes one off. A tick adds none, and its trips name just those that left the road, and are as many as it adds to the finished. | The trips' times are only tested. |
+| **A removed vehicle never comes back, and removing it moves nobody else.** `remove` accepts just the ids that are waiting or traveling. That vehicle's cells are then free, no later call makes it wait or travel, and its id isn't given again. Everyone else keeps their id, cells, speed and times, and their order on the road or in their queue. The flow counts and the count that finished don't change. | What a removal does to jams is only tested. |
+| **A refused call changes nothing,** so it uses up no id. That covers `join`, `arrive`, `place`, `remove`, `set_signal`, `set_sign` and `tick`. | Which calls are refused, other than `remove`, and for which reason, is only tested. |
 
 Stet proves `tick` for the `random` functions that this package passes it, so proved.stet passes one that may return anything. It isn't proved that a tick never panics. The code also checks at run time that a cell is free and an id is new, and those two checks are proved never to fail.
 
 Only tested:
-- All of the right-hand column. Positions, speeds, trips, flow counts and refused routes and placements are compared with a plain model, on random networks with up to seven lanes, marked roads, and signals and signs that change in mid-run.
+- All of the right-hand column. Positions, speeds, trips, flow counts and refused routes and placements are compared with a plain model, on random networks with up to seven lanes, marked roads, removals, and signals and signs that change in mid-run.
 - Everything about jams. Their vehicles, ends, lengths, drifts, ids and events are checked against the plain model on every tick, under the default rule and random ones.
-- That the flow on a ring matches the known exact results, and that every accepted vehicle, queued or placed, finishes on networks without loops, with or without marked roads and signs.
+- That the flow on a ring matches the known exact results, and that every accepted vehicle, queued or placed, finishes on networks without loops, with or without marked roads and signs. So do the others once any breakdowns are removed.
 - That a short two-way street between marked crossroads doesn't lock, and nor does the roundabout above.
 - That a sign with a gap of 3 keeps the main road moving past a ramp.
