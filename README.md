@@ -167,22 +167,24 @@ One that reaches a sign looks back until it finds a rival, at most as far as the
 
 ## What's proved and what's tested
 
-These are proved for every network and any random numbers, of calls that return. src/lawful_tick.stet has the exact words for `tick`.
+The rules in this table are proved for every network and any random numbers. src/lawful_tick.stet has the exact words for `tick`. Two gaps apply throughout:
+- The proofs cover calls that return or are refused. It isn't proved that a call never panics.
+- It's only tested that a vehicle from `arrive` enters in its turn, with the route, lane, length, top speed and caution that you gave it. The proofs hold it to those that it enters with.
 
 | Proved | Where the proof stops |
 |-|-|
 | **No cell is shared.** Every traveling vehicle has a position with at least one cell, and no two positions overlap. A placed vehicle covers its whole length, or as much as fits on the lane. Each cell is free at the moment that a vehicle drives onto it. | |
 | **Nobody passes through anyone.** In a tick, a front takes at most one step sideways, and never swaps places with a neighbor. It then goes forward one cell at a time, over cells that were free after the lane changes, and that nobody else drives over or enters on. The rest of the vehicle follows its track. Only a tick moves anyone. | When a vehicle changes lanes, and that it doesn't cut anyone off, is only tested. |
-| **Priority decides a merge.** Of those that plan to cross the same merge, any whose lane comes later in `join`'s list than another's stops on the last cell before it. Everyone else moves just as they planned. | That a plan is as fast as the rules allow, less any dawdling, is only tested. Vehicles that never moved would pass the proofs. |
+| **Priority decides a merge.** When several plan to cross the same merge in a tick, the one whose lane is earliest in `join`'s list goes, and the others stop on the last cell before it. Everyone else moves just as they planned. | It's only tested that a vehicle plans to go as fast as the rules allow, and dawdles when it should. Vehicles that never moved would pass the proofs. |
 | **Nobody runs a red signal or speeds.** A front leaves a lane's end only on green, as last set by `set_signal` and as `is_green` shows. A speed rises by at most one, and is within the vehicle's top speed and the limit of each road that its front touches. | |
-| **Nobody drives onto a marked road without room.** When a front drives through a junction onto a road that was added with `keep_clear`, no other vehicle was on its way after the lane changes, up to its length in unmarked cells or to where the way ends. | That a vehicle with room does go is only tested. The room isn't held for it afterward. |
+| **Nobody drives onto a marked road without room.** When a front drives through a junction onto a road that was added with `keep_clear`, its way across was free of others after that tick's lane changes. So were as many unmarked cells beyond as its length, as far as its way goes. | That a vehicle with room does go is only tested. The room isn't held for it afterward. |
 | **Nobody passes a sign while they have a rival, or runs a stop sign.** When a front crosses from a lane with a sign, as last set by `set_sign`, no traveling vehicle was its rival after the lane changes, for any gap and caution. A front that leaves a lane at a stop sign, even to finish, was on its last cell at speed 0 after the lane changes. | That a driver with no rival does go is only tested. |
-| **Nobody leaves their route.** A vehicle starts in the lane that it asks for, takes its route's roads in order, and finishes only by driving off the end of the last. | That a queue hands on each `Vehicle` as it was given, and in order, is only tested. So is the choice of lane at a fork. |
-| **Nobody is lost or counted twice.** The count that arrived equals the counts waiting, traveling and finished. Each accepted vehicle adds one to the arrivals and gets a new id, and each removal takes one off. A tick adds none, and its trips name just those that left the road, and are as many as it adds to the finished. | The trips' times are only tested. |
+| **Nobody leaves their route.** A vehicle starts in the lane that it asks for, takes its route's roads in order, and finishes only by driving off the end of the last. | The choice of lane at a fork is only tested. |
+| **Nobody is lost or counted twice.** The count that arrived equals the counts waiting, traveling and finished. Each accepted vehicle adds one to the arrivals and gets a new id, and each removal takes one off. A tick adds no arrivals. It reports one trip for each vehicle that left the road, and counts each as finished. | The trips' times, and what a tick adds to flow counts, are only tested. |
 | **A removed vehicle never comes back, and removing it moves nobody else.** `remove` accepts just the ids that are waiting or traveling. That vehicle's cells are then free, no later call makes it wait or travel, and its id isn't given again. Everyone else keeps their id, cells, speed and times, and their order on the road or in their queue. The flow counts and the count that finished don't change. | What a removal does to jams is only tested. |
-| **A refused call changes nothing,** so it uses up no id. That covers `join`, `arrive`, `place`, `remove`, `set_signal`, `set_sign` and `tick`. | Which calls are refused, other than `remove`, and for which reason, is only tested. |
+| **A refused call changes nothing,** so it uses up no id. That covers `join`, `arrive`, `place`, `remove`, `set_signal`, `set_sign` and `tick`. | Except for `remove`, it's only tested that the right calls are refused. The reason given is only tested too. |
 
-Stet proves `tick` for the `random` functions that this package passes it, so proved.stet passes one that may return anything. It isn't proved that a tick never panics. The code also checks at run time that a cell is free and an id is new, and those two checks are proved never to fail.
+The rules for marked roads and signs are only about driving forward. A vehicle that enters from a queue, is placed or steps sideways can get onto a marked road without room, or in front of a rival.
 
 Only tested:
 - All of the right-hand column. Positions, speeds, trips, flow counts and refused routes and placements are compared with a plain model, on random networks with up to seven lanes, marked roads, removals, and signals and signs that change in mid-run.
