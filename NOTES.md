@@ -1,8 +1,7 @@
 # Notes
 
 ## Open questions
-Each gives what the package does today, and then the alternative.
-1. **How should a removed vehicle be counted?** It's taken out of `arrived`, since SPEC.md says that the arrivals always equal those waiting, traveling and finished, and it's none of those. So `arrived` can fall, and be less than the number of ids given. It could instead stay in `arrived`, with a fourth count for the removed, but that changes SPEC.md's rule.
+None.
 
 ## Rules that must always hold
 1. No two vehicles ever share a cell.
@@ -25,6 +24,7 @@ Entering and finishing
 
 Removing
 - A waiting or traveling vehicle can be removed between ticks, and any other id is refused. Its cells are free at once. It makes no trip, and flow counts keep just what it has driven.
+- It comes off the count that arrived, so that count can fall, and be less than the number of ids given.
 - Everyone else keeps their id, cells, speed and times, and their order on the road or in their queue.
 - Its jam stops listing it at once. The jam's front, back, length, peak and drift stay as they were until the next tick, and it doesn't split before then.
 - A jam that's left with fewer than two vehicles ends at once, or with none if `min_vehicles` is 0 or 1. The next tick reports it as cleared, as the removal that ended it left it. A vehicle that remains is in no jam until then, so a jam that forms around it gets a new id.
