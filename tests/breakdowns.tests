@@ -1,0 +1,65 @@
+// A vehicle that always hesitates changes lanes only while it's moving.
+
+import traffic { Network, RoadId, Simulation, Vehicle }
+import ./helpers { car, cell, front_after, parked, run }
+
+const road = RoadId(0)
+const exit = RoadId(1)
+
+fn two_lanes(cells: Int) -> Simulation {
+  var network = Network()
+  _ = network.add_road(cells, 5, lanes: 2)
+  Simulation(network)
+}
+
+// Only lane 0 leads to the exit.
+fn three_lanes() -> Simulation {
+  var network = Network()
+  _ = network.add_road(50, 5, lanes: 3)
+  _ = network.add_road(10, 5)
+  network.join([road.lane(0)], exit.lane(0))
+  Simulation(network)
+}
+
+test "two breakdowns nose to tail leave the other lane open" {
+  var sim = two_lanes(50)
+  for at in [30, 29] { sim.place(parked([road]), at) }
+  broken = sim.positions()
+  run(edit sim, 1)
+  for _ in 0..10 { sim.arrive(Vehicle { ..car([road]), lane: 1 }) }
+
+  trips = run(edit sim, 100)
+  expect trips.size == 10 and trips[9].finished_at == 32
+  expect sim.positions() == broken
+}
+
+test "a standing breakdown doesn't change lanes for its route" {
+  var sim = three_lanes()
+  id = sim.place(Vehicle { ..parked([road, exit]), lane: 2, overtakes: each(true, false) }, 10)
+  for _ in 0..3 { expect front_after(edit sim, id, 1) == road.lane(2).at(10) }
+}
+
+test "a moving breakdown does" {
+  var sim = three_lanes()
+  id = sim.arrive(Vehicle { ..parked([road, exit]), lane: 2 })
+  for at in 0..3 {
+    expect front_after(edit sim, id, 1) == road.lane(2 - at).at(at)
+  }
+}
+
+test "so does a standing vehicle that only almost always hesitates" {
+  var sim = three_lanes()
+  id = sim.place(Vehicle { route: [road, exit], lane: 2, dawdle: 1.0 - F64.epsilon() }, 10)
+  expect front_after(edit sim, id, 1) == road.lane(1).at(10)
+}
+
+test "a breakdown that has rolled to a stop stays there when the other lane opens" {
+  var sim = two_lanes(10)
+  sim.place(parked([road]), 1)
+  beside = sim.place(Vehicle { ..parked([road]), lane: 1 }, 1)
+  id = sim.arrive(parked([road]))
+  expect front_after(edit sim, id, 2) == cell(road, 0) and sim.position(id)?.speed == 0
+
+  sim.remove(beside)
+  for _ in 0..3 { expect front_after(edit sim, id, 1) == cell(road, 0) }
+}
