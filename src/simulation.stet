@@ -47,6 +47,7 @@ pub type Simulation {
   claim every pub method except [arrive, place] { @fleet.next_id == old @fleet.next_id }
   claim every pub method except [tick, remove] { leaves_everyone_alone(old self, self) }
   claim every pub method { nobody_comes_back(old self, self) }
+  claim every pub method except [remove] { breakdowns_stay_put(old self, self) }
 
 spec fn Simulation.is_present(self, id: VehicleId) -> Bool {
   @fleet.is_waiting(id) or @fleet.travelers.has(id)
@@ -60,6 +61,15 @@ spec fn Simulation.is_gone(self, id: VehicleId) -> Bool {
 spec fn nobody_comes_back(earlier: Simulation, later: Simulation) -> Bool {
   every id: VehicleId {
     if earlier.is_gone(id) { later.is_gone(id) }
+  }
+}
+
+// Each vehicle at speed 0 that always hesitates is just as it was, on the same cells.
+spec fn breakdowns_stay_put(earlier: Simulation, later: Simulation) -> Bool {
+  every id, traveler in earlier.fleet.travelers {
+    if traveler.speed == 0 and traveler.vehicle.dawdle == 1.0 {
+      is_unchanged(earlier.snapshot(), later.snapshot(), id)
+    }
   }
 }
 

@@ -201,6 +201,7 @@ fn Model.safe_side(self, car: Car, shift: Int) -> Step? {
 }
 
 fn Model.lane_change(self, car: Car) -> Step? {
+  if car.vehicle.dawdle == 1.0 and car.speed == 0 { return none }
   pull = @pull(car, car.front())
   if pull != 0 { return @safe_side(car, pull) }
   if not car.vehicle.overtakes { return none }
@@ -307,16 +308,28 @@ fn try_placing(edit sim: Simulation, vehicle: Vehicle, cell: Int) -> Placing {
 }
 
 // The package and the model side by side. Each method makes a call in both, and compares them.
-pub data Trial { sim: Simulation, model: Model, rng: random.Rng, next_id: Int = 0 }
+pub data Trial {
+  sim: Simulation,
+  model: Model,
+  rng: random.Rng,
+  has_breakdowns: Bool,
+  next_id: Int = 0,
+}
 
 pub fn Trial.new(seed: u64, jam_rule: JamRule = JamRule {}) -> Trial {
   var rng = random.new(seed)
   world = random_world(edit rng, seed % 2 == 0)
-  Trial { sim: world.start(jam_rule), model: Model { world }, rng }
+  Trial { sim: world.start(jam_rule), model: Model { world }, rng, has_breakdowns: seed % 3 == 0 }
+}
+
+fn Trial.random_vehicle(edit self) -> Vehicle {
+  var vehicle = @model.world.random_vehicle(edit @rng)
+  if @has_breakdowns and @rng.chance(0.1) { vehicle.dawdle = 1.0 }
+  vehicle
 }
 
 fn Trial.place(edit self) {
-  vehicle = @model.world.random_vehicle(edit @rng)
+  vehicle = @random_vehicle()
   cell = @model.world.random_cell(vehicle.route[0], edit @rng)
   placing = @model.place(@next_id, vehicle, cell)
   expect try_placing(edit @sim, vehicle, cell) == placing
@@ -324,7 +337,7 @@ fn Trial.place(edit self) {
 }
 
 fn Trial.arrive(edit self) {
-  vehicle = @model.world.random_vehicle(edit @rng)
+  vehicle = @random_vehicle()
   expect Int(@sim.arrive(vehicle)) == @next_id
   @model.waiting.push(Car { id: @next_id, vehicle, arrived_at: @model.now })
   @next_id += 1
