@@ -15,6 +15,7 @@ None.
 9. Nobody drives onto a road that's marked `keep_clear` without room to get clear of it.
 10. Nobody passes a sign while they have a rival, or a stop sign without first standing at it.
 11. A removed vehicle never comes back, its id is never given again, and removing it moves nobody else.
+12. A vehicle that always hesitates, once at speed 0, keeps just the same cells until it's removed.
 
 ## Other rules
 Entering and finishing
@@ -61,6 +62,7 @@ Signs
 
 Lane changes
 - Vehicles choose in the order that they got on the road, and each sees the changes before it. Those that entered in one tick are in order of arrival.
+- A vehicle with a dawdle of exactly 1 doesn't change lanes at speed 0, even for its route. While it's moving, it changes like any other.
 - The front steps sideways and the rest follows its track, so a long vehicle is in both lanes for a while. The step isn't counted in speeds or flows.
 - Nobody steps in front of a vehicle on the same road that would reach that cell at its present speed. A lane change doesn't look back through a junction, or a ring's seam, so one that's still behind it brakes, even to a dead stop.
 - A vehicle heads for the nearest lane that leads to its next road as soon as it can, and for the lower of two as near. It overtakes on either side, but only into such lanes, prefers the higher of two as fast, and doesn't move back unless that's faster.

@@ -125,7 +125,7 @@ So start with 2 or 3. A busy main road can hold a signed lane for as long as it 
 
 ## A breakdown
 
-A vehicle that always hesitates stands where it's placed. Remove it, and the road recovers.
+A vehicle with a `dawdle` of 1 always hesitates, so it stands where it's placed, or where it first stops. From then on it doesn't change lanes, even for its route. Remove it, and the road recovers.
 
 ```stet
 var network = Network()
@@ -150,7 +150,7 @@ A removal's time grows with the number of vehicles. bench/removing.stet measured
 
 ## One tick
 
-First, a vehicle may step one lane sideways, if its route needs that or it could go faster there. Then all of them:
+First, a vehicle that hasn't broken down may step one lane sideways, if its route needs that or it could go faster there. Then all of them:
 
 1. **Speed up** by one, to at most their top speed and the speed limit.
 2. **Brake** for the vehicle ahead, a red signal, a sign that they have to wait at, a marked road that they have no room to get clear of, or the end of a lane that doesn't go their way.
@@ -169,7 +169,7 @@ One that reaches a sign looks back until it finds a rival, at most as far as the
 
 The rules in this table are proved for every network and any random numbers. src/lawful_tick.stet has the exact words for `tick`. Two gaps apply throughout:
 - The proofs cover calls that return or are refused. It isn't proved that a call never panics.
-- It's only tested that a vehicle from `arrive` enters in its turn, with the route, lane, length, top speed and caution that you gave it. The proofs hold it to those that it enters with.
+- It's only tested that a vehicle from `arrive` enters in its turn, with the route, lane, length, top speed, dawdle and caution that you gave it. The proofs hold it to those that it enters with.
 
 | Proved | Where the proof stops |
 |-|-|
@@ -182,6 +182,7 @@ The rules in this table are proved for every network and any random numbers. src
 | **Nobody leaves their route.** A vehicle starts in the lane that it asks for, takes its route's roads in order, and finishes only by driving off the end of the last. | The choice of lane at a fork is only tested. |
 | **Nobody is lost or counted twice.** The count that arrived equals the counts waiting, traveling and finished. Each accepted vehicle adds one to the arrivals and gets a new id, and each removal takes one off. A tick adds no arrivals. It reports one trip for each vehicle that left the road, and counts each as finished. | The trips' times, and what a tick adds to flow counts, are only tested. |
 | **A removed vehicle never comes back, and removing it moves nobody else.** `remove` accepts just the ids that are waiting or traveling. That vehicle's cells are then free, no later call makes it wait or travel, and its id isn't given again. Everyone else keeps their id, cells, speed and times, and their order on the road or in their queue. The flow counts and the count that finished don't change. | What a removal does to jams is only tested. |
+| **A breakdown stays where it is.** A traveling vehicle with a `dawdle` of 1, once at speed 0, keeps that speed and just the same cells until it's removed. | That it still changes lanes while it's moving is only tested. |
 | **A refused call changes nothing,** so it uses up no id. That covers `join`, `arrive`, `place`, `remove`, `set_signal`, `set_sign` and `tick`. | Except for `remove`, it's only tested that the right calls are refused. The reason given is only tested too. |
 
 The rules for marked roads and signs are only about driving forward. A vehicle that enters from a queue, is placed or steps sideways can get onto a marked road without room, or in front of a rival.

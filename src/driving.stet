@@ -104,6 +104,7 @@ internal fn Driver.new(id: VehicleId, traveler: Traveler, occupancy: Occupancy) 
 
 internal fn plan(scene: Scene, driver: Driver, hesitates: Bool) -> Move {
   claim result.speed <= driver.speed + 1 and result.speed <= driver.top_speed
+  claim if hesitates { result.speed <= driver.speed }
   claim every place in result.path { scene.occupancy.is_vacant(place) }
   claim result.start == driver.front and skips_no_cell(scene.network, result)
   claim runs_no_red(scene, result) and obeys_limits(scene.network, result)

@@ -14,9 +14,10 @@ pub data Vehicle {
   length: Positive = 1,
   // In cells per tick. By default, only the roads limit it.
   top_speed: Positive = Size.largest(),
-  // How likely it is to hesitate in a tick.
+  // How likely it is to hesitate in a tick. With 1, it's a breakdown once its speed is 0, and never
+  // moves again, even sideways.
   dawdle: Chance = 0.25,
-  // Whether it changes lanes to go faster. It always does when its route needs it to.
+  // Whether it changes lanes to go faster. Either way, it does when its route needs it to.
   overtakes: Bool = true,
   // How many ticks it adds to the gap of each sign that it obeys.
   caution: Size = 0,

@@ -5,10 +5,15 @@ part of simulation
 // `hesitations` and the moves made from it are in the order of the fleet's travelers.
 fn Simulation.run_tick(edit self, hesitations: [Bool]) -> Report {
   proved require hesitations.size == @fleet.travelers.size
+  proved require every at, hesitates in hesitations {
+    hesitates or @fleet.travelers.value_at(at).vehicle.dawdle != 1.0
+  }
+
   claim @counts().arrived == (old self).counts().arrived
   claim @counts().finished == (old self).counts().finished + result.trips.size
   claim @now == old @now + 1 and is_lawful_tick(old self, self)
   claim names_those_who_left(old self, self, result.trips)
+  claim breakdowns_stay_put(old self, self)
 
   @change_lanes()
   spec middle = self
@@ -20,6 +25,10 @@ fn Simulation.run_tick(edit self, hesitations: [Bool]) -> Report {
   proof settled_moves_are_lawful(self, plans, moves)
   proof settled_moves_keep_roads_clear(self, plans, moves)
   proof settled_moves_obey_signs(self, plans, moves)
+  prove every at, move in moves {
+    if plans[at].speed == 0 { move.speed == 0 and move.path.size == 0 }
+  }
+
   entrances = @open_entrances(moves)
 
   @now += 1
@@ -58,6 +67,7 @@ fn Simulation.driver(self, at: Size) -> Driver {
 fn Simulation.change_lanes(edit self) {
   spec earlier = (old self).snapshot()
   claim only_lanes_changed(earlier, @snapshot())
+  claim breakdowns_stay_put(old self, self)
 
   for turn, id in @fleet.travelers.keys() {
     invariant every done in 0..turn { took_turn(earlier, @snapshot(), done) }
@@ -66,7 +76,7 @@ fn Simulation.change_lanes(edit self) {
     }
 
     vehicle = @fleet.travelers.value_at(turn).vehicle
-    if choose_change(@scene(), @driver(turn), vehicle.overtakes) is some(side) {
+    if choose_change(@scene(), @driver(turn), vehicle) is some(side) {
       @occupancy.advance(id, vehicle.length, side)
     }
   }
@@ -78,6 +88,9 @@ fn Simulation.plan_moves(self, hesitations: [Bool]) -> List<Move> {
   claim every plan in result { bids_truly(@network, plan) }
   claim @are_lawful(result)
   claim @keep_roads_clear(result)
+  claim every at, plan in result {
+    if hesitations[at] { plan.speed <= @fleet.travelers.value_at(at).speed }
+  }
 
   List.filled_by(hesitations.size, at => { driving.plan(@scene(), @driver(at), hesitations[at]) })
 }
