@@ -3,14 +3,20 @@ import ./helpers { car, cell, parked, run }
 
 const road = RoadId(0)
 
-// A jam of five at a red signal, with car 0 at its front.
-fn queue_of_five(rule: JamRule = JamRule {}) -> Simulation {
+// A jam at a red signal, with a car on each of these cells.
+fn queue_at_signal(cells: [Int], rule: JamRule = JamRule {}) -> Simulation {
   var network = Network()
   _ = network.add_road(10, 5)
   var sim = Simulation(network, rule)
   sim.set_signal(road.lane(0), :red)
-  for at in [9, 8, 7, 6, 5] { sim.place(car([road]), at) }
+  for at in cells { sim.place(car([road]), at) }
   run(edit sim, 1)
+  sim
+}
+
+// Car 0 is at its front.
+fn queue_of_five(rule: JamRule = JamRule {}) -> Simulation {
+  sim = queue_at_signal([9, 8, 7, 6, 5], rule)
   expect sim.jams().map(jam => (jam.vehicles.size, jam.length, jam.peak)) == [(5, 5, 5)]
   sim
 }
@@ -67,4 +73,16 @@ test "a jam that forms around the last vehicle of one that ended is a new jam" {
   for at in [8, 7] { sim.place(parked([road]), at) }
   changes = next_events(edit sim).map(event => (event.jam.id, event.change))
   expect changes == [(JamId(1), :formed), (JamId(0), :cleared)]
+}
+
+test "a cleared jam's report lists its last car only if that wasn't removed too" {
+  var sim = queue_at_signal([9, 8, 7])
+  was = sim.jams()[0]
+  expect (was.front, was.back, was.length, was.peak) == (cell(road, 9), cell(road, 7), 3, 3)
+
+  var left = ids([0, 1, 2])
+  for _ in 0..each(2, 3) { sim.remove(left.remove(each(0..left.size))) }
+  jam = Jam { ..was, vehicles: left }
+  expect next_events(edit sim) == [JamEvent { change: :cleared, jam }]
+  expect next_events(edit sim).is_empty()
 }
