@@ -180,6 +180,7 @@ fn check_ending(event: JamEvent, ended: Group, groups: [Group]) {
 data Watcher { rule: JamRule, earlier: List<Group> = [], begun: Int = 0, towed: List<Jam> = [] }
 
 fn Watcher.check_removal(edit self, id: Int, jams: [Jam]) {
+  for edit jam in @towed { jam.vehicles.retain(other => Int(other) != id) }
   if @earlier.find_where(group => group.members.has(id)) is some(at) {
     was = @earlier[at].jam else panic("the group should be a jam")
     jam = Jam { ..was, vehicles: was.vehicles.filter(other => Int(other) != id) }

@@ -228,9 +228,13 @@ fn Model.place(edit self, id: Int, vehicle: Vehicle, cell: Int) -> Placing {
   :accepted(id)
 }
 
+fn Model.has(self, id: Int) -> Bool {
+  @waiting.any(car => car.id == id) or @cars.any(car => car.id == id)
+}
+
 // Returns false if it's refused.
 fn Model.remove(edit self, id: Int) -> Bool {
-  if not (@waiting + @cars).any(car => car.id == id) { return false }
+  if not @has(id) { return false }
   @waiting.retain(car => car.id != id)
   @cars.retain(car => car.id != id)
   true
@@ -369,6 +373,11 @@ fn Trial.tick(edit self) -> Report {
   })
 
   expect asked == @model.cars.map(car => car.id)
+
+  // A report names only those who were here when its tick began, and so nobody who was removed.
+  named = report.trips.map(trip => trip.id) + report.jam_events.flat_map(event => event.jam.vehicles)
+  expect named.all(id => @model.has(Int(id)))
+
   expect report.trips == @model.tick(numbers)
   @compare()
   report
