@@ -14,7 +14,7 @@ None.
 8. A refused call changes nothing.
 9. Nobody drives onto a road that's marked `keep_clear` without room to get clear of it.
 10. Nobody passes a sign while they have a rival, or a stop sign without first standing at it.
-11. A removed vehicle never comes back, its id is never given again, and removing it moves nobody else.
+11. A removed vehicle never comes back, not even in a later tick's report. Its id is never given again, and removing it moves nobody else.
 12. A vehicle that always hesitates, once at speed 0, keeps just the same cells until it's removed.
 
 ## Other rules
@@ -28,7 +28,7 @@ Removing
 - It comes off the count that arrived, so that count can fall, and be less than the number of ids given.
 - Everyone else keeps their id, cells, speed and times, and their order on the road or in their queue.
 - Its jam stops listing it at once. The jam's front, back, length, peak and drift stay as they were until the next tick, and it doesn't split before then.
-- A jam that's left with fewer than two vehicles ends at once, or with none if `min_vehicles` is 0 or 1. The next tick reports it as cleared, as the removal that ended it left it. A vehicle that remains is in no jam until then, so a jam that forms around it gets a new id.
+- A jam that's left with fewer than two vehicles ends at once, or with none if `min_vehicles` is 0 or 1. The next tick reports it as cleared, less any vehicle that has been removed by then. A vehicle that remains is in no jam until then, so a jam that forms around it gets a new id.
 - The next tick measures drift from the front that the jam still shows, so the leap from a removed front vehicle counts. A jam that went all the way around a loop still counts as one before that tick.
 
 Junctions

@@ -144,7 +144,7 @@ Console.print("{sim.counts().finished} finished, {sim.jams().size} jams")  // 10
 
 `remove` also lets a driver give up waiting to enter. Either way, the vehicle is gone at once, and its cells are free. It makes no trip, flow counts keep what it has driven, and its id is never given again. It's taken out of `counts().arrived`, so that the counts still add up.
 
-Its jam stops listing it at once, but keeps its front, back, length, peak and drift until the next tick. A jam that's left too small to last is gone from `sim.jams()` at once, and the next tick reports it as `:cleared`.
+Its jam stops listing it at once, but keeps its front, back, length, peak and drift until the next tick. A jam that's left too small to last is gone from `sim.jams()` at once, and the next tick reports it as `:cleared`. No report lists a vehicle that was removed before its tick, so a cleared jam's `vehicles` can be empty.
 
 A removal's time grows with the number of vehicles. bench/removing.stet measured about 0.15 ms among 10,000 that are traveling and 30 ms among a million, and a third of that or less among as many that are waiting.
 

@@ -125,6 +125,7 @@ internal fn JamTracker.update(
 // Takes a vehicle out of any jam that it's in, and ends that jam if it's left too small. The others
 // keep their depths, so the next tick measures drift from the front that the jam still shows.
 internal fn JamTracker.remove(edit self, id: VehicleId, rule: JamRule) {
+  for edit event in @unreported { event.jam.vehicles.retain(other => other != id) }
   seat = @seats.swap_remove(id) else return
   @jams[seat.jam].vehicles.retain(other => other != id)
   if not rule.can_last(@jams[seat.jam].vehicles.size) { @end_early(seat.jam) }

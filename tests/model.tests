@@ -375,7 +375,8 @@ fn Trial.tick(edit self) -> Report {
   expect asked == @model.cars.map(car => car.id)
 
   // A report names only those who were here when its tick began, and so nobody who was removed.
-  named = report.trips.map(trip => trip.id) + report.jam_events.flat_map(event => event.jam.vehicles)
+  named =
+    report.trips.map(trip => trip.id) + report.jam_events.flat_map(event => event.jam.vehicles)
   expect named.all(id => @model.has(Int(id)))
 
   expect report.trips == @model.tick(numbers)
