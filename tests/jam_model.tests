@@ -1,14 +1,17 @@
 // Works out the jams in the plain model, and checks the package's against them. Where NOTES.md
 // leaves a choice, such as the front of a jam around a loop, any of the choices passes.
 
-import traffic { Jam, JamEvent, JamId, JamRule }
+import random
+import traffic { Jam, JamEvent, JamId, JamRule, Place }
 import ./model { Car, Model, Trial }
+import ./worlds { ring_world }
 
-// A crawling vehicle up ahead, and the distance from front to front.
-data Ahead { id: Int, distance: Int }
+// A crawling vehicle up ahead, and the distance from front to front. `way` has the cells that lead
+// there, through the gap and then that vehicle.
+data Ahead { id: Int, distance: Int, way: List<Place> }
 
 // `chain` has the vehicle itself, its leader, that one's leader and so on, with their distances.
-data Crawler { car: Car, chain: Map<Int, Int> }
+data Crawler { car: Car, leader: Ahead?, chain: Map<Int, Int> }
 
 // Crawlers whose chains meet, and the package's jam for them. Only a loop has several heads.
 data Group { members: Map<Int, Crawler> = Map(), heads: List<Int>, is_loop: Bool, jam: Jam? = none }
@@ -27,14 +30,17 @@ fn setback(car: Car, from: Int) -> Int {
 }
 
 fn leader(model: Model, car: Car, rule: JamRule) -> Ahead? {
-  var step = car.front()
+  var step = car.front(), gap = List<Place>()
   for distance in 1..=rule.max_gap + 1 {
     step = try model.next_step(car, step)
     for other in model.cars {
       touched = other.cells.find(step.place) else continue
       if not is_crawling(model, other, rule) { return none }
-      return Ahead { id: other.id, distance: distance + setback(other, touched) }
+      way = gap + other.cells[touched..]
+      return Ahead { id: other.id, distance: distance + setback(other, touched), way }
     }
+
+    gap.push(step.place)
   }
 
   none
@@ -54,7 +60,11 @@ fn find_groups(model: Model, rule: JamRule) -> List<Group> {
     first_head = leaders[last]?.id else last
     heads = chain.keys().filter(id => chain[id] >= chain[first_head]).sorted()
     is_loop = leaders[last] is not none
-    groups.get_or_insert(heads, Group { heads, is_loop }).members[car.id] = Crawler { car, chain }
+    groups.get_or_insert(heads, Group { heads, is_loop }).members[car.id] = Crawler {
+      car,
+      leader: leaders[car.id],
+      chain,
+    }
   }
 
   groups.values()
@@ -63,6 +73,18 @@ fn find_groups(model: Model, rule: JamRule) -> List<Group> {
 fn Group.depth(self, id: Int) -> Int { @members[id].chain[@heads[0]] }
 
 fn Group.reach(self, id: Int) -> Int { @depth(id) + setback(@members[id].car, 0) + 1 }
+
+// Counts the different cells of road on the way from this vehicle's back to the group's front.
+fn Group.length_from(self, id: Int) -> Int {
+  var way = copy @members[id].car.cells, last = id
+  while last != @heads[0] {
+    next = @members[last].leader else panic("only a head has no leader")
+    way.extend(next.way)
+    last = next.id
+  }
+
+  Set.of(way.map(place => (place.lane.road, place.cell))).size
+}
 
 fn Group.id(self) -> JamId { @jam?.id else panic("the group should be a jam") }
 
@@ -93,8 +115,10 @@ fn match_jam(edit groups: List<Group>, jam: Jam) {
 
   expect ids.map(id => group.depth(id)).is_sorted()
   expect jam.front == group.members[ids[0]].car.front().place
-  expect jam.length == ids.map(id => group.reach(id)).max()
-  expect ids.any(id => group.reach(id) == jam.length and group.members[id].car.cells[0] == jam.back)
+  last = ids.first_where(id => group.members[id].car.cells[0] == jam.back)
+    else panic("no vehicle has that back")
+  expect group.reach(last) == ids.map(id => group.reach(id)).max()
+  expect jam.length == group.length_from(last)
 }
 
 fn with_id(groups: [Group], id: JamId) -> Group? {
@@ -232,8 +256,8 @@ fn Watcher.check(edit self, model: Model, jams: [Jam], events: [JamEvent]) {
   @earlier = current
 }
 
-fn watch(seed: u64, rule: JamRule) {
-  var trial = Trial(seed, rule), watcher = Watcher { rule }
+fn watch(take trial: Trial, rule: JamRule) {
+  var watcher = Watcher { rule }
   has_removals = each(false, true)
   for now in 0..50 {
     report = trial.step(placings: if now % 10 == 0 { 15 } else { 0 })
@@ -245,7 +269,9 @@ fn watch(seed: u64, rule: JamRule) {
   }
 }
 
-test "jams agree with the model under the default rule" (seed: u64) { watch(seed, JamRule {}) }
+test "jams agree with the model under the default rule" (seed: u64) {
+  watch(Trial(seed), JamRule {})
+}
 
 type Small = Size where it <= 6
 
@@ -255,5 +281,15 @@ test "jams agree with the model under any rule" (
   max_gap: Small,
   min_vehicles: Small,
 ) {
-  watch(seed, JamRule { crawl_speed, max_gap, min_vehicles })
+  rule = JamRule { crawl_speed, max_gap, min_vehicles }
+  watch(Trial(seed, rule), rule)
+}
+
+test "jams that wind around a ring of several lanes agree with the model" (seed: u64) {
+  var rng = random.new(seed)
+  world = ring_world(edit rng)
+  watch(
+    Trial { sim: world.start(), model: Model { world }, rng, has_breakdowns: false },
+    JamRule {},
+  )
 }

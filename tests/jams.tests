@@ -112,7 +112,7 @@ test "on a ring, a jam's drift and length agree with where its ends are" (seed: 
     earlier = copy sim.jams()
     sim.tick(_ => rng.float())
     for jam in sim.jams() {
-      expect (jam.back.cell + jam.length - 1) % 50 == jam.front.cell
+      expect jam.length == 50 or jam.length == (jam.front.cell - jam.back.cell).floor_mod(50) + 1
       was = earlier.first_where(other => other.id == jam.id) else {
         expect jam.drift == 0 and jam.origin == jam.front
         continue

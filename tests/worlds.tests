@@ -49,6 +49,25 @@ pub fn random_world(edit rng: random.Rng, has_loops: Bool) -> World {
   world
 }
 
+// A ring of up to three roads, and a ramp onto it. Its lanes may cross at each junction.
+pub fn ring_world(edit rng: random.Rng) -> World {
+  (pieces, lanes) = (rng.between(1, 3), rng.between(2, 3))
+  var world = World { roads: [] }
+  for id in 0..pieces {
+    world.roads.push(Road { cells: rng.between(1, 12 / pieces), limit: 5, lanes })
+    (behind, shift) = (RoadId((id + pieces - 1) % pieces), rng.below(2))
+    for index in 0..lanes {
+      world.junctions[RoadId(id).lane(index)] = [behind.lane((index + shift) % lanes)]
+    }
+  }
+
+  ramp = RoadId(pieces).lane(0)
+  world.roads.push(Road { cells: rng.between(1, 6), limit: 5, lanes: 1 })
+  world.junctions[ramp] = []
+  world.junctions[RoadId(0).lane(0)].push(ramp)
+  world
+}
+
 fn random_sign(edit rng: random.Rng) -> Sign {
   gap = random_ticks(edit rng)
   if rng.chance(0.3) { :stop(gap) } else { :give_way(gap) }
