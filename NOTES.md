@@ -74,7 +74,8 @@ Jams
 - Only speeds and gaps count, so vehicles that are just pulling away can be a jam.
 - From tick to tick, a jam's id goes with the most shared vehicles. Ties go to the older jam, and then to the part further ahead, by the shortest way that the shared vehicles measure, or the backward of two as short. A split or a merge can make its front jump. So can vehicles that pass from one jam to another, which has no event if both go on.
 - A split or a merge names the other jam that shares the most vehicles, with the same ties.
-- A jam's length counts a vehicle's side-by-side cells as one.
+- A jam's length counts each cell of road once, on the way from its back to its front through its vehicles and the gaps between them. Cells side by side are one cell of road, however often that way passes them.
+- Its back and the order of its vehicles go by the distance to its front along such a way, where a cell of road that's passed again counts again.
 - A jam's drift in a tick is measured from its kept vehicles, which are those in it both before and after. The tick adds nothing if any of these holds:
   - A vehicle that's listed ahead of all the kept ones after the tick was in another jam before it.
   - A vehicle that was listed ahead of all the kept ones before the tick is in another jam after it.

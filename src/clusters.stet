@@ -35,13 +35,16 @@ internal data Cluster {
 // A vehicle up ahead, and the distance from front to front.
 data Ahead { id: VehicleId, distance: Int }
 
+// The next vehicle along a route. `entered` has the roads that the way from front to front enters.
+data Leader { id: VehicleId, distance: Int, entered: List<RoadId> }
+
 internal fn find_clusters(
   roads: Network,
   occupancy: Occupancy,
   fleet: Fleet,
   rule: JamRule,
 ) -> List<Cluster> {
-  var leaders = Map<VehicleId, Ahead?>()
+  var leaders = Map<VehicleId, Leader?>()
   for id, traveler in fleet.travelers {
     front = occupancy.front(id)
     if is_crawling(traveler, roads.speed_limit(front.lane.road), rule) {
@@ -58,7 +61,7 @@ internal fn find_clusters(
   groups.retain((_, members) => rule.can_last(members.size))
   groups.map((head, members) => {
     is_loop = leaders[head] is some(next) and leaders.has(next.id)
-    measure(occupancy, members.sorted_by(member => member.depth), is_loop)
+    measure(roads, occupancy, leaders, members.sorted_by(member => member.depth), is_loop)
   })
 }
 
@@ -74,7 +77,7 @@ fn leader(
   front: Place,
   route: [RoadId],
   max_gap: Size,
-) -> Ahead? {
+) -> Leader? {
   var here = front, leg = 0
   for gap in 0..=max_gap {
     if here.cell + 1 < roads.cells(here.lane.road) {
@@ -88,7 +91,9 @@ fn leader(
     id = occupancy.holder(here) else continue
     body = occupancy.body(id)
     touched = body.find(here) else panic("a cell's holder covers it")
-    return Ahead { id, distance: gap + span(body[touched..]) }
+    var entered = copy route[1..leg + 1]
+    entered.append(roads_entered(body[touched..]))
+    return Leader { id, distance: gap + span(body[touched..]), entered }
   }
 
   none
@@ -98,17 +103,29 @@ fn leader(
 fn span(body: [Place]) -> Int {
   var cells = 1
   for at in 1..body.size {
-    if body[at].cell != body[at - 1].cell or body[at].lane.road != body[at - 1].lane.road {
-      cells += 1
-    }
+    if not is_side_by_side(body[at - 1], body[at]) { cells += 1 }
   }
 
   cells
 }
 
+fn is_side_by_side(a: Place, b: Place) -> Bool { a.cell == b.cell and a.lane.road == b.lane.road }
+
+// Returns the road beyond each junction that these cells of a vehicle lie across.
+fn roads_entered(body: [Place]) -> List<RoadId> {
+  var entered = List<RoadId>()
+  for at in 1..body.size {
+    if body[at].cell == 0 and not is_side_by_side(body[at - 1], body[at]) {
+      entered.push(body[at].lane.road)
+    }
+  }
+
+  entered
+}
+
 // Follows each crawling vehicle's leaders to the last that's crawling, visiting each vehicle once.
 // A jam all the way around a loop has no real head, so it gets the vehicle where the walk closes.
-fn find_heads(leaders: Map<VehicleId, Ahead?>) -> Map<VehicleId, Ahead> {
+fn find_heads(leaders: Map<VehicleId, Leader?>) -> Map<VehicleId, Ahead> {
   var heads = Map<VehicleId, Ahead>()
   for start, _ in leaders {
     var walked = Map<VehicleId, Ahead>(), id = start
@@ -117,7 +134,7 @@ fn find_heads(leaders: Map<VehicleId, Ahead?>) -> Map<VehicleId, Ahead> {
           and leaders.has(next.id)
           and next.id != id
           and not walked.has(next.id) {
-        walked[id] = next
+        walked[id] = Ahead { id: next.id, distance: next.distance }
         id = next.id
       } else {
         heads[id] = Ahead { id, distance: 0 }
@@ -133,14 +150,36 @@ fn find_heads(leaders: Map<VehicleId, Ahead?>) -> Map<VehicleId, Ahead> {
   heads
 }
 
-fn measure(occupancy: Occupancy, take members: List<Member>, is_loop: Bool) -> Cluster {
+fn measure(
+  roads: Network,
+  occupancy: Occupancy,
+  leaders: Map<VehicleId, Leader?>,
+  take members: List<Member>,
+  is_loop: Bool,
+) -> Cluster {
   reaches = members.map(member => member.depth + span(occupancy.body(member.id)))
   last = reaches.find_max_by(reach => reach) else panic("a cluster has members")
-  Cluster {
-    front: occupancy.front(members[0].id),
-    back: occupancy.body(members[last].id)[0],
-    length: reaches[last],
-    members,
-    is_loop,
+  (head, tail) = (members[0].id, members[last].id)
+  (front, back) = (occupancy.front(head), occupancy.body(tail)[0])
+
+  var entered = roads_entered(occupancy.body(tail)), id = tail
+  while id != head {
+    next = leaders[id] else panic("a member's leaders lead to its cluster's head")
+    entered.extend(next.entered)
+    id = next.id
   }
+
+  Cluster { front, back, length: cells_of_road(roads, back, entered, front), members, is_loop }
+}
+
+// Counts the different cells of road on a way from `back` to `front` that enters these roads.
+fn cells_of_road(roads: Network, back: Place, entered: [RoadId], front: Place) -> Int {
+  if entered.is_empty() { return front.cell - back.cell + 1 }
+  var passed = Map.of_pairs([(back.lane.road, roads.cells(back.lane.road) - back.cell)])
+  for road in entered[..entered.size - 1] { passed.get_or_insert(road, 0) += roads.cells(road) }
+  passed.get_or_insert(front.lane.road, 0) += front.cell + 1
+
+  // The way is the end of one road, some whole roads and the start of another. So it passes a cell
+  // twice only on a road that it covers from end to end.
+  passed.map((road, cells) => min(cells, roads.cells(road))).sum()
 }

@@ -16,7 +16,8 @@ pub data Jam {
   front: Place,
   // If it reaches back into several lanes, this is the end of the longest branch.
   back: Place,
-  // The cells from its front to its back, including both.
+  // The cells of road on the way from its back to its front, including both. Each counts once, and
+  // cells side by side are one, however often that way passes them.
   length: Int,
   // How many cells its front has moved backward since it formed. It's negative for forward. It
   // leaves out the ticks in which the front jumped between jams or couldn't be measured, as around
