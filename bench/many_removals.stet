@@ -3,15 +3,19 @@
 import random
 import traffic { Counts, Network, Simulation, Vehicle, VehicleId }
 
+const crowd_size = 200_000
+
+type Crowd = one_queue | many_queues | no_jams | one_jam | many_jams
+
 type Order = rising | falling | shuffled
 
 fn remove_each(edit sim: Simulation, ids: [VehicleId]) {
   for id in ids { sim.remove(id) }
 }
 
-fn check_time(name: Str, spent: Duration, limit: Duration) {
+fn check_time(name: Str, spent: Duration) {
   Console.print("{name}: {spent}")
-  if spent > limit { panic("the removals are too slow") }
+  if spent > 10s { panic("the removals are too slow") }
 }
 
 // At 1,000 entrances, drivers give up once they've waited 300 ticks.
@@ -35,11 +39,32 @@ fn time_giving_up() {
   }
 
   if removed != 884_655 { panic("the wrong number of drivers gave up") }
-  check_time("giving up", spent, 10s)
+  check_time("giving up", spent)
 }
 
-fn time_clearing(take sim: Simulation, take ids: List<VehicleId>, name: Str, order: Order) {
-  var rng = random.new(1)
+// Returns the cell that this vehicle is placed on, or none if it waits to enter.
+fn Crowd.cell(self, at: Size) -> Int? {
+  match self {
+    :one_queue | :many_queues => none
+    :no_jams => 8 * at
+    :one_jam => 2 * at
+    :many_jams => at / 4 * 12 + at % 4
+  }
+}
+
+fn time_clearing(crowd: Crowd, order: Order) {
+  var network = Network()
+  cells = crowd.cell(crowd_size) else 1
+  roads = List.filled_by(
+    if crowd is :many_queues { crowd_size / 4 } else { 1 },
+    _ => network.add_road(cells, 5),
+  )
+  var sim = Simulation(network), rng = random.new(1)
+  var ids = List.filled_by(crowd_size, at => {
+    vehicle = Vehicle { route: [roads[at % roads.size]] }
+    if crowd.cell(at) is some(cell) { sim.place(vehicle, cell) } else { sim.arrive(vehicle) }
+  })
+
   sim.tick(_ => rng.float())
   match order {
     :rising => {}
@@ -49,20 +74,14 @@ fn time_clearing(take sim: Simulation, take ids: List<VehicleId>, name: Str, ord
 
   start = Clock.monotonic()
   remove_each(edit sim, ids)
-  check_time("{name}, {order}", Clock.monotonic() - start, 10s)
+  check_time("{crowd}, {order}", Clock.monotonic() - start)
   nobody = Counts { arrived: 0, waiting: 0, traveling: 0, finished: 0 }
   if sim.counts() != nobody or not sim.jams().is_empty() { panic("someone is left") }
 }
 
-fn time_crowded_road(order: Order) {
-  var network = Network()
-  road = network.add_road(400_000, 5)
-  var sim = Simulation(network)
-  ids = List.filled_by(200_000, at => sim.place(Vehicle { route: [road] }, 2 * at))
-  time_clearing(sim, ids, "crowded", order)
-}
-
 fn main() {
   time_giving_up()
-  for order in Order.all { time_crowded_road(order) }
+  for crowd in Crowd.all {
+    for order in Order.all { time_clearing(crowd, order) }
+  }
 }
