@@ -2,6 +2,7 @@
 
 import ./network { Lane, Positive, RoadId }
 import ./occupancy { VehicleId }
+import ./queue { Queue }
 
 pub type Chance = F64 where 0.0 <= it <= 1.0
 
@@ -41,7 +42,7 @@ pub NoSuchVehicle is Shown {
   fn text(self) -> Text { "there's no vehicle {Int(@id)} waiting or traveling" }
 }
 
-type Arrival { id: VehicleId, vehicle: Vehicle, at: Int }
+type Arrival { lane: Lane, vehicle: Vehicle, at: Int }
 
 // `leg` is the position in the route of the road that its front is on.
 internal data Traveler {
@@ -59,7 +60,8 @@ fn Traveler.is_done(self) -> Bool { @leg == @vehicle.route.size }
 internal type Fleet {
   pub readonly next_id: Int = 0,
   pub readonly arrived: Int = 0,
-  queues: Map<Lane, Deque<Arrival>> = Map(),
+  waiting: Map<VehicleId, Arrival> = Map(),
+  queues: Map<Lane, Queue> = Map(),
   // In the order that they got on the road.
   pub readonly travelers: Map<VehicleId, Traveler> = Map(),
   pub readonly finished: Int = 0,
@@ -67,24 +69,21 @@ internal type Fleet {
   pub readonly highest_speed: Size = 0,
 }
   claim every _, traveler in @travelers { traveler.speed <= @highest_speed }
-  claim @arrived == @queues.values().sum(queue => queue.size) + @travelers.size + @finished
+  claim @arrived == @waiting.size + @travelers.size + @finished
+  // Each waiting vehicle is in its own lane's queue, and nobody else is in one.
+  claim every id, arrival in @waiting {
+    starts_in(arrival.vehicle, arrival.lane)
+      and @queues.has(arrival.lane)
+      and @queues[arrival.lane].has(id)
+  }
   claim every lane, queue in @queues {
-    every arrival in queue { starts_in(arrival.vehicle, lane) }
+    every id: VehicleId {
+      if queue.has(id) { @waiting.has(id) and @waiting[id].lane == lane }
+    }
   }
   // No vehicle is counted twice.
   claim every id, _ in @travelers { Int(id) < @next_id }
-  claim every _, queue in @queues {
-    every arrival in queue {
-      Int(arrival.id) < @next_id and not @travelers.has(arrival.id)
-    }
-  }
-  claim every lane, queue in @queues {
-    every other_lane, other_queue in @queues {
-      every i, arrival in queue {
-        every j, other in other_queue { arrival.id != other.id or (lane == other_lane and i == j) }
-      }
-    }
-  }
+  claim every id, _ in @waiting { Int(id) < @next_id and not @travelers.has(id) }
 
 internal spec fn starts_in(vehicle: Vehicle, lane: Lane) -> Bool {
   vehicle.route.first() == lane.road and vehicle.lane == lane.index
@@ -92,25 +91,21 @@ internal spec fn starts_in(vehicle: Vehicle, lane: Lane) -> Bool {
 
 internal spec fn Fleet.has_queue(self, lane: Lane) -> Bool { @queues.has(lane) }
 
-internal spec fn Fleet.is_waiting(self, id: VehicleId) -> Bool {
-  any _, queue in @queues {
-    any arrival in queue { arrival.id == id }
-  }
-}
+internal spec fn Fleet.is_waiting(self, id: VehicleId) -> Bool { @waiting.has(id) }
 
-// The vehicles that are waiting to enter a lane, in order.
-spec fn Fleet.queue(self, lane: Lane) -> [Arrival] {
-  if @queues.has(lane) { @queues[lane].items() } else { [] }
-}
-
-// It has just the other vehicles of `earlier`, as they were and in the same order.
+// It has just the other vehicles of `earlier`, as they were and in the same order. A queue's order
+// is always that of its ids.
 internal spec fn Fleet.has_all_but(self, id: VehicleId, earlier: Fleet) -> Bool {
   identical(
     @travelers.entry_list(),
     earlier.travelers.entry_list().filter(entry => entry.key != id),
   )
-    and every lane: Lane {
-      identical(@queue(lane), earlier.queue(lane).filter(arrival => arrival.id != id))
+    and every other: VehicleId {
+      if other == id {
+        not @waiting.has(other)
+      } else {
+        identical(@waiting.get(other), earlier.waiting.get(other))
+      }
     }
 }
 
@@ -120,8 +115,12 @@ internal fn Fleet.counts(self) -> Counts {
   claim result.arrived == result.waiting + result.traveling + result.finished
   claim result.arrived == @arrived and result.finished == @finished
 
-  waiting = @queues.map((_, queue) => queue.size).sum()
-  Counts { arrived: @arrived, waiting, traveling: @travelers.size, finished: @finished }
+  Counts {
+    arrived: @arrived,
+    waiting: @waiting.size,
+    traveling: @travelers.size,
+    finished: @finished,
+  }
 }
 
 internal fn Fleet.enqueue(edit self, lane: Lane, take vehicle: Vehicle, now: Int) -> VehicleId {
@@ -134,7 +133,8 @@ internal fn Fleet.enqueue(edit self, lane: Lane, take vehicle: Vehicle, now: Int
   id = VehicleId(@next_id)
   @next_id += 1
   @arrived += 1
-  @queues.get_or_insert(lane, Deque()).push_back(Arrival { id, vehicle, at: now })
+  @waiting[id] = Arrival { lane, vehicle, at: now }
+  @queues.get_or_insert(lane, Queue()).add(id)
   id
 }
 
@@ -145,13 +145,14 @@ internal fn Fleet.lanes_with_queues(self) -> List<Lane> {
   }
 
   lanes = @queues.filter_map((lane, queue) => if queue.is_empty() { none } else { lane })
-  lanes.sorted_by(lane => Int(@queues[lane][0].id))
+  lanes.sorted_by(lane => Int(@queues[lane].first()))
 }
 
 // Starts the first vehicle in a lane's queue. Driving onto the first cell is a move of one cell.
 internal fn Fleet.admit(edit self, lane: Lane, now: Int) -> VehicleId {
   claim (old self).has_queue(lane) and not (old @travelers).has(result)
   claim (old self).is_waiting(result)
+  claim every id, arrival in old @waiting { arrival.lane != lane or Int(result) <= Int(id) }
   claim every id: VehicleId {
     @is_waiting(id) == (id != result and (old self).is_waiting(id))
   }
@@ -164,7 +165,9 @@ internal fn Fleet.admit(edit self, lane: Lane, now: Int) -> VehicleId {
     other == result or identical(@travelers.get(other), (old @travelers).get(other))
   }
 
-  Arrival { id, vehicle, at } = @queues[lane].pop_front() else panic("nobody is waiting there")
+  id = @queues[lane].first()
+  @queues[lane].remove(id)
+  Arrival { vehicle, at, .. } = @waiting.swap_remove(id) else panic("whoever is queued is waiting")
   add_new(edit @travelers, id, Traveler { vehicle, arrived_at: at, entered_at: now, speed: 1 })
   @highest_speed = max(@highest_speed, 1)
   id
@@ -198,25 +201,12 @@ internal fn Fleet.remove(edit self, id: VehicleId) fails NoSuchVehicle {
   if @travelers.has(id) {
     @travelers.retain((other, _) => other != id)
   } else {
-    (lane, at) = @find_waiting(id) else fail NoSuchVehicle { id }
-    @queues[lane].remove(at)
+    lane = @waiting.get(id)?.lane else fail NoSuchVehicle { id }
+    @queues[lane].remove(id)
+    @waiting.swap_remove(id)
   }
 
   @arrived -= 1
-}
-
-// Returns its lane, and its position in that lane's queue.
-fn Fleet.find_waiting(self, id: VehicleId) -> (Lane, Size)? {
-  claim (result is not none) == @is_waiting(id)
-  claim if result is some((lane, at)) { @queue(lane).get(at)?.id == id }
-
-  for lane, queue in @queues {
-    for at, arrival in queue {
-      if arrival.id == id { return (lane, at) }
-    }
-  }
-
-  none
 }
 
 internal fn Fleet.record_move(edit self, id: VehicleId, speed: Size, roads_left_behind: Size) {
@@ -247,6 +237,9 @@ internal fn Fleet.retire(edit self, now: Int) -> List<Trip> {
   })
 
   @travelers.retain((_, traveler) => not traveler.is_done())
+  spec entries = (old @travelers).entry_list()
+  prove trips.size == entries.count(entry => entry.value.is_done())
+  prove @travelers.size == entries.count(entry => not entry.value.is_done())
   @finished += trips.size
   @highest_speed = highest_speed_of(@travelers)
   trips
