@@ -25,7 +25,8 @@ Entering and finishing
 
 Removing
 - A waiting or traveling vehicle can be removed between ticks, and any other id is refused. Its cells are free at once. It makes no trip, and flow counts keep just what it has driven.
-- It comes off the count that arrived, so that count can fall, and be less than the number of ids given.
+- Removing a list acts as removing each in turn, which also gives the order in which the jams that it ends are reported. If one would be refused, the list is refused for the first such id.
+- A removed vehicle comes off the count that arrived, so that count can fall, and be less than the number of ids given.
 - Everyone else keeps their id, cells, speed and times, and their order on the road or in their queue.
 - Its jam stops listing it at once. The jam's front, back, length, peak and drift stay as they were until the next tick, and it doesn't split before then.
 - A jam that's left with fewer than two vehicles ends at once, or with none if `min_vehicles` is 0 or 1. The next tick reports it as cleared, less any vehicle that has been removed by then. A vehicle that remains is in no jam until then, so a jam that forms around it gets a new id.

@@ -54,6 +54,7 @@ demo/main.stet draws stop-and-go waves on a ring road. To see it, run `stet buil
 | `sim.arrive(vehicle)` | Queues a vehicle at the start of its route, and returns its id. A `Vehicle` has a `route` of roads, and optionally a starting `lane` (0), `length` (1), `top_speed` (no limit), `dawdle` chance (0.25), `overtakes` (true) and `caution` (0), the ticks that it adds to each sign's gap. |
 | `sim.place(vehicle, cell)` | Stands a vehicle directly on its first road, with its front on that cell. On the road's last cell, it fails with the `LayoutError` `:too_late_to_change_lanes(place)` if its route needs a lower lane, since it could block a neighbor for good. The lane that it needs is the nearest that leads to its next road, or the lower of two as near. Any other refusal comes first. |
 | `sim.remove(id)` | Takes away a waiting or traveling vehicle at once, between ticks. For any other id, it fails with `NoSuchVehicle { id }`. |
+| `sim.remove_all(ids)` | Acts as removing each in turn, and is far faster for many traveling vehicles. If one would be refused, as a repeated id is, it fails with the first such id and removes nobody. |
 | `sim.tick(random)` | Runs a tick, asking you for one number from 0 up to 1 for each traveling vehicle. Returns the `trips` that finished, and `jam_events` for the jams that began or ended. These aren't kept. |
 | `sim.positions()`, `sim.position(id)` | The cells and speed of each traveling vehicle, or of one. |
 | `sim.counts()` | How many have arrived, and are waiting, traveling and finished. A removed vehicle is in none of these, so `arrived` can fall. |
@@ -146,7 +147,14 @@ Console.print("{sim.counts().finished} finished, {sim.jams().size} jams")  // 10
 
 Its jam stops listing it at once, but keeps its front, back, length, peak and drift until the next tick. A jam that's left too small to last is gone from `sim.jams()` at once, and the next tick reports it as `:cleared`. No report lists a vehicle that was removed before its tick, so a cleared jam's `vehicles` can be empty.
 
-A removal's time grows with the number of vehicles. bench/removing.stet measured about 0.15 ms among 10,000 that are traveling and 30 ms among a million, and a third of that or less among as many that are waiting.
+**To take many vehicles off the road, pass them all to `sim.remove_all(ids)`.** A call that removes a traveling vehicle goes through all the others, to keep them in order, so a loop of `remove` can take minutes. Waiting vehicles are quick to remove either way. bench/removing.stet and bench/many_removals.stet measured these times.
+
+| Removing | Takes about |
+|-|-|
+| One waiting vehicle | 1 to 3 microseconds, even among a million |
+| 885,000 drivers who give up at 1,000 entrances, one by one | 0.7 s, of a 9 s run of 3,600 ticks |
+| One traveling vehicle | 0.1 ms among 10,000, and 40 ms among a million |
+| 200,000 by one `remove_all`, in any order, whether they're waiting, traveling or in jams | 0.04 to 0.3 s |
 
 ## One tick
 
@@ -161,7 +169,7 @@ Waiting vehicles then enter where there's room. By default, a jam forms when 3 v
 
 A jam's `drift` is how far its front has moved backward, so drift divided by age is its wave's speed. A tick adds nothing to it if vehicles at the front came from another jam or went to one, if the jam goes all the way around a loop, or if its vehicles disagree on how far the front moved. So `origin` and `drift` don't give `front`, and the skipped ticks can make a wave's speed read low. The front still leaps when several vehicles join it or pull away at once, and that counts, so read speeds from jams that have lasted some tens of ticks. NOTES.md has the finer rules.
 
-A tick's time grows with the number of vehicles. bench/main.stet measured about 3 ms for 10,000, and 0.7 s and 540 MB for a million. A vehicle that reaches a marked road also looks at each cell of its way across.
+A tick's time grows with the number of vehicles. bench/main.stet measured about 3 ms for 10,000, and 0.7 s and 550 MB for a million. A vehicle that reaches a marked road also looks at each cell of its way across.
 
 One that reaches a sign looks back until it finds a rival, at most as far as the network's fastest vehicle could come within the gap. With a gap of 3, bench/junctions.stet does the same work per vehicle for ten junctions as for a thousand, and measured about 0.3 and 0.4 microseconds. A huge gap or caution works too, but each driver may then search all the roads that lead to its merge, which made a thousand junctions about ten times as slow.
 
@@ -181,14 +189,14 @@ The rules in this table are proved for every network and any random numbers. src
 | **Nobody passes a sign while they have a rival, or runs a stop sign.** When a front crosses from a lane with a sign, as last set by `set_sign`, no traveling vehicle was its rival after the lane changes, for any gap and caution. A front that leaves a lane at a stop sign, even to finish, was on its last cell at speed 0 after the lane changes. | That a driver with no rival does go is only tested. |
 | **Nobody leaves their route.** A vehicle starts in the lane that it asks for, takes its route's roads in order, and finishes only by driving off the end of the last. | The choice of lane at a fork is only tested. |
 | **Nobody is lost or counted twice.** The count that arrived equals the counts waiting, traveling and finished. Each accepted vehicle adds one to the arrivals and gets a new id, and each removal takes one off. A tick adds no arrivals. It reports one trip for each vehicle that left the road, and counts each as finished. | The trips' times, and what a tick adds to flow counts, are only tested. |
-| **A removed vehicle never comes back, and removing it moves nobody else.** `remove` accepts just the ids that are waiting or traveling. That vehicle's cells are then free, no later call makes it wait or travel, and its id isn't given again. Everyone else keeps their id, cells, speed and times, and their order on the road or in their queue. The flow counts and the count that finished don't change. | What a removal does to jams is only tested. |
+| **A removed vehicle never comes back, and removing it moves nobody else.** `remove` accepts just the ids that are waiting or traveling, and `remove_all` just the lists of those with no repeats. A removed vehicle's cells are then free, no later call makes it wait or travel, and its id isn't given again. Everyone else keeps their id, cells, speed and times, and their order on the road or in their queue. The flow counts and the count that finished don't change. | What a removal does to jams is only tested, including that no later jam event lists the vehicle. |
 | **A breakdown stays where it is.** A traveling vehicle with a `dawdle` of 1, once at speed 0, keeps that speed and just the same cells until it's removed. | That it still changes lanes while it's moving is only tested. |
-| **A refused call changes nothing,** so it uses up no id. That covers `join`, `arrive`, `place`, `remove`, `set_signal`, `set_sign` and `tick`. | Except for `remove`, it's only tested that the right calls are refused. The reason given is only tested too. |
+| **A refused call changes nothing,** so it uses up no id. That covers `join`, `arrive`, `place`, `remove`, `remove_all`, `set_signal`, `set_sign` and `tick`. | Except for removals, it's only tested that the right calls are refused. The reason given is only tested too, as is which id `remove_all` names. |
 
 The rules for marked roads and signs are only about driving forward. A vehicle that enters from a queue, is placed or steps sideways can get onto a marked road without room, or in front of a rival.
 
 Only tested:
-- All of the right-hand column. Positions, speeds, trips, flow counts and refused routes and placements are compared with a plain model, on random networks with up to seven lanes, marked roads, removals, and signals and signs that change in mid-run.
+- All of the right-hand column. Positions, speeds, trips, flow counts and refused routes and placements are compared with a plain model, on random networks with up to seven lanes, marked roads, breakdowns, removals one by one and in lists, and signals and signs that change in mid-run.
 - Everything about jams. Their vehicles, ends, lengths, drifts, ids and events are checked against the plain model on every tick, under the default rule and random ones.
 - That the flow on a ring matches the known exact results, and that every accepted vehicle, queued or placed, finishes on networks without loops, with or without marked roads and signs. So do the others once any breakdowns are removed.
 - That a short two-way street between marked crossroads doesn't lock, and nor does the roundabout above.

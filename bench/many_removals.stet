@@ -9,10 +9,6 @@ type Crowd = one_queue | many_queues | no_jams | one_jam | many_jams
 
 type Order = rising | falling | shuffled
 
-fn remove_each(edit sim: Simulation, ids: [VehicleId]) {
-  for id in ids { sim.remove(id) }
-}
-
 fn check_time(name: Str, spent: Duration) {
   Console.print("{name}: {spent}")
   if spent > 10s { panic("the removals are too slow") }
@@ -33,7 +29,7 @@ fn time_giving_up() {
 
     ids = arrivals.remove(0).filter(id => not finished.has(id) and sim.position(id) is none)
     start = Clock.monotonic()
-    remove_each(edit sim, ids)
+    for id in ids { sim.remove(id) }
     spent += Clock.monotonic() - start
     removed += ids.size
   }
@@ -73,7 +69,7 @@ fn time_clearing(crowd: Crowd, order: Order) {
   }
 
   start = Clock.monotonic()
-  remove_each(edit sim, ids)
+  sim.remove_all(ids)
   check_time("{crowd}, {order}", Clock.monotonic() - start)
   nobody = Counts { arrived: 0, waiting: 0, traveling: 0, finished: 0 }
   if sim.counts() != nobody or not sim.jams().is_empty() { panic("someone is left") }

@@ -35,8 +35,8 @@ pub type JamChange = formed | split_from(JamId) | merged_into(JamId) | cleared
 // A jam that has ended is given as it was one tick earlier, less any vehicles removed since.
 pub data JamEvent { change: JamChange, jam: Jam }
 
-// Where a vehicle was in the last tick. `jam` is a position in the tracker's list.
-data Seat { jam: Size, depth: Int, is_in_loop: Bool }
+// Where a vehicle was in the last tick.
+data Seat { jam: JamId, depth: Int, is_in_loop: Bool }
 
 // What a jam from the last tick has in common with a cluster. `drift` is how far the cluster's
 // front is behind the jam's. It's ambiguous if the vehicles give different answers, or if either
@@ -123,33 +123,48 @@ internal fn JamTracker.update(
   events
 }
 
-// Takes a vehicle out of any jam that it's in, and ends that jam if it's left too small. The others
-// keep their depths, so the next tick measures drift from the front that the jam still shows.
-internal fn JamTracker.remove(edit self, id: VehicleId, rule: JamRule) {
-  for edit event in @unreported { event.jam.vehicles.retain(other => other != id) }
-  seat = @seats.swap_remove(id) else return
-  @jams[seat.jam].vehicles.retain(other => other != id)
-  if not rule.can_last(@jams[seat.jam].vehicles.size) { @end_early(seat.jam) }
-}
-
-fn JamTracker.end_early(edit self, at: Size) {
-  jam = @jams.remove(at)
-  for id in jam.vehicles { @seats.swap_remove(id) }
-  for _, edit seat in @seats {
-    if seat.jam > at { seat.jam -= 1 }
+// Takes these vehicles out of their jams, and ends any jam that's left too small. The others keep
+// their depths, so the next tick measures drift from the front that the jam still shows.
+internal fn JamTracker.remove_all(edit self, ids: [VehicleId], rule: JamRule) {
+  if ids.is_empty() { return }
+  var losses = Map<Size, Int>(), ended = Set<Size>()
+  for id in ids {
+    seat = @seats.swap_remove(id) else continue
+    at = @position(seat.jam)
+    losses.increment(at)
+    if not rule.can_last(@jams[at].vehicles.size - losses[at]) { ended.add(at) }
   }
 
-  @unreported.push(JamEvent { change: :cleared, jam })
+  removed = Set.of(ids)
+  for at, _ in losses { @jams[at].vehicles.retain(id => not id.is_among(removed)) }
+  for edit event in @unreported { event.jam.vehicles.retain(id => not id.is_among(removed)) }
+  if not ended.is_empty() { @end_early(ended) }
+}
+
+// Ends the jams at these positions, to be reported in the order that they were added to `ended`.
+fn JamTracker.end_early(edit self, ended: Set<Size>) {
+  for at in ended {
+    for id in @jams[at].vehicles { @seats.swap_remove(id) }
+    @unreported.push(JamEvent { change: :cleared, jam: @jams[at] })
+    @jams[at].vehicles.clear()
+  }
+
+  @jams.retain(jam => not jam.vehicles.is_empty())
+}
+
+// Returns where a present jam is in `jams`.
+fn JamTracker.position(self, id: JamId) -> Size {
+  @jams.partition_point(jam => Int(jam.id) < Int(id))
 }
 
 // Returns the jam of the first of these vehicles that's in one.
 fn JamTracker.first_jam(self, vehicles: [VehicleId]) -> Size? {
-  @seats[try vehicles.first_where(id => @seats.has(id))].jam
+  @position(@seats[try vehicles.first_where(id => @seats.has(id))].jam)
 }
 
 // Returns the largest overlap first. Ties go to the older jam, and then the cluster further ahead.
 fn JamTracker.overlaps(self, clusters: [Cluster]) -> List<Overlap> {
-  var found = Map<(Size, Size), Overlap>()
+  var found = Map<(JamId, Size), Overlap>()
   for at, cluster in clusters {
     for member in cluster.members {
       seat = @seats.get(member.id) else continue
@@ -157,8 +172,8 @@ fn JamTracker.overlaps(self, clusters: [Cluster]) -> List<Overlap> {
       // Measuring both fronts from a vehicle works across junctions and around rings.
       drift = seat.depth - member.speed - member.depth
       is_ambiguous = seat.is_in_loop or cluster.is_loop
-      edit overlap = found.get_or_insert((seat.jam, at), Overlap {
-        jam: seat.jam,
+      edit overlap = found.get_or_insert_by((seat.jam, at), () => Overlap {
+        jam: @position(seat.jam),
         cluster: at,
         drift,
         is_ambiguous,
@@ -187,7 +202,7 @@ fn JamTracker.remember(edit self, take current: Map<Size, Jam>, clusters: [Clust
   for (at, jam) in current.into_list() {
     for member in clusters[at].members {
       @seats[member.id] = Seat {
-        jam: @jams.size,
+        jam: jam.id,
         depth: member.depth,
         is_in_loop: clusters[at].is_loop,
       }

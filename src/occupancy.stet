@@ -6,6 +6,13 @@ import ./network { Network, Place, Positive }
 // Vehicles are numbered from 0, in the order that they arrive.
 pub type VehicleId = distinct Int
 
+// A removal asks this of every traveler, and hashing would double the time to remove just one.
+internal fn VehicleId.is_among(self, ids: Set<VehicleId>) -> Bool {
+  claim result == ids.has(self)
+
+  if ids.size == 1 { ids.key_at(0) == self } else { ids.has(self) }
+}
+
 // Indexed by road, lane and cell.
 type Grid = List<List<List<VehicleId?>>>
 
@@ -164,6 +171,27 @@ internal fn Occupancy.remove(edit self, id: VehicleId) {
   }
 
   @bodies.swap_remove(id)
+}
+
+internal fn Occupancy.remove_all(edit self, ids: [VehicleId]) {
+  claim @has_all_but(ids, old self)
+
+  for at, id in ids {
+    invariant @has_all_but(ids[..at], old self)
+
+    @remove(id)
+  }
+}
+
+// These vehicles' cells have been freed since `earlier`, and everyone else's are as they were.
+internal spec fn Occupancy.has_all_but(self, ids: [VehicleId], earlier: Occupancy) -> Bool {
+  every id: VehicleId {
+    if ids.has(id) {
+      not @has(id) and every place in earlier.cells_of(id) { @is_vacant(place) }
+    } else {
+      @cells_of(id) == earlier.cells_of(id)
+    }
+  }
 }
 
 fn set_holder(edit grid: Grid, place: Place, holder: VehicleId?) {

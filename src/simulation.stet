@@ -45,9 +45,9 @@ pub type Simulation {
   claim every pub method except [set_signal] { identical(@signals, old @signals) }
   claim every pub method except [set_sign] { identical(@signs, old @signs) }
   claim every pub method except [arrive, place] { @fleet.next_id == old @fleet.next_id }
-  claim every pub method except [tick, remove] { leaves_everyone_alone(old self, self) }
+  claim every pub method except [tick, remove, remove_all] { leaves_everyone_alone(old self, self) }
   claim every pub method { nobody_comes_back(old self, self) }
-  claim every pub method except [remove] { breakdowns_stay_put(old self, self) }
+  claim every pub method except [remove, remove_all] { breakdowns_stay_put(old self, self) }
 
 spec fn Simulation.is_present(self, id: VehicleId) -> Bool {
   @fleet.is_waiting(id) or @fleet.travelers.has(id)
@@ -192,20 +192,43 @@ fn Simulation.first_lane(self, vehicle: Vehicle) -> Lane fails LayoutError {
 }
 
 // Takes away a waiting or traveling vehicle at once. It makes no trip, and no longer counts as
-// arrived. If that ends its jam, the next tick reports the jam as cleared.
+// arrived. If that ends its jam, the next tick reports the jam as cleared. Removing a traveling
+// vehicle goes through all the others, so use `remove_all` for many.
 pub fn Simulation.remove(edit self, id: VehicleId) fails NoSuchVehicle {
   claim succeeds == (old self).is_present(id)
   claim if fails { identical(self, old self) }
-  claim if succeeds { @is_gone(id) and @fleet.has_all_but(id, old @fleet) }
+  claim if succeeds { @is_gone(id) and @fleet.has_all_but([id], old @fleet) }
   claim if succeeds { @counts().arrived == (old self).counts().arrived - 1 }
   claim every place in (old self).snapshot().cells(id) { @occupancy.is_vacant(place) }
   claim every other: VehicleId { other == id or leaves_alone(old self, self, other) }
   claim @counts().finished == (old self).counts().finished
   claim @now == old @now and identical(@flow, old @flow)
 
-  @fleet.remove(id)
-  if @occupancy.has(id) { @occupancy.remove(id) }
-  @jam_tracker.remove(id, @jam_rule)
+  @remove_all([id])
+}
+
+// Acts as removing each of these in turn, but goes through the traveling vehicles only once. If
+// one would be refused, as a repeated id is, it fails with the first such id and removes nobody.
+pub fn Simulation.remove_all(edit self, ids: [VehicleId]) fails NoSuchVehicle {
+  claim succeeds == every at in 0..ids.size { not (old @fleet).would_refuse(ids, at) }
+  claim if fails { identical(self, old self) }
+  claim if succeeds { @fleet.has_all_but(ids, old @fleet) }
+  claim if succeeds { @counts().arrived == (old self).counts().arrived - ids.size }
+  claim if succeeds {
+    every id in ids {
+      @is_gone(id)
+        and every place in (old self).snapshot().cells(id) { @occupancy.is_vacant(place) }
+    }
+  }
+
+  claim every other: VehicleId { ids.has(other) or leaves_alone(old self, self, other) }
+  claim @counts().finished == (old self).counts().finished
+  claim @now == old @now and identical(@flow, old @flow)
+
+  @fleet.remove_all(ids)
+  traveling = ids.filter(id => @occupancy.has(id))
+  @occupancy.remove_all(traveling)
+  @jam_tracker.remove_all(traveling, @jam_rule)
 }
 
 // Sets the signal at the end of a lane, from the next tick on. Every lane starts out green.

@@ -203,7 +203,7 @@ fn check_ending(event: JamEvent, ended: Group, groups: [Group]) {
 // removals have ended since.
 data Watcher { rule: JamRule, earlier: List<Group> = [], begun: Int = 0, towed: List<Jam> = [] }
 
-fn Watcher.check_removal(edit self, id: Int, jams: [Jam]) {
+fn Watcher.remove(edit self, id: Int) {
   for edit jam in @towed { jam.vehicles.retain(other => Int(other) != id) }
   if @earlier.find_where(group => group.members.has(id)) is some(at) {
     was = @earlier[at].jam else panic("the group should be a jam")
@@ -216,8 +216,6 @@ fn Watcher.check_removal(edit self, id: Int, jams: [Jam]) {
       @towed.push(jam)
     }
   }
-
-  expect jams == @earlier.filter_map(group => group.jam)
 }
 
 fn Watcher.check(edit self, model: Model, jams: [Jam], events: [JamEvent]) {
@@ -263,8 +261,8 @@ fn watch(take trial: Trial, rule: JamRule) {
     report = trial.step(placings: if now % 10 == 0 { 15 } else { 0 })
     watcher.check(trial.model, trial.sim.jams(), report.jam_events)
     while has_removals and trial.rng.chance(0.5) {
-      id = trial.remove()
-      watcher.check_removal(id, trial.sim.jams())
+      for id in trial.remove() { watcher.remove(id) }
+      expect trial.sim.jams() == watcher.earlier.filter_map(group => group.jam)
     }
   }
 }

@@ -2,8 +2,8 @@
 
 import random
 import traffic {
-  CellTaken, Counts, JamRule, Lane, LayoutError, NoSuchVehicle, Place, Report, RoadId, Simulation,
-  Trip, Vehicle, VehicleId,
+  CellTaken, Counts, JamRule, Lane, LayoutError, Place, Report, RoadId, Simulation, Trip, Vehicle,
+  VehicleId,
 }
 import ./worlds { World, random_world }
 
@@ -347,18 +347,33 @@ fn Trial.arrive(edit self) {
   @next_id += 1
 }
 
-// Tries to remove a traveler, or any id at all, and returns that id.
-pub fn Trial.remove(edit self) -> ignorable Int {
-  var id = @rng.below(@next_id + 2) - 1
-  if @rng.chance(0.5) and @rng.choice(@model.cars) is some(car) { id = car.id }
-  if @model.remove(id) {
-    @sim.remove(VehicleId(id))
-  } else {
-    expect @sim.remove(VehicleId(id)) fails NoSuchVehicle { .. }
+// Picks a traveler, a waiting vehicle, or any id at all.
+fn Trial.random_id(edit self) -> Int {
+  if @rng.chance(0.7) and @rng.choice(@model.cars) is some(car) { return car.id }
+  if @rng.chance(0.5) and @rng.choice(@model.waiting) is some(car) { return car.id }
+  @rng.below(@next_id + 2) - 1
+}
+
+// Tries to remove one vehicle or a list of them, and returns those that were removed, in order.
+pub fn Trial.remove(edit self) -> ignorable List<Int> {
+  is_list = @rng.chance(0.3)
+  numbers = List.filled_by(if is_list { @rng.below(7) } else { 1 }, _ => @random_id())
+  var after = copy @model, expected: Int? = none, refused: Int? = none
+  for number in numbers {
+    if expected is none and not after.remove(number) { expected = number }
   }
 
+  ids = numbers.map(number => VehicleId(number))
+  {
+    if is_list { @sim.remove_all(ids) } else { @sim.remove(ids[0]) }
+  } catch e {
+    refused = Int(e.id)
+  }
+
+  expect refused == expected
+  if refused is none { @model = after }
   @compare()
-  id
+  if refused is none { numbers } else { [] }
 }
 
 fn Trial.tick(edit self) -> Report {

@@ -63,6 +63,18 @@ test "an id that has finished, been removed or never been given is refused" {
   expect sim.counts() == Counts { arrived: 4, waiting: 0, traveling: 0, finished: 4 }
 }
 
+test "a list is refused for its first unknown or repeated id, and then nobody is removed" {
+  var sim = queue_with_a_dropout()
+  run(edit sim, 3)
+  was = (sim.positions(), sim.counts())
+  (numbers, first) =
+    each(([0, 4, 9, 1], 9), ([3, 1, 3, 9], 1), ([2, 3, 2, 9], 2), ([4, 0, 3, 4], 4))
+  var refused: VehicleId? = none
+  sim.remove_all(numbers.map(number => VehicleId(number))) catch e { refused = e.id }
+  expect refused == VehicleId(first)
+  expect (sim.positions(), sim.counts()) == was
+}
+
 test "the newest id isn't given again" {
   var (sim, road) = lone_road()
   id = if each(true, false) { sim.arrive(car([road])) } else { sim.place(car([road]), 0) }

@@ -86,3 +86,10 @@ test "a cleared jam's report lists its last car only if that wasn't removed too"
   expect next_events(edit sim) == [JamEvent { change: :cleared, jam }]
   expect next_events(edit sim).is_empty()
 }
+
+test "the jams that a list ends are reported in the order that it ends them" {
+  var sim = queue_at_signal([9, 8, 7, 2, 1, 0], JamRule { max_gap: 1 })
+  (numbers, ended) = each(([0, 3, 1, 4, 5], [0, 1]), ([0, 3, 4, 1, 5], [1, 0]))
+  sim.remove_all(ids(numbers))
+  expect next_events(edit sim).map(event => Int(event.jam.id)) == ended
+}
