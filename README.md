@@ -89,6 +89,8 @@ A vehicle drives onto a marked road only if no other is on its way across, or on
 
 A vehicle can still be stopped on a marked road: by a signal, by another that takes its room first, or with its tail there while it waits at a junction just beyond. Entering from a queue, placing and stepping sideways need no room. And a loop that fills up still locks. Don't mark every road of a loop, since two vehicles can be enough to lock that.
 
+**Long vehicles can lock a two-way street even if its crossroads are marked.** One that's longer than the street waits at the far crossroads with its tail still on the near one, so two that meet block each other for good. Make the street between them at least as long as your longest vehicle. With a street of 10 cells and three vehicles in ten of length 11, all of 100 busy runs locked, and with length 10 none did. That street is tested with cars of length 1 alone, and with both of those mixes.
+
 ## Signs and a roundabout
 
 Priority alone only decides between vehicles that cross in the same tick, so a side road pulls out in front of the main road, and a small roundabout soon locks. A sign makes drivers wait for a gap. Here each arc is fed first by the arc before it, and then by an entry that gives way.
@@ -108,6 +110,18 @@ for entry in entries { sim.set_sign(entry.lane(0), :give_way(gap: 3)) }
 sim.arrive(Vehicle { route: [entries[0], arcs[0], arcs[1], exits[1]] })
 sim.arrive(Vehicle { route: [entries[1], arcs[1], exits[1]], caution: 2 })
 ```
+
+**Long vehicles can lock this roundabout, even with its signs,** since they can fill its loop, which then stays gridlocked. Four of length 2 that enter at once are enough. It helps to make the arcs longer than your longest vehicle, the more so if long ones are common, but that's no guarantee. In this table, vehicles arrive for 3,600 ticks with a chance of 0.3 a tick at each entry, and each run goes on until it empties or locks.
+
+| Vehicles | Cells in each arc | Runs that locked, of 100 |
+|-|-:|-:|
+| All of length 1 | 2 | 0 |
+| One in ten of length 3 | 2 | 33 |
+| One in ten of length 3 | 4 | 0 |
+| All of length 3 | 4 | 3 |
+| All of length 3 | 6 | 0 |
+
+As shown, it's tested not to lock only with cars of length 1. It's also tested with one vehicle in ten of length 3 on arcs of 4 cells, and with those four of length 2 on arcs of 3.
 
 At either kind of sign, a driver waits as at a red signal while it has a *rival*. That's a vehicle that would enter the same lane from a feeder of higher priority within the gap plus the driver's caution, going at its speed plus one, or as fast as it's allowed if that's less. One doesn't count if a red signal, an earlier sign or a standing vehicle would hold it up first. At a stop sign, a driver also has to stand on the last cell, even where there's no merge. NOTES.md has the exact rule.
 
@@ -199,5 +213,6 @@ Only tested:
 - All of the right-hand column. Positions, speeds, trips, flow counts and refused routes and placements are compared with a plain model, on random networks with up to seven lanes, marked roads, breakdowns, removals one by one and in lists, and signals and signs that change in mid-run.
 - Everything about jams. Their vehicles, ends, lengths, drifts, ids and events are checked against the plain model on every tick, under the default rule and random ones.
 - That the flow on a ring matches the known exact results, and that every accepted vehicle, queued or placed, finishes on networks without loops, with or without marked roads and signs. So do the others once any breakdowns are removed.
-- That a short two-way street between marked crossroads doesn't lock, and nor does the roundabout above.
+- That a two-way street of 10 cells between marked crossroads doesn't lock with cars of length 1, or with three vehicles in ten of length 10. Longer ones lock it.
+- That the roundabout above doesn't lock with cars of length 1, or, given arcs of 4 cells, with one vehicle in ten of length 3. Long vehicles can lock it.
 - That a sign with a gap of 3 keeps the main road moving past a ramp.

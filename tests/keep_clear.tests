@@ -148,8 +148,9 @@ test "no queue ever stands on a marked crossroads whose exits are long enough" (
   }
 }
 
-// Returns how many are left by tick 4,000, on a street of 10 cells between two crossroads.
-fn stuck_on_two_way_street(seed: u64, keep_clear: Bool) -> Int {
+// Returns how many are left by tick 4,000, on a street of 10 cells between two crossroads. With a
+// `truck_length`, three vehicles in ten are that long.
+fn stuck_on_two_way_street(seed: u64, keep_clear: Bool, truck_length: Int? = none) -> Int {
   var network = Network()
   p = network.add_road(1, 5, keep_clear: keep_clear)
   q = network.add_road(1, 5, keep_clear: keep_clear)
@@ -173,7 +174,10 @@ fn stuck_on_two_way_street(seed: u64, keep_clear: Bool) -> Int {
   var sim = Simulation(network), rng = random.new(seed)
   for now in 0..4000 {
     for route in routes {
-      if now < 600 and rng.chance(0.3) { sim.arrive(Vehicle { route }) }
+      if now < 600 and rng.chance(0.3) {
+        length = if truck_length is some(long) and rng.chance(0.3) { long } else { 1 }
+        sim.arrive(Vehicle { route, length })
+      }
     }
 
     sim.tick(_ => rng.float())
@@ -188,4 +192,10 @@ test "a short two-way street doesn't lock if its crossroads are marked" (seed: u
 
 test "the same street locks if they aren't" {
   expect stuck_on_two_way_street(1, keep_clear: false) > 0
+}
+
+test "the marked street locks with vehicles that are longer than it, but not with those that fit" {
+  (truck_length, locks) = each((10, false), (11, true))
+  seed = u64(each(0..10))
+  expect (stuck_on_two_way_street(seed, keep_clear: true, truck_length: truck_length) > 0) == locks
 }

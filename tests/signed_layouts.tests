@@ -10,9 +10,9 @@ fn entry(arm: Int) -> RoadId { RoadId(4 + arm) }
 
 fn exit(arm: Int) -> RoadId { RoadId(8 + arm % 4) }
 
-fn roundabout(signed_arms: [Int]) -> Simulation {
+fn roundabout(signed_arms: [Int], arc_cells: Int = 2) -> Simulation {
   var network = Network()
-  for _ in 0..4 { _ = network.add_road(2, 2) }
+  for _ in 0..4 { _ = network.add_road(arc_cells, 2) }
   for _ in 0..8 { _ = network.add_road(20, 5) }
   for arm in 0..4 {
     network.join([arc(arm + 3).lane(0), entry(arm).lane(0)], arc(arm).lane(0))
@@ -59,6 +59,36 @@ test "a busy roundabout with signs doesn't lock" (seed: u64) {
 }
 
 test "the same roundabout locks without them" { expect stuck_on_roundabout(1, []) > 0 }
+
+// Says whether trips stop within 3,600 busy ticks, if one vehicle in ten has length 3.
+fn trucks_lock_roundabout(seed: u64, arc_cells: Int) -> Bool {
+  var sim = roundabout([0, 1, 2, 3], arc_cells), rng = random.new(seed)
+  for _ in 0..3600 {
+    for arm in 0..4 {
+      if not rng.chance(0.3) { continue }
+      route = route_around(arm, 1 + rng.below(3))
+      sim.arrive(Vehicle { route, length: if rng.chance(0.1) { 3 } else { 1 } })
+    }
+
+    sim.tick(_ => rng.float())
+  }
+
+  run(edit sim, 100).is_empty()
+}
+
+// With the short arcs, only about one run in four locks, so these seeds are fixed.
+test "trucks can lock it even with signs, and longer arcs help" {
+  seeds = List.filled_by(20, seed => u64(seed))
+  expect seeds.any(seed => trucks_lock_roundabout(seed, arc_cells: 2))
+  expect not seeds.any(seed => trucks_lock_roundabout(seed, arc_cells: 4))
+}
+
+test "four vehicles that enter at once lock it if each fills its arc" {
+  (arc_cells, finished) = each((2, 0), (3, 4))
+  var sim = roundabout([0, 1, 2, 3], arc_cells)
+  for arm in 0..4 { sim.arrive(car(route_around(arm, 2), length: 2)) }
+  expect run(edit sim, 200).size == finished
+}
 
 data RampHour { main_mean_travel: F64, ramp_finished: Int }
 
