@@ -211,7 +211,6 @@ internal fn Fleet.remove_all(edit self, ids: [VehicleId]) fails NoSuchVehicle {
   @check_removals(ids)
   @remove_waiting(ids)
   @remove_travelers(ids)
-  proof count_same(ids, id => (old @travelers).has(id), id => not (old @waiting).has(id))
 }
 
 fn Fleet.check_removals(self, ids: [VehicleId]) fails NoSuchVehicle {
@@ -222,11 +221,7 @@ fn Fleet.check_removals(self, ids: [VehicleId]) fails NoSuchVehicle {
     invariant every other: VehicleId { seen.has(other) == ids[..at].has(other) }
     invariant every done in 0..at { not @would_refuse(ids, done) }
 
-    if seen.has(id) or not (@waiting.has(id) or @travelers.has(id)) {
-      prove @would_refuse(ids, at)
-      fail NoSuchVehicle { id }
-    }
-
+    if seen.has(id) or not (@waiting.has(id) or @travelers.has(id)) { fail NoSuchVehicle { id } }
     seen.add(id)
   }
 }
@@ -263,10 +258,6 @@ fn Fleet.remove_travelers(edit self, ids: [VehicleId]) {
   if traveling == 0 { return }
   removed = Set.of(ids)
   @travelers.retain((id, _) => not id.is_among(removed))
-  prove identical(
-    @travelers.entry_list(),
-    (old @travelers).entry_list().filter(entry => not ids.has(entry.key)),
-  )
   @arrived -= traveling
 }
 

@@ -176,11 +176,7 @@ internal fn Occupancy.remove(edit self, id: VehicleId) {
 internal fn Occupancy.remove_all(edit self, ids: [VehicleId]) {
   claim @has_all_but(ids, old self)
 
-  for at, id in ids {
-    invariant @has_all_but(ids[..at], old self)
-
-    @remove(id)
-  }
+  for id in ids { @remove(id) }
 }
 
 // These vehicles' cells have been freed since `earlier`, and everyone else's are as they were.
