@@ -2,15 +2,9 @@
 
 import traffic { Network, RoadId, Simulation, Vehicle }
 import ./helpers { car, cell, front_after, parked, run }
+import ./layouts { road, straight_road }
 
-const road = RoadId(0)
 const exit = RoadId(1)
-
-fn two_lanes(cells: Int) -> Simulation {
-  var network = Network()
-  _ = network.add_road(cells, 5, lanes: 2)
-  Simulation(network)
-}
 
 // Only lane 0 leads to the exit.
 fn three_lanes() -> Simulation {
@@ -22,7 +16,7 @@ fn three_lanes() -> Simulation {
 }
 
 test "two breakdowns nose to tail leave the other lane open" {
-  var sim = two_lanes(50)
+  var sim = straight_road(50, lanes: 2)
   for at in [30, 29] { sim.place(parked([road]), at) }
   broken = sim.positions()
   run(edit sim, 1)
@@ -54,7 +48,7 @@ test "so does a standing vehicle that only almost always hesitates" {
 }
 
 test "a breakdown that has rolled to a stop stays there when the other lane opens" {
-  var sim = two_lanes(10)
+  var sim = straight_road(10, lanes: 2)
   sim.place(parked([road]), 1)
   beside = sim.place(Vehicle { ..parked([road]), lane: 1 }, 1)
   id = sim.arrive(parked([road]))

@@ -3,21 +3,7 @@
 import random
 import traffic { Network, RoadId, Simulation, Vehicle }
 import ./helpers { run }
-
-const road = RoadId(0)
-
-fn straight_road(cells: Int) -> Simulation {
-  var network = Network()
-  _ = network.add_road(cells, 5)
-  Simulation(network)
-}
-
-fn ring_road(cells: Int) -> Simulation {
-  var network = Network()
-  _ = network.add_road(cells, 5)
-  network.join([road.lane(0)], road.lane(0))
-  Simulation(network)
-}
+import ./layouts { ring, ring_road, road, straight_road }
 
 fn park(edit sim: Simulation, cells: [Int]) {
   for cell in cells { sim.place(Vehicle { route: [road], dawdle: 1.0 }, cell) }
@@ -48,7 +34,7 @@ test "a tick counts if the merge is at the jam's back" {
 test "a jam all the way around a ring doesn't drift with its vehicles" {
   var sim = ring_road(10)
   for cell in 0..10 by 2 {
-    sim.place(Vehicle { route: List.filled(5, road), dawdle: 0.0 }, cell)
+    sim.place(Vehicle { route: List.filled(5, ring), dawdle: 0.0 }, cell)
   }
 
   run(edit sim, 20)
@@ -58,7 +44,7 @@ test "a jam all the way around a ring doesn't drift with its vehicles" {
 test "no wave among 800 cars on 1,000 cells reads as faster than the speed limit" {
   var sim = ring_road(1000), rng = random.new(1)
   for at in 0..800 {
-    sim.place(Vehicle { route: List.filled(3, road) }, at * 1000 / 800)
+    sim.place(Vehicle { route: List.filled(3, ring) }, at * 1000 / 800)
   }
 
   for _ in 0..1000 {
@@ -92,7 +78,7 @@ test "evenly spaced traffic that crawls around a ring has no wave to drift" {
   (vehicles, length) = (each(3..9), each(1..4))
   var sim = ring_road(vehicles * (length + 1))
   for at in 1..=vehicles {
-    sim.place(Vehicle { route: List.filled(9, road), length }, at * (length + 1) - 1)
+    sim.place(Vehicle { route: List.filled(9, ring), length }, at * (length + 1) - 1)
   }
 
   run(edit sim, 20)

@@ -3,8 +3,8 @@
 import random
 import traffic { Lane, Network, RoadId, Simulation, Vehicle }
 import ./helpers { cell }
+import ./layouts { ring, ring_road }
 
-const ring = RoadId(0)
 const ramp = RoadId(1)
 
 // In its one tick, a truck steps sideways, and so links the queues in a ring's two lanes.
@@ -45,10 +45,7 @@ test "a queue on a ramp adds its own cells to that" {
 }
 
 test "dense traffic with trucks fills a ring with a jam, but never more than fills it" {
-  var network = Network()
-  _ = network.add_road(100, 5, lanes: 3)
-  for index in 0..3 { network.join([ring.lane(index)], ring.lane(index)) }
-  var sim = Simulation(network), rng = random.new(1), longest = 0
+  var sim = ring_road(100, lanes: 3), rng = random.new(1), longest = 0
   for lane in 0..3 {
     for start in 0..100 by 10 {
       for (at, length) in [(2, 3), (4, 1), (5, 1), (7, 1), (8, 1)] {

@@ -1,12 +1,7 @@
 import random
 import traffic { CellTaken, Jam, JamChange, JamId, JamRule, Network, RoadId, Simulation, Vehicle }
+import ./layouts { ring, ring_road, road, straight_road }
 import ./worlds { random_world }
-
-fn straight_road(rule: JamRule) -> (Simulation, RoadId) {
-  var network = Network()
-  road = network.add_road(60, 5)
-  (Simulation(network, rule), road)
-}
 
 fn changes(edit sim: Simulation, ticks: Int) -> List<(Int, JamChange)> {
   var seen = List<(Int, JamChange)>()
@@ -18,7 +13,7 @@ fn changes(edit sim: Simulation, ticks: Int) -> List<(Int, JamChange)> {
 }
 
 test "a queue at a signal stays put while it's red, then drifts backward and clears" {
-  var (sim, road) = straight_road(JamRule { crawl_speed: 0 })
+  var sim = straight_road(60, jam_rule: JamRule { crawl_speed: 0 })
   lane = road.lane(0)
   sim.set_signal(lane, :red)
   ids = List.filled_by(6, _ => sim.arrive(Vehicle { route: [road], length: 2 }))
@@ -40,7 +35,7 @@ test "a queue at a signal stays put while it's red, then drifts backward and cle
 }
 
 test "two vehicles keep a jam going, but don't form one" {
-  var (sim, road) = straight_road(JamRule {})
+  var sim = straight_road(60)
   for cell in [0, 1, 20, 21] { sim.place(Vehicle { route: [road], dawdle: 1.0 }, cell) }
   sim.place(Vehicle { route: [road] }, 22)
   expect changes(edit sim, 9) == [(0, :formed)]
@@ -48,14 +43,14 @@ test "two vehicles keep a jam going, but don't form one" {
 }
 
 test "when two jams meet, the larger keeps its id" {
-  var (sim, road) = straight_road(JamRule { crawl_speed: 2 })
+  var sim = straight_road(60, jam_rule: JamRule { crawl_speed: 2 })
   for cell in 20..23 { sim.place(Vehicle { route: [road], dawdle: 1.0 }, cell) }
   for cell in 10..15 { sim.place(Vehicle { route: [road] }, cell) }
   expect changes(edit sim, 2) == [(0, :formed), (1, :formed), (0, :merged_into(JamId(1)))]
 }
 
 test "when a jam splits, the larger part keeps its id" {
-  var (sim, road) = straight_road(JamRule { crawl_speed: 4, max_gap: 2 })
+  var sim = straight_road(60, jam_rule: JamRule { crawl_speed: 4, max_gap: 2 })
   for cell in 0..4 { sim.place(Vehicle { route: [road], dawdle: 1.0 }, cell) }
   for cell in [4, 7, 10] { sim.place(Vehicle { route: [road] }, cell) }
   expect changes(edit sim, 2) == [(0, :formed), (1, :split_from(JamId(0)))]
@@ -64,20 +59,14 @@ test "when a jam splits, the larger part keeps its id" {
 }
 
 test "a wave outlives its vehicles, and travels backward around a ring at a cell a tick" {
-  var network = Network()
-  ring = network.add_road(60, 5)
-  network.join([ring.lane(0)], ring.lane(0))
-  var sim = Simulation(network)
+  var sim = ring_road(60)
   for cell in 0..20 { sim.place(Vehicle { route: List.filled(20, ring) }, cell) }
   expect changes(edit sim, 151) == [(0, :formed)]
   expect sim.jams()[0].drift == 150
 }
 
 test "a jam that all but fills a ring gains no laps as it closes up and breaks open" {
-  var network = Network()
-  ring = network.add_road(100, 5)
-  network.join([ring.lane(0)], ring.lane(0))
-  var sim = Simulation(network), rng = random.new(1)
+  var sim = ring_road(100), rng = random.new(1)
   for at in 0..80 {
     sim.place(Vehicle { route: List.filled(9, ring) }, at * 100 / 80)
   }
@@ -99,10 +88,7 @@ fn may_have_jumped(was: Jam, jam: Jam, others: [Jam], lap: Int) -> Bool {
 }
 
 test "on a ring, a jam's drift and length agree with where its ends are" (seed: u64) {
-  var network = Network()
-  ring = network.add_road(50, 5, lanes: 2)
-  for index in 0..2 { network.join([ring.lane(index)], ring.lane(index)) }
-  var sim = Simulation(network), rng = random.new(seed)
+  var sim = ring_road(50, lanes: 2), rng = random.new(seed)
   for slot in 0..24 {
     vehicle = Vehicle { route: List.filled(9, ring), lane: slot % 2, length: rng.between(1, 3) }
     sim.place(vehicle, slot / 2 * 4 + 3)
@@ -131,8 +117,8 @@ fn crowded_loop(edit rng: random.Rng) -> (Simulation, Int) {
   var network = Network()
   sizes = List.filled_by(rng.between(1, 3), _ => rng.between(4, 20))
   roads = sizes.map(cells => network.add_road(cells, 5))
-  for at, road in roads {
-    network.join([road.lane(0)], roads[(at + 1) % roads.size].lane(0))
+  for at, piece in roads {
+    network.join([piece.lane(0)], roads[(at + 1) % roads.size].lane(0))
   }
 
   var sim = Simulation(network, JamRule { crawl_speed: rng.below(3), max_gap: rng.below(5) })

@@ -1,23 +1,18 @@
 import traffic { Network, RoadId, Simulation, Vehicle }
 import ./helpers { run }
-
-fn highway(lanes: Int) -> (Simulation, RoadId) {
-  var network = Network()
-  road = network.add_road(40, 5, lanes)
-  (Simulation(network), road)
-}
+import ./layouts { road, straight_road }
 
 // A road whose lanes each lead to an exit of their own.
-fn weave(cells: Int, lanes: Int) -> (Simulation, RoadId, List<RoadId>) {
+fn weave(cells: Int, lanes: Int) -> (Simulation, List<RoadId>) {
   var network = Network()
-  road = network.add_road(cells, 5, lanes)
+  _ = network.add_road(cells, 5, lanes)
   exits = List.filled_by(lanes, _ => network.add_road(3, 5))
   for index, exit in exits { network.join([road.lane(index)], exit.lane(0)) }
-  (Simulation(network), road, exits)
+  (Simulation(network), exits)
 }
 
 test "a car passes a slow truck only if it overtakes" {
-  var (sim, road) = highway(2)
+  var sim = straight_road(40, lanes: 2)
   overtakes = each(true, false)
   truck = sim.place(Vehicle { route: [road], length: 3, top_speed: 1 }, 6)
   car = sim.place(Vehicle { route: [road], overtakes }, 0)
@@ -26,7 +21,7 @@ test "a car passes a slow truck only if it overtakes" {
 }
 
 test "a long vehicle's back follows its front into the new lane" {
-  var (sim, road) = highway(2)
+  var sim = straight_road(40, lanes: 2)
   sim.place(Vehicle { route: [road], dawdle: 1.0 }, 3)
   truck = sim.place(Vehicle { route: [road], length: 3 }, 2)
   run(edit sim, 1)
@@ -34,7 +29,7 @@ test "a long vehicle's back follows its front into the new lane" {
 }
 
 test "of two that want the middle lane, the one that was on the road first gets it" {
-  var (sim, road) = highway(3)
+  var sim = straight_road(40, lanes: 3)
   for lane in [0, 2] { sim.place(Vehicle { route: [road], lane, dawdle: 1.0 }, 1) }
   first = sim.place(Vehicle { route: [road], lane: 2 }, 0)
   second = sim.place(Vehicle { route: [road], lane: 0 }, 0)
@@ -44,7 +39,7 @@ test "of two that want the middle lane, the one that was on the road first gets 
 }
 
 test "nobody pulls out in front of a vehicle that's about to pass" {
-  var (sim, road) = highway(2)
+  var sim = straight_road(40, lanes: 2)
   sim.place(Vehicle { route: [road], lane: 1 }, 0)
   run(edit sim, 3)  // It's now on cell 6, at speed 3.
   (cell, lane) = each((9, 0), (10, 1))
@@ -57,7 +52,7 @@ test "nobody pulls out in front of a vehicle that's about to pass" {
 test "streams that need each other's lanes all get through" {
   lanes = each(2, 3)
   length = each(1, 2, 5)
-  var (sim, road, exits) = weave(each(2, 3, 8), lanes)
+  var (sim, exits) = weave(each(2, 3, 8), lanes)
   for _ in 0..4 {
     for lane in 0..lanes {
       sim.arrive(Vehicle { route: [road, exits[lanes - 1 - lane]], lane, length })
@@ -69,12 +64,12 @@ test "streams that need each other's lanes all get through" {
 }
 
 test "a route that may need a change of lane within one cell is refused" {
-  var (sim, road, exits) = weave(1, 2)
+  var (sim, exits) = weave(1, 2)
   expect sim.arrive(Vehicle { route: [road, exits[1]] }) fails :too_short_to_change_lanes(_)
 }
 
 test "placing two vehicles side by side at a fork doesn't freeze it" {
-  var (sim, road, exits) = weave(10, 2)
+  var (sim, exits) = weave(10, 2)
   sim.place(Vehicle { route: [road, exits[1]], lane: 0 }, 9)
   _ = sim.place(Vehicle { route: [road, exits[0]], lane: 1 }, 9) catch _ {}
   expect run(edit sim, 100).size == sim.counts().arrived

@@ -1,14 +1,9 @@
 import traffic { Counts, Network, NoSuchVehicle, RoadId, Simulation, Trip, Vehicle, VehicleId }
 import ./helpers { car, cell, front_after, parked, run }
-
-fn lone_road() -> (Simulation, RoadId) {
-  var network = Network()
-  road = network.add_road(10, 5)
-  (Simulation(network), road)
-}
+import ./layouts { road, straight_road }
 
 test "the road recovers once a breakdown is towed away" {
-  var (sim, road) = lone_road()
+  var sim = straight_road(10)
   broken = sim.place(parked([road]), 5)
   id = sim.place(car([road]), 0)
   for at in [1, 3, 4, 4] { expect front_after(edit sim, id, 1) == cell(road, at) }
@@ -39,7 +34,7 @@ test "a removed vehicle frees its cells on both sides of a junction, and adds no
 
 // Five cars arrive, and car 1 gives up before the last of them does.
 fn queue_with_a_dropout() -> Simulation {
-  var (sim, road) = lone_road()
+  var sim = straight_road(10)
   for id in 0..4 { expect sim.arrive(car([road])) == VehicleId(id) }
   sim.remove(VehicleId(1))
   expect sim.counts() == Counts { arrived: 3, waiting: 3, traveling: 0, finished: 0 }
@@ -76,7 +71,7 @@ test "a list is refused for its first unknown or repeated id, and then nobody is
 }
 
 test "the newest id isn't given again" {
-  var (sim, road) = lone_road()
+  var sim = straight_road(10)
   id = if each(true, false) { sim.arrive(car([road])) } else { sim.place(car([road]), 0) }
   sim.remove(id)
   next = if each(true, false) { sim.arrive(car([road])) } else { sim.place(car([road]), 0) }

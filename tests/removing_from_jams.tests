@@ -1,13 +1,10 @@
 import traffic { Jam, JamEvent, JamId, JamRule, Network, RoadId, Simulation, VehicleId }
 import ./helpers { car, cell, parked, run }
-
-const road = RoadId(0)
+import ./layouts { road, straight_road }
 
 // A jam at a red signal, with a car on each of these cells.
 fn queue_at_signal(cells: [Int], rule: JamRule = JamRule {}) -> Simulation {
-  var network = Network()
-  _ = network.add_road(10, 5)
-  var sim = Simulation(network, rule)
+  var sim = straight_road(10, jam_rule: rule)
   sim.set_signal(road.lane(0), :red)
   for at in cells { sim.place(car([road]), at) }
   run(edit sim, 1)

@@ -2,6 +2,7 @@
 
 import random
 import traffic { Network, Simulation, Vehicle, VehicleId }
+import ./layouts { ring, ring_road }
 import ./worlds { random_world }
 
 test "no cell is shared, and no vehicle is lost or counted twice" (seed: u64) {
@@ -110,10 +111,7 @@ test "without loops, everyone else finishes once the breakdowns are removed" (se
 
 // Returns the vehicles per tick that pass a cell of a ring, once the traffic has settled.
 fn ring_flow(percent_full: Int, speed_limit: Int, dawdle: F64) -> F64 {
-  var network = Network()
-  ring = network.add_road(200, speed_limit)
-  network.join([ring.lane(0)], ring.lane(0))
-  var sim = Simulation(network), rng = random.new(1)
+  var sim = ring_road(200, speed_limit: speed_limit), rng = random.new(1)
   for cell in 0..percent_full * 2 {
     sim.place(Vehicle { route: List.filled(40, ring), dawdle }, cell)
   }

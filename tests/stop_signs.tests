@@ -2,40 +2,37 @@
 
 import traffic { Network, RoadId, Sign, Simulation }
 import ./helpers { car, cell, front_after, run }
+import ./layouts { road, straight_road }
 
-const road = RoadId(0)
-
-fn lone_road(sign: Sign, lanes: Int = 1) -> Simulation {
-  var network = Network()
-  _ = network.add_road(10, 5, lanes)
-  var sim = Simulation(network)
-  sim.set_sign(road.lane(0), sign)
+fn road_with_stop_sign(lanes: Int = 1) -> Simulation {
+  var sim = straight_road(10, lanes)
+  sim.set_sign(road.lane(0), :stop(3))
   sim
 }
 
 test "a car stands at a stop sign, even at the end of its route" {
-  var sim = lone_road(:stop(3))
+  var sim = road_with_stop_sign()
   id = sim.place(car([road]), 0)
   for at in [1, 3, 6, 9, 9] { expect front_after(edit sim, id, 1) == cell(road, at) }
   expect run(edit sim, 1).map(trip => trip.finished_at) == [6]
 }
 
 test "it drives straight off once the sign is replaced by give way, or removed" {
-  var sim = lone_road(:stop(3))
+  var sim = road_with_stop_sign()
   sim.set_sign(road.lane(0), if each(true, false) { :give_way(3) } else { none })
   sim.place(car([road]), 0)
   expect run(edit sim, 9).map(trip => trip.finished_at) == [4]
 }
 
 test "an unknown lane is refused, whether a sign is set or removed" {
-  var sim = lone_road(:stop(3))
+  var sim = road_with_stop_sign()
   sign: Sign? = if each(true, false) { :give_way(3) } else { none }
   expect sim.set_sign(road.lane(1), sign) fails :unknown_lane(_)
   expect sim.set_sign(RoadId(each(-1, 1)).lane(0), sign) fails :unknown_road(_)
 }
 
 test "a sign and a signal both apply" {
-  var sim = lone_road(:stop(3))
+  var sim = road_with_stop_sign()
   sim.set_signal(road.lane(0), :red)
   sim.place(car([road]), 0)
   expect run(edit sim, 20).is_empty()
@@ -58,7 +55,7 @@ test "a car stands at each stop sign in a row, even one where it enters" {
 }
 
 test "a car may overtake into a lane with no stop sign" {
-  var sim = lone_road(:stop(3), lanes: 2)
+  var sim = road_with_stop_sign(lanes: 2)
   sim.place(car([road]), 0)
   expect run(edit sim, 9).map(trip => trip.finished_at) == [4]
   expect sim.flow_count(road.lane(1).at(9)) == 1

@@ -1,10 +1,9 @@
 import traffic { BadRandomNumber, CellTaken, Counts, Network, RoadId, Simulation, Trip, Vehicle }
 import ./helpers { run }
+import ./layouts { road, straight_road }
 
 test "a lone vehicle speeds up to the limit and finishes" {
-  var network = Network()
-  road = network.add_road(12, 3)
-  var sim = Simulation(network)
+  var sim = straight_road(12, speed_limit: 3)
   id = sim.arrive(Vehicle { route: [road] })
   expect sim.position(id) is none
   for cell in [0, 2, 5, 8, 11] {
@@ -40,7 +39,7 @@ test "priority decides a merge, whoever arrived first" {
   winner = each(0, 1)
   network.join([feeders[winner].lane(0), feeders[1 - winner].lane(0)], onward.lane(0))
   var sim = Simulation(network)
-  ids = feeders.map(road => sim.arrive(Vehicle { route: [road, onward] }))
+  ids = feeders.map(feeder => sim.arrive(Vehicle { route: [feeder, onward] }))
   run(edit sim, 3)
   expect sim.position(ids[winner])?.front == onward.lane(0).at(1)
   expect sim.position(ids[1 - winner])?.front == feeders[1 - winner].lane(0).at(3)
@@ -63,9 +62,7 @@ test "a waiting vehicle gives way to one that drives past its entrance" {
 }
 
 test "a route that can't be driven is refused" {
-  var network = Network()
-  road = network.add_road(9, 5)
-  var sim = Simulation(network)
+  var sim = straight_road(9)
   expect sim.arrive(Vehicle { route: [] }) fails :empty_route
   expect sim.arrive(Vehicle { route: [road, RoadId(1)] }) fails :unknown_road(_)
   expect sim.arrive(Vehicle { route: [road, road] }) fails :not_joined(_, _)
@@ -74,9 +71,7 @@ test "a route that can't be driven is refused" {
 }
 
 test "a bad random number changes nothing" {
-  var network = Network()
-  road = network.add_road(9, 5)
-  var sim = Simulation(network)
+  var sim = straight_road(9)
   first = sim.arrive(Vehicle { route: [road] })
   sim.arrive(Vehicle { route: [road] })
   run(edit sim, 3)
@@ -87,9 +82,7 @@ test "a bad random number changes nothing" {
 }
 
 test "a vehicle can be placed only where all its cells are free" {
-  var network = Network()
-  road = network.add_road(9, 5)
-  var sim = Simulation(network)
+  var sim = straight_road(9)
   truck = Vehicle { route: [road], length: 3 }
   half_in = sim.place(truck, 1)
   expect sim.position(half_in)?.cells == [road.lane(0).at(0), road.lane(0).at(1)]
@@ -100,9 +93,7 @@ test "a vehicle can be placed only where all its cells are free" {
 }
 
 test "vehicles move together, so a queue pulls away one at a time" {
-  var network = Network()
-  road = network.add_road(20, 5)
-  var sim = Simulation(network)
+  var sim = straight_road(20)
   for cell in [2, 1, 0] { sim.place(Vehicle { route: [road] }, cell) }
   for speeds in [[1, 0, 0], [2, 1, 0], [3, 2, 1]] {
     run(edit sim, 1)
@@ -111,10 +102,8 @@ test "vehicles move together, so a queue pulls away one at a time" {
 }
 
 test "each cell counts a vehicle once, however fast or long it is" {
-  var network = Network()
-  road = network.add_road(7, 5)
+  var sim = straight_road(7)
   lane = road.lane(0)
-  var sim = Simulation(network)
   sim.arrive(Vehicle { route: [road], length: each(1, 3, 99) })
   run(edit sim, 3)
   expect List.filled_by(7, cell => sim.flow_count(lane.at(cell))) == [1, 1, 1, 1, 1, 0, 0]
