@@ -1,7 +1,7 @@
 // A vehicle that always hesitates changes lanes only while it's moving.
 
 import traffic { Network, RoadId, Simulation, Vehicle }
-import ./helpers { car, cell, front_after, parked, run }
+import ./helpers { car, cell, front_after, park, parked, run }
 import ./layouts { road, straight_road }
 
 const exit = RoadId(1)
@@ -17,7 +17,7 @@ fn three_lanes() -> Simulation {
 
 test "two breakdowns nose to tail leave the other lane open" {
   var sim = straight_road(50, lanes: 2)
-  for at in [30, 29] { sim.place(parked([road]), at) }
+  park(edit sim, road, [30, 29])
   broken = sim.positions()
   run(edit sim, 1)
   for _ in 0..10 { sim.arrive(Vehicle { ..car([road]), lane: 1 }) }

@@ -1,7 +1,7 @@
 // Finding rivals through junctions and around loops, and what that costs.
 
 import traffic { Network, RoadId, Simulation, Vehicle }
-import ./helpers { car, cell, front_after, run }
+import ./helpers { car, cell, front_after, parked, run }
 
 const most = Size.largest()
 
@@ -107,7 +107,7 @@ test "a long stream of vehicles that aren't rivals is quick to rule out" {
 
   // They end their trips before the merge, have no room beyond it, or are behind a parked car.
   (legs, parked_on) = each((1, cell(full, 0)), (3, cell(full, 0)), (3, cell(main, 299_999)))
-  sim.place(Vehicle { route: [parked_on.lane.road], dawdle: 1.0 }, parked_on.cell)
+  sim.place(parked([parked_on.lane.road]), parked_on.cell)
   route: List<RoadId> = [main, box, full]
   for at in 0..60_000 by 3 { sim.place(car(route[..legs]), at) }
   run(edit sim, 1)

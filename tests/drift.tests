@@ -2,18 +2,14 @@
 
 import random
 import traffic { Network, RoadId, Simulation, Vehicle }
-import ./helpers { run }
+import ./helpers { car, park, run }
 import ./layouts { ring, ring_road, road, straight_road }
-
-fn park(edit sim: Simulation, cells: [Int]) {
-  for cell in cells { sim.place(Vehicle { route: [road], dawdle: 1.0 }, cell) }
-}
 
 test "a jam doesn't drift by taking in the one ahead" {
   var sim = straight_road(100)
-  park(edit sim, [10, 11, 12, 13, 20, 21, 22])
+  park(edit sim, road, [10, 11, 12, 13, 20, 21, 22])
   run(edit sim, 1)
-  park(edit sim, [16])
+  park(edit sim, road, [16])
   events = sim.tick(_ => 0.999).jam_events
   [jam] = sim.jams() else panic("expected one jam")
   expect (jam.origin.cell, jam.front.cell, jam.drift) == (13, 22, 0)
@@ -22,10 +18,10 @@ test "a jam doesn't drift by taking in the one ahead" {
 
 test "a tick counts if the merge is at the jam's back" {
   var sim = straight_road(100)
-  for cell in 30..=39 { sim.place(Vehicle { route: [road], dawdle: 0.0 }, cell) }
-  park(edit sim, [21, 22, 23])
+  for cell in 30..=39 { sim.place(car([road]), cell) }
+  park(edit sim, road, [21, 22, 23])
   run(edit sim, 1)
-  park(edit sim, [26])
+  park(edit sim, road, [26])
   run(edit sim, 1)
   [jam] = sim.jams() else panic("expected one jam")
   expect (jam.origin.cell, jam.front.cell, jam.back.cell, jam.drift) == (40, 39, 21, 1)
@@ -33,9 +29,7 @@ test "a tick counts if the merge is at the jam's back" {
 
 test "a jam all the way around a ring doesn't drift with its vehicles" {
   var sim = ring_road(10)
-  for cell in 0..10 by 2 {
-    sim.place(Vehicle { route: List.filled(5, ring), dawdle: 0.0 }, cell)
-  }
+  for cell in 0..10 by 2 { sim.place(car(List.filled(5, ring)), cell) }
 
   run(edit sim, 20)
   expect sim.jams().map(jam => jam.drift) == [0]
@@ -59,14 +53,14 @@ test "standing jams don't drift, in whatever order they're joined up" (seed: u64
   for _ in 0..rng.between(2, 6) {
     if back > 0 { links.push(back - rng.between(2, 4)) }
     queue = List.filled_by(rng.between(3, 9), at => back + at)
-    park(edit sim, queue)
+    park(edit sim, road, queue)
     back += queue.size + 5
   }
 
   run(edit sim, 1)
   rng.shuffle(edit links)
   for cells in links.chunks(rng.between(1, 3)) {
-    park(edit sim, cells)
+    park(edit sim, road, cells)
     run(edit sim, 1)
     for jam in sim.jams() { expect jam.drift == 0 }
   }

@@ -2,19 +2,8 @@
 
 import traffic { Network, RoadId, Sign, Simulation, Vehicle, VehicleId }
 import ./helpers { car, cell, front_after, parked, run }
-
-const main = RoadId(0)
-const side = RoadId(1)
-const onward = RoadId(2)
-
-// The main road and then the side road, which has the sign, join into the onward one.
-fn junction(sign: Sign = :give_way(3)) -> Simulation {
-  var network = Network()
-  for cells in [30, 5, 10] { _ = network.add_road(cells, 5) }
-  network.join([main.lane(0), side.lane(0)], onward.lane(0))
-  var sim = Simulation(network)
-  sim.set_sign(side.lane(0), sign)
-  sim
+import ./layouts {
+  crossing, crossroads, east, junction, main_road, north, onward, side, south, west,
 }
 
 fn place_side_car(edit sim: Simulation, caution: Size = 0) -> VehicleId {
@@ -23,7 +12,7 @@ fn place_side_car(edit sim: Simulation, caution: Size = 0) -> VehicleId {
 
 test "a car waits for a rival until the sign is removed" {
   var sim = junction()
-  sim.place(parked([main, onward]), 27)
+  sim.place(parked([main_road, onward]), 27)
   id = place_side_car(edit sim)
   expect front_after(edit sim, id, 50) == cell(side, 4)
   sim.set_sign(side.lane(0), none)
@@ -32,7 +21,7 @@ test "a car waits for a rival until the sign is removed" {
 
 test "one that's a cell further off only holds a cautious driver" {
   var sim = junction()
-  sim.place(parked([main, onward]), 26)
+  sim.place(parked([main_road, onward]), 26)
   (caution, ticks, front) = each((0, 1, cell(onward, 0)), (1, 50, cell(side, 4)))
   id = place_side_car(edit sim, caution)
   expect front_after(edit sim, id, ticks) == front
@@ -40,8 +29,8 @@ test "one that's a cell further off only holds a cautious driver" {
 
 // Returns the main road's car, which is on cell 15 at speed 5, and then the side car.
 fn meet_at_speed(edit sim: Simulation) -> (VehicleId, VehicleId) {
-  through = sim.place(car([main, onward]), 0)
-  expect front_after(edit sim, through, 5) == cell(main, 15)
+  through = sim.place(car([main_road, onward]), 0)
+  expect front_after(edit sim, through, 5) == cell(main_road, 15)
   expect sim.position(through)?.speed == 5
   (through, place_side_car(edit sim))
 }
@@ -72,26 +61,26 @@ test "with a gap of 2, the side car pulls out and slows it" {
 
 test "a car at a red signal is no rival" {
   var sim = junction()
-  sim.place(parked([main, onward]), 29)
-  sim.set_signal(main.lane(0), :red)
+  sim.place(parked([main_road, onward]), 29)
+  sim.set_signal(main_road.lane(0), :red)
   id = place_side_car(edit sim)
   expect front_after(edit sim, id, 1) == cell(onward, 0)
 }
 
 test "nor is one that goes elsewhere, or one that's behind a standing car" {
   var sim = junction()
-  sim.place(parked([main]), 29)
-  sim.place(parked([main, onward]), 28)
+  sim.place(parked([main_road]), 29)
+  sim.place(parked([main_road, onward]), 28)
   id = place_side_car(edit sim)
   expect front_after(edit sim, id, 1) == cell(onward, 0)
 }
 
 test "with stop signs on both roads, the main road stops and still goes first" {
   var sim = junction(:stop(3))
-  sim.set_sign(main.lane(0), :stop(3))
-  through = sim.place(car([main, onward]), 28)
+  sim.set_sign(main_road.lane(0), :stop(3))
+  through = sim.place(car([main_road, onward]), 28)
   waiting = place_side_car(edit sim)
-  for (front, speed) in [(cell(main, 29), 1), (cell(main, 29), 0), (cell(onward, 0), 1)] {
+  for (front, speed) in [(cell(main_road, 29), 1), (cell(main_road, 29), 0), (cell(onward, 0), 1)] {
     expect front_after(edit sim, through, 1) == front
     expect sim.position(through)?.speed == speed
   }
@@ -102,7 +91,7 @@ test "with stop signs on both roads, the main road stops and still goes first" {
 
 test "a queue at a sign is a jam" {
   var sim = junction()
-  sim.place(parked([main, onward]), 29)
+  sim.place(parked([main_road, onward]), 29)
   queue = List.filled_by(3, _ => sim.arrive(car([side, onward])))
   run(edit sim, 20)
   expect sim.jams().map(jam => jam.vehicles) == [queue]
@@ -120,38 +109,29 @@ test "a driver may step out of a signed lane, even in front of its rival" {
   expect front_after(edit sim, id, 1) == front
 }
 
-const straight_on = RoadId(3)
-const box = RoadId(4)
-
-// The same two roads join into one marked cell, which forks into the other two.
-fn crossroads() -> Simulation {
-  var network = Network()
-  for _ in [main, side, onward, straight_on] { _ = network.add_road(5, 5) }
-  _ = network.add_road(1, 5, keep_clear: true)
-  network.join([main.lane(0), side.lane(0)], box.lane(0))
-  for exit in [onward, straight_on] { network.join([box.lane(0)], exit.lane(0)) }
-  var sim = Simulation(network)
-  sim.set_sign(side.lane(0), :give_way(3))
+fn signed_crossroads() -> Simulation {
+  var sim = crossroads()
+  sim.set_sign(south.lane(0), :give_way(3))
   sim
 }
 
 test "a car is no rival if another stands in the room that it needs for a marked road" {
-  var sim = crossroads()
-  sim.place(parked([onward]), 0)
+  var sim = signed_crossroads()
+  sim.place(parked([east]), 0)
   run(edit sim, 1)
-  sim.place(car([main, box, onward]), 4)
-  waiting = sim.place(car([side, box, straight_on]), 4)
-  expect front_after(edit sim, waiting, 1) == cell(box, 0)
+  sim.place(car([west, crossing, east]), 4)
+  waiting = sim.place(car([south, crossing, north]), 4)
+  expect front_after(edit sim, waiting, 1) == cell(crossing, 0)
 }
 
 test "it's still a rival if the one in its room is moving" {
-  var sim = crossroads()
-  leaving = sim.place(car([box, onward]), 0)
-  expect front_after(edit sim, leaving, 1) == cell(onward, 0)
-  through = sim.place(car([main, box, onward]), 4)
-  waiting = sim.place(car([side, box, straight_on]), 4)
-  expect front_after(edit sim, through, 1) == cell(main, 4)
-  expect front_after(edit sim, through, 1) == cell(box, 0)
-  expect front_after(edit sim, waiting, 1) == cell(side, 4)
-  expect front_after(edit sim, waiting, 1) == cell(box, 0)
+  var sim = signed_crossroads()
+  leaving = sim.place(car([crossing, east]), 0)
+  expect front_after(edit sim, leaving, 1) == cell(east, 0)
+  through = sim.place(car([west, crossing, east]), 4)
+  waiting = sim.place(car([south, crossing, north]), 4)
+  expect front_after(edit sim, through, 1) == cell(west, 4)
+  expect front_after(edit sim, through, 1) == cell(crossing, 0)
+  expect front_after(edit sim, waiting, 1) == cell(south, 4)
+  expect front_after(edit sim, waiting, 1) == cell(crossing, 0)
 }

@@ -16,4 +16,9 @@ pub fn car(route: [RoadId], length: Int = 1) -> Vehicle { Vehicle { route, lengt
 
 pub fn parked(route: [RoadId]) -> Vehicle { Vehicle { route, dawdle: 1.0 } }
 
+// Places a breakdown on each of these cells of the road's first lane.
+pub fn park(edit sim: Simulation, road: RoadId, cells: [Int]) {
+  for at in cells { sim.place(parked([road]), at) }
+}
+
 pub fn cell(road: RoadId, index: Int) -> Place { road.lane(0).at(index) }

@@ -1,5 +1,6 @@
 import random
 import traffic { CellTaken, Jam, JamChange, JamId, JamRule, Network, RoadId, Simulation, Vehicle }
+import ./helpers { park }
 import ./layouts { ring, ring_road, road, straight_road }
 import ./worlds { random_world }
 
@@ -36,7 +37,7 @@ test "a queue at a signal stays put while it's red, then drifts backward and cle
 
 test "two vehicles keep a jam going, but don't form one" {
   var sim = straight_road(60)
-  for cell in [0, 1, 20, 21] { sim.place(Vehicle { route: [road], dawdle: 1.0 }, cell) }
+  park(edit sim, road, [0, 1, 20, 21])
   sim.place(Vehicle { route: [road] }, 22)
   expect changes(edit sim, 9) == [(0, :formed)]
   expect sim.jams().map(jam => (jam.vehicles.size, jam.front.cell)) == [(2, 21)]
@@ -44,14 +45,14 @@ test "two vehicles keep a jam going, but don't form one" {
 
 test "when two jams meet, the larger keeps its id" {
   var sim = straight_road(60, jam_rule: JamRule { crawl_speed: 2 })
-  for cell in 20..23 { sim.place(Vehicle { route: [road], dawdle: 1.0 }, cell) }
+  park(edit sim, road, [20, 21, 22])
   for cell in 10..15 { sim.place(Vehicle { route: [road] }, cell) }
   expect changes(edit sim, 2) == [(0, :formed), (1, :formed), (0, :merged_into(JamId(1)))]
 }
 
 test "when a jam splits, the larger part keeps its id" {
   var sim = straight_road(60, jam_rule: JamRule { crawl_speed: 4, max_gap: 2 })
-  for cell in 0..4 { sim.place(Vehicle { route: [road], dawdle: 1.0 }, cell) }
+  park(edit sim, road, [0, 1, 2, 3])
   for cell in [4, 7, 10] { sim.place(Vehicle { route: [road] }, cell) }
   expect changes(edit sim, 2) == [(0, :formed), (1, :split_from(JamId(0)))]
   expect sim.jams().map(jam => (jam.vehicles.size, jam.drift)) == [(4, 0), (3, 0)]

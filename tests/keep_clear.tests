@@ -2,87 +2,70 @@
 
 import random
 import traffic { Cycle, Network, Place, RoadId, Simulation, Vehicle }
-import ./helpers { car, cell, front_after, run }
-
-const a = RoadId(0)
-const b = RoadId(1)
-const c = RoadId(2)
-const d = RoadId(3)
-const x = RoadId(4)
-
-// A and B join into the one cell of X, with A first, and X forks into C and D.
-fn crossroads(keep_clear: Bool = true) -> Simulation {
-  var network = Network()
-  for _ in [a, b, c, d] { _ = network.add_road(5, 5) }
-  _ = network.add_road(1, 5, keep_clear: keep_clear)
-  network.join([a.lane(0), b.lane(0)], x.lane(0))
-  for exit in [c, d] { network.join([x.lane(0)], exit.lane(0)) }
-  Simulation(network)
-}
-
-fn park(edit sim: Simulation, place: Place) {
-  sim.place(
-    Vehicle { route: [place.lane.road], lane: place.lane.index, dawdle: 1.0, overtakes: false },
-    place.cell,
-  )
-}
+import ./helpers { car, cell, front_after, park, run }
+import ./layouts { crossing, crossroads, east, north, south, west }
 
 test "a car with no way out waits, and one of lower priority goes" {
   var sim = crossroads()
-  park(edit sim, cell(c, 0))
-  first = sim.place(car([a, x, c]), 4)
-  second = sim.place(car([b, x, d]), 4)
-  expect front_after(edit sim, second, 1) == cell(x, 0)
-  expect sim.position(first)?.front == cell(a, 4) and sim.position(first)?.speed == 0
+  park(edit sim, east, [0])
+  first = sim.place(car([west, crossing, east]), 4)
+  second = sim.place(car([south, crossing, north]), 4)
+  expect front_after(edit sim, second, 1) == cell(crossing, 0)
+  expect sim.position(first)?.front == cell(west, 4) and sim.position(first)?.speed == 0
   expect run(edit sim, 9).map(trip => (trip.id, trip.finished_at)) == [(second, 4)]
 }
 
 test "on an unmarked crossroads, it drives in and blocks the other" {
   var sim = crossroads(keep_clear: false)
-  park(edit sim, cell(c, 0))
-  first = sim.place(car([a, x, c]), 4)
-  second = sim.place(car([b, x, d]), 4)
-  expect front_after(edit sim, first, 1) == cell(x, 0)
-  expect front_after(edit sim, second, 20) == cell(b, 4)
+  park(edit sim, east, [0])
+  first = sim.place(car([west, crossing, east]), 4)
+  second = sim.place(car([south, crossing, north]), 4)
+  expect front_after(edit sim, first, 1) == cell(crossing, 0)
+  expect front_after(edit sim, second, 20) == cell(south, 4)
 }
 
 test "a truck waits if the room beyond is a cell short of its length" {
   var sim = crossroads()
-  park(edit sim, cell(c, 2))
-  truck = sim.place(car([a, x, c], length: 3), 4)
-  expect front_after(edit sim, truck, 20) == cell(a, 4)
+  park(edit sim, east, [2])
+  truck = sim.place(car([west, crossing, east], length: 3), 4)
+  expect front_after(edit sim, truck, 20) == cell(west, 4)
 }
 
 test "a truck with just enough room gets clear" {
   var sim = crossroads()
-  park(edit sim, cell(c, 3))
-  truck = sim.place(car([a, x, c], length: 3), 4)
-  for front in [cell(x, 0), cell(c, 1), cell(c, 2)] {
+  park(edit sim, east, [3])
+  truck = sim.place(car([west, crossing, east], length: 3), 4)
+  for front in [cell(crossing, 0), cell(east, 1), cell(east, 2)] {
     expect front_after(edit sim, truck, 1) == front
   }
 
-  expect sim.positions()[1].cells == [cell(c, 0), cell(c, 1), cell(c, 2)]
+  expect sim.positions()[1].cells == [cell(east, 0), cell(east, 1), cell(east, 2)]
 }
 
 test "it needs no room past the end of its route" {
   var sim = crossroads()
-  train = sim.place(car([a, x, c], length: each(9, Size.largest())), 4)
-  expect front_after(edit sim, train, 1) == cell(x, 0)
+  train = sim.place(car([west, crossing, east], length: each(9, Size.largest())), 4)
+  expect front_after(edit sim, train, 1) == cell(crossing, 0)
   expect run(edit sim, 9).map(trip => trip.finished_at) == [4]
 }
 
 test "a red signal at the far end doesn't keep it out" {
   var sim = crossroads()
-  sim.set_signal(x.lane(0), :red)
-  id = sim.place(car([a, x, c]), 4)
-  for ticks in [1, 20] { expect front_after(edit sim, id, ticks) == cell(x, 0) }
+  sim.set_signal(crossing.lane(0), :red)
+  id = sim.place(car([west, crossing, east]), 4)
+  for ticks in [1, 20] { expect front_after(edit sim, id, ticks) == cell(crossing, 0) }
 }
 
 test "entering from a queue and placing need no room" {
   var sim = crossroads()
-  park(edit sim, cell(c, 0))
-  id = if each(true, false) { sim.arrive(car([x, c])) } else { sim.place(car([x, c]), 0) }
-  expect front_after(edit sim, id, 1) == cell(x, 0)
+  park(edit sim, east, [0])
+  id = if each(true, false) {
+    sim.arrive(car([crossing, east]))
+  } else {
+    sim.place(car([crossing, east]), 0)
+  }
+
+  expect front_after(edit sim, id, 1) == cell(crossing, 0)
 }
 
 test "another marked road has to be free too, and doesn't count toward its length" {
@@ -91,7 +74,7 @@ test "another marked road has to be free too, and doesn't count toward its lengt
   for leg in 1..5 { network.join([route[leg - 1].lane(0)], route[leg].lane(0)) }
   var sim = Simulation(network)
   blocked = each(2..10)
-  park(edit sim, cell(route[blocked / 2], blocked % 2))
+  park(edit sim, route[blocked / 2], [blocked % 2])
   truck = sim.place(car(route, length: 3), 1)
   expect front_after(edit sim, truck, 1)
     == if blocked == 9 { cell(route[1], 0) } else { cell(route[0], 1) }
@@ -116,7 +99,7 @@ test "it needs no room past a lane that doesn't lead on, nor to step sideways" {
   network.join([approach.lane(0)], box.lane(0))
   network.join([box.lane(1)], exit.lane(0))
   var sim = Simulation(network)
-  park(edit sim, cell(exit, 0))
+  park(edit sim, exit, [0])
   id = sim.place(car([approach, box, exit]), 0)
   expect front_after(edit sim, id, 1) == cell(box, 0)
   expect front_after(edit sim, id, 1) == box.lane(1).at(1)

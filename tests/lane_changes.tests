@@ -1,5 +1,5 @@
 import traffic { Network, RoadId, Simulation, Vehicle }
-import ./helpers { run }
+import ./helpers { parked, run }
 import ./layouts { road, straight_road }
 
 // A road whose lanes each lead to an exit of their own.
@@ -22,7 +22,7 @@ test "a car passes a slow truck only if it overtakes" {
 
 test "a long vehicle's back follows its front into the new lane" {
   var sim = straight_road(40, lanes: 2)
-  sim.place(Vehicle { route: [road], dawdle: 1.0 }, 3)
+  sim.place(parked([road]), 3)
   truck = sim.place(Vehicle { route: [road], length: 3 }, 2)
   run(edit sim, 1)
   expect sim.position(truck)?.cells == [road.lane(0).at(2), road.lane(1).at(2), road.lane(1).at(3)]
@@ -30,7 +30,7 @@ test "a long vehicle's back follows its front into the new lane" {
 
 test "of two that want the middle lane, the one that was on the road first gets it" {
   var sim = straight_road(40, lanes: 3)
-  for lane in [0, 2] { sim.place(Vehicle { route: [road], lane, dawdle: 1.0 }, 1) }
+  for lane in [0, 2] { sim.place(Vehicle { ..parked([road]), lane }, 1) }
   first = sim.place(Vehicle { route: [road], lane: 2 }, 0)
   second = sim.place(Vehicle { route: [road], lane: 0 }, 0)
   run(edit sim, 1)
@@ -43,7 +43,7 @@ test "nobody pulls out in front of a vehicle that's about to pass" {
   sim.place(Vehicle { route: [road], lane: 1 }, 0)
   run(edit sim, 3)  // It's now on cell 6, at speed 3.
   (cell, lane) = each((9, 0), (10, 1))
-  sim.place(Vehicle { route: [road], dawdle: 1.0 }, cell + 1)
+  sim.place(parked([road]), cell + 1)
   stuck = sim.place(Vehicle { route: [road] }, cell)
   run(edit sim, 1)
   expect sim.position(stuck)?.front.lane == road.lane(lane)

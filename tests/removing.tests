@@ -1,6 +1,6 @@
 import traffic { Counts, Network, NoSuchVehicle, RoadId, Simulation, Trip, Vehicle, VehicleId }
 import ./helpers { car, cell, front_after, parked, run }
-import ./layouts { road, straight_road }
+import ./layouts { junction, main_road, onward, road, side, straight_road }
 
 test "the road recovers once a breakdown is towed away" {
   var sim = straight_road(10)
@@ -80,12 +80,8 @@ test "the newest id isn't given again" {
 }
 
 test "a removed vehicle is nobody's rival" {
-  var network = Network()
-  (main, side, onward) = (network.add_road(30, 5), network.add_road(5, 5), network.add_road(10, 5))
-  network.join([main.lane(0), side.lane(0)], onward.lane(0))
-  var sim = Simulation(network)
-  sim.set_sign(side.lane(0), :give_way(3))
-  rival = sim.place(parked([main, onward]), 27)
+  var sim = junction()
+  rival = sim.place(parked([main_road, onward]), 27)
   id = sim.place(car([side, onward]), 4)
   expect front_after(edit sim, id, 3) == cell(side, 4)
   sim.remove(rival)

@@ -1,5 +1,5 @@
 import traffic { Jam, JamEvent, JamId, JamRule, Network, RoadId, Simulation, VehicleId }
-import ./helpers { car, cell, parked, run }
+import ./helpers { car, cell, park, run }
 import ./layouts { road, straight_road }
 
 // A jam at a red signal, with a car on each of these cells.
@@ -67,7 +67,7 @@ test "a refused tick doesn't lose the report of a jam's end" {
 test "a jam that forms around the last vehicle of one that ended is a new jam" {
   var sim = queue_of_five()
   for id in ids([1, 2, 3, 4]) { sim.remove(id) }
-  for at in [8, 7] { sim.place(parked([road]), at) }
+  park(edit sim, road, [8, 7])
   changes = next_events(edit sim).map(event => (event.jam.id, event.change))
   expect changes == [(JamId(1), :formed), (JamId(0), :cleared)]
 }
