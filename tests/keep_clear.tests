@@ -169,7 +169,9 @@ fn stuck_on_two_way_street(seed: u64, keep_clear: Bool, truck_length: Int? = non
   sim.counts().arrived - sim.counts().finished
 }
 
-test "a short two-way street doesn't lock if its crossroads are marked" (seed: u64) {
+test "with only cars, a short two-way street doesn't lock if its crossroads are marked" (
+  seed: u64,
+) {
   expect stuck_on_two_way_street(seed, keep_clear: true) == 0
 }
 

@@ -38,41 +38,38 @@ test "a car at another entry is a rival only if it has no sign of its own" {
     == [cell(arc(0), 0), second, cell(arc(2), 0), cell(arc(3), 0)]
 }
 
-// Returns how many are left by tick 4,000.
-fn stuck_on_roundabout(seed: u64, signed_arms: [Int]) -> Int {
-  var sim = roundabout(signed_arms), rng = random.new(seed)
-  for now in 0..4000 {
-    for arm in 0..4 {
-      if now < 600 and rng.chance(0.3) {
-        sim.arrive(Vehicle { route: route_around(arm, 1 + rng.below(3)) })
-      }
-    }
-
-    sim.tick(_ => rng.float())
-  }
-
-  sim.counts().arrived - sim.counts().finished
-}
-
-test "a busy roundabout with signs doesn't lock" (seed: u64) {
-  expect stuck_on_roundabout(seed, [0, 1, 2, 3]) == 0
-}
-
-test "the same roundabout locks without them" { expect stuck_on_roundabout(1, []) > 0 }
-
-// Says whether trips stop within 3,600 busy ticks, if one vehicle in ten has length 3.
-fn trucks_lock_roundabout(seed: u64, arc_cells: Int) -> Bool {
-  var sim = roundabout([0, 1, 2, 3], arc_cells), rng = random.new(seed)
-  for _ in 0..3600 {
+// Runs some ticks with a chance of 0.3 of an arrival at each entry. With trucks, one vehicle in ten
+// has length 3, and otherwise all are cars.
+fn run_busy(edit sim: Simulation, edit rng: random.Rng, ticks: Int, has_trucks: Bool) {
+  for _ in 0..ticks {
     for arm in 0..4 {
       if not rng.chance(0.3) { continue }
       route = route_around(arm, 1 + rng.below(3))
-      sim.arrive(Vehicle { route, length: if rng.chance(0.1) { 3 } else { 1 } })
+      sim.arrive(Vehicle { route, length: if has_trucks and rng.chance(0.1) { 3 } else { 1 } })
     }
 
     sim.tick(_ => rng.float())
   }
+}
 
+// Returns how many are left 3,400 ticks after the arrivals stop.
+fn cars_stuck_on_roundabout(seed: u64, signed_arms: [Int]) -> Int {
+  var sim = roundabout(signed_arms), rng = random.new(seed)
+  run_busy(edit sim, edit rng, 600, has_trucks: false)
+  for _ in 0..3400 { sim.tick(_ => rng.float()) }
+  sim.counts().arrived - sim.counts().finished
+}
+
+test "with only cars, a busy roundabout with signs doesn't lock" (seed: u64) {
+  expect cars_stuck_on_roundabout(seed, [0, 1, 2, 3]) == 0
+}
+
+test "the same roundabout locks without them" { expect cars_stuck_on_roundabout(1, []) > 0 }
+
+// Says whether trips have stopped after 3,600 busy ticks.
+fn trucks_lock_roundabout(seed: u64, arc_cells: Int) -> Bool {
+  var sim = roundabout([0, 1, 2, 3], arc_cells), rng = random.new(seed)
+  run_busy(edit sim, edit rng, 3600, has_trucks: true)
   run(edit sim, 100).is_empty()
 }
 
