@@ -161,7 +161,7 @@ Console.print("{sim.counts().finished} finished, {sim.jams().size} jams")  // 10
 
 Its jam stops listing it at once, but keeps its front, back, length, peak and drift until the next tick. A jam that's left too small to last is gone from `sim.jams()` at once, and the next tick reports it as `:cleared`. No report lists a vehicle that was removed before its tick, so a cleared jam's `vehicles` can be empty.
 
-**To take many vehicles off the road, pass them all to `sim.remove_all(ids)`.** A call that removes a traveling vehicle goes through all the others, to keep them in order, so a loop of `remove` can take minutes. Waiting vehicles are quick to remove either way. bench/removing.stet and bench/many_removals.stet measured these times.
+**To take many vehicles off the road, pass them all to `sim.remove_all(ids)`.** A call that removes a traveling vehicle goes through all the others, to keep them in order, so a loop of `remove` can take minutes. Waiting vehicles are quick to remove either way. bench/one_removal.stet and test/removal_time_limit.sh measured these times.
 
 | Removing | Takes about |
 |-|-|

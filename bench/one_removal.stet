@@ -1,5 +1,5 @@
-// Times removals from a road that's full of jams of two, with as many vehicles waiting to enter it.
-// Its argument is the number of jams.
+// Times one removal from a road that's full of jams of two, with as many vehicles waiting to enter
+// it. Its argument is the number of jams.
 
 import traffic { JamRule, Network, Positive, Simulation, Vehicle, VehicleId }
 
@@ -30,6 +30,6 @@ fn main() -> u8 {
     return 0
   }
 
-  Log.line("usage: removing JAMS")
+  Log.line("usage: one_removal JAMS")
   2
 }

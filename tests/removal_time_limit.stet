@@ -1,4 +1,5 @@
-// Times hundreds of thousands of removals, and fails unless each run takes seconds.
+// A test that fails unless each run of hundreds of thousands of removals takes at most 10 seconds.
+// test/removal_time_limit.sh builds and runs it.
 
 import random
 import traffic { Counts, Network, Simulation, Vehicle, VehicleId }
