@@ -8,8 +8,7 @@ import ./merge_rules { bids_truly }
 import ./network { Lane, Link, Network, Place, Positive, RoadId }
 import ./occupancy { Occupancy, VehicleId }
 import ./road_rules {
-  end_of, follows, junctions_crossed, keeps_to_route, obeys_limits, reached, runs_no_red,
-  skips_no_cell,
+  end_of, follows, junctions_crossed, keeps_to_route, obeys_limits, runs_no_red, skips_no_cell,
 }
 import ./sign { Sign }
 import ./sign_rules { gives_way, nobody_stands_in_room, nobody_stands_on, obeys_signs }

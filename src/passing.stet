@@ -3,7 +3,7 @@
 import ./driving { Move }
 import ./merge_rules { must_yield, priority_decides }
 import ./network { Network }
-import ./road_rules { is_cell, is_next, reached, skips_no_cell }
+import ./road_rules { is_cell, reached, skips_no_cell }
 
 // Step `i` of move `a` and step `j` of move `b` are onto the same cell.
 spec fn meet(moves: [Move], a: Int, i: Int, b: Int, j: Int) -> Bool {

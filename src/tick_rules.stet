@@ -6,9 +6,7 @@ import ./merge_rules { priority_decides, stops_before }
 import ./network { Lane, Network, Place }
 import ./occupancy { Occupancy, VehicleId, trail }
 import ./passing { paths_are_apart, settled_paths_are_apart, starts_are_apart }
-import ./road_rules {
-  drives_off, end_of, is_cell, junctions_crossed, keeps_to_route, skips_no_cell,
-}
+import ./road_rules { drives_off, is_cell, junctions_crossed, keeps_to_route, skips_no_cell }
 
 // The traveling vehicles at one moment.
 internal spec data Snapshot { occupancy: Occupancy, travelers: Map<VehicleId, Traveler> }

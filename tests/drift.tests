@@ -1,7 +1,7 @@
 // A jam's drift leaves out the jumps of its front.
 
 import random
-import traffic { Network, RoadId, Simulation, Vehicle }
+import traffic { Vehicle }
 import ./helpers { car, park, run }
 import ./layouts { ring, ring_road, road, straight_road }
 

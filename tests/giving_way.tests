@@ -1,6 +1,6 @@
 // Waiting for a gap at a sign.
 
-import traffic { Network, RoadId, Sign, Simulation, Vehicle, VehicleId }
+import traffic { Network, Simulation, Vehicle, VehicleId }
 import ./helpers { car, cell, front_after, parked, run }
 import ./layouts {
   crossing, crossroads, east, junction, main_road, north, onward, side, south, west,

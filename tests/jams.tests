@@ -1,5 +1,5 @@
 import random
-import traffic { CellTaken, Jam, JamChange, JamId, JamRule, Network, RoadId, Simulation, Vehicle }
+import traffic { CellTaken, Jam, JamChange, JamId, JamRule, Network, Simulation, Vehicle }
 import ./helpers { park }
 import ./layouts { ring, ring_road, road, straight_road }
 import ./worlds { random_world }

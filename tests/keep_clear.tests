@@ -1,7 +1,7 @@
 // Roads that are marked to keep clear.
 
 import random
-import traffic { Cycle, Network, Place, RoadId, Simulation, Vehicle }
+import traffic { Cycle, Network, RoadId, Simulation, Vehicle }
 import ./helpers { car, cell, front_after, park, run }
 import ./layouts { crossing, crossroads, east, north, south, west }
 

@@ -1,4 +1,4 @@
-import traffic { Counts, Network, NoSuchVehicle, RoadId, Simulation, Trip, Vehicle, VehicleId }
+import traffic { Counts, Network, NoSuchVehicle, Simulation, Trip, Vehicle, VehicleId }
 import ./helpers { car, cell, front_after, parked, run }
 import ./layouts { junction, main_road, onward, road, side, straight_road }
 

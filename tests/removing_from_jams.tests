@@ -1,4 +1,4 @@
-import traffic { Jam, JamEvent, JamId, JamRule, Network, RoadId, Simulation, VehicleId }
+import traffic { Jam, JamEvent, JamId, JamRule, Simulation, VehicleId }
 import ./helpers { car, cell, park, run }
 import ./layouts { road, straight_road }
 

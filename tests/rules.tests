@@ -1,7 +1,7 @@
 // Checks the rules in NOTES.md from outside, and the flow against the known results for this model.
 
 import random
-import traffic { Network, Simulation, Vehicle, VehicleId }
+import traffic { Vehicle, VehicleId }
 import ./layouts { ring, ring_road }
 import ./worlds { random_world }
 
