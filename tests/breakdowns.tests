@@ -1,4 +1,4 @@
-// A vehicle that always hesitates changes lanes only while it's moving.
+// Vehicles that always hesitate: when they change lanes, and who can get past them.
 
 import traffic { Network, RoadId, Simulation, Vehicle }
 import ./helpers { car, cell, front_after, park, parked, run }
@@ -56,4 +56,35 @@ test "a breakdown that has rolled to a stop stays there when the other lane open
 
   sim.remove(beside)
   for _ in 0..3 { expect front_after(edit sim, id, 1) == cell(road, 0) }
+}
+
+// Two-lane roads of these sizes are joined lane to lane, and only the last one's lane 0 leads to an
+// exit. Ten cars arrive in lane 0, where a breakdown stands on cell 50. All are bound for the exit.
+fn breakdown_in_exit_lane(sizes: [Int]) -> Simulation {
+  var network = Network()
+  var route = sizes.map(cells => network.add_road(cells, 5, lanes: 2))
+  for leg in 1..sizes.size {
+    for index in 0..2 {
+      network.join([route[leg - 1].lane(index)], route[leg].lane(index))
+    }
+  }
+
+  route.push(network.add_road(10, 5))
+  network.join([route[sizes.size - 1].lane(0)], route[sizes.size].lane(0))
+  var sim = Simulation(network)
+  sim.place(parked(route), 50)
+  for _ in 0..10 { sim.arrive(car(route)) }
+  sim
+}
+
+test "a breakdown in the only lane that leads to an exit traps those bound for it" {
+  var sim = breakdown_in_exit_lane([200])
+  run(edit sim, 200)
+  expect sim.positions().map(position => (position.front, Int(position.speed)))
+    == List.filled_by(11, at => (cell(road, 50 - at), 0))
+}
+
+test "they pass it if the road is cut in two before the exit" {
+  var sim = breakdown_in_exit_lane([100, 100])
+  expect run(edit sim, 200).map(trip => trip.finished_at) == List.filled_by(10, at => 45 + 2 * at)
 }

@@ -1,7 +1,7 @@
 // Roads that are marked to keep clear.
 
 import random
-import traffic { Cycle, Network, RoadId, Simulation, Vehicle }
+import traffic { Cycle, Network, RoadId, Simulation, Trip, Vehicle, VehicleId }
 import ./helpers { car, cell, front_after, park, run }
 import ./layouts { crossing, crossroads, east, north, south, west }
 
@@ -68,6 +68,27 @@ test "entering from a queue and placing need no room" {
   expect front_after(edit sim, id, 1) == cell(crossing, 0)
 }
 
+test "a stream of cars holds a long vehicle that has priority, unless they have to give way" {
+  has_sign = each(false, true)
+  var sim = crossroads(arm_cells: 20), trips = List<Trip>()
+  if has_sign { sim.set_sign(south.lane(0), :give_way(3)) }
+  long = VehicleId(10)
+  for tick in 1..=300 {
+    if tick == 21 {
+      expect sim.arrive(car([west, crossing, east], length: 10)) == long
+    }
+
+    if tick % 2 == 1 { sim.arrive(car([south, crossing, east])) }
+    trips.append(run(edit sim, 1))
+  }
+
+  if has_sign {
+    expect trips.first_where(trip => trip.id == long)?.finished_at == 31
+  } else {
+    expect sim.position(long)?.front == cell(west, 19)
+  }
+}
+
 test "another marked road has to be free too, and doesn't count toward its length" {
   var network = Network()
   route = List.filled_by(5, leg => network.add_road(2, 5, keep_clear: leg % 2 == 1))
@@ -103,6 +124,21 @@ test "it needs no room past a lane that doesn't lead on, nor to step sideways" {
   id = sim.place(car([approach, box, exit]), 0)
   expect front_after(edit sim, id, 1) == cell(box, 0)
   expect front_after(edit sim, id, 1) == box.lane(1).at(1)
+}
+
+test "one car drives around a marked ring, but two lock it without forming a jam" {
+  var network = Network()
+  ring = network.add_road(10, 5, keep_clear: true)
+  network.join([ring.lane(0)], ring.lane(0))
+  var alone = Simulation(network), together = Simulation(network)
+  alone.place(car([ring, ring]), 0)
+  expect run(edit alone, 50).map(trip => trip.finished_at) == [6]
+
+  for at in [0, 5] { together.place(car([ring, ring]), at) }
+  run(edit together, 50)
+  expect together.positions().map(position => (position.front.cell, position.speed))
+    == [(8, 0), (9, 0)]
+  expect together.jams().is_empty()
 }
 
 test "no queue ever stands on a marked crossroads whose exits are long enough" (seed: u64) {

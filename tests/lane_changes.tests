@@ -1,5 +1,5 @@
 import traffic { Network, RoadId, Simulation, Vehicle }
-import ./helpers { parked, run }
+import ./helpers { car, parked, run }
 import ./layouts { road, straight_road }
 
 // A road whose lanes each lead to an exit of their own.
@@ -15,9 +15,9 @@ test "a car passes a slow truck only if it overtakes" {
   var sim = straight_road(40, lanes: 2)
   overtakes = each(true, false)
   truck = sim.place(Vehicle { route: [road], length: 3, top_speed: 1 }, 6)
-  car = sim.place(Vehicle { route: [road], overtakes }, 0)
+  follower = sim.place(Vehicle { route: [road], overtakes }, 0)
   expect run(edit sim, 50).map(trip => trip.id)
-    == if overtakes { [car, truck] } else { [truck, car] }
+    == if overtakes { [follower, truck] } else { [truck, follower] }
 }
 
 test "a long vehicle's back follows its front into the new lane" {
@@ -73,4 +73,16 @@ test "placing two vehicles side by side at a fork doesn't freeze it" {
   sim.place(Vehicle { route: [road, exits[1]], lane: 0 }, 9)
   _ = sim.place(Vehicle { route: [road, exits[0]], lane: 1 }, 9) catch _ {}
   expect run(edit sim, 100).size == sim.counts().arrived
+}
+
+test "lanes that cross at a junction don't conflict" {
+  var network = Network()
+  (a, b) = (network.add_road(5, 5, lanes: 2), network.add_road(5, 5, lanes: 2))
+  for lane in 0..2 { network.join([a.lane(lane)], b.lane(1 - lane)) }
+  var sim = Simulation(network)
+  for lane in 0..2 { sim.place(Vehicle { ..car([a, b], length: 2), lane }, 4) }
+  run(edit sim, 1)
+  for lane in 0..2 {
+    expect sim.positions()[lane].cells == [a.lane(lane).at(4), b.lane(1 - lane).at(0)]
+  }
 }

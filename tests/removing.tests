@@ -70,6 +70,22 @@ test "a list is refused for its first unknown or repeated id, and then nobody is
   expect (sim.positions(), sim.counts()) == was
 }
 
+test "a list may be empty, or have both waiting and traveling vehicles" {
+  var network = Network()
+  (a, b) = (network.add_road(10, 5), network.add_road(10, 5))
+  var sim = Simulation(network)
+  sim.place(car([a]), 5)
+  for entrance in [a, b, a] { sim.arrive(car([entrance])) }
+  sim.remove_all([])
+  expect sim.counts() == Counts { arrived: 4, waiting: 3, traveling: 1, finished: 0 }
+  sim.remove_all([VehicleId(1), VehicleId(0)])
+  expect sim.counts() == Counts { arrived: 2, waiting: 2, traveling: 0, finished: 0 }
+
+  run(edit sim, 1)
+  expect sim.positions().map(position => (Int(position.id), position.front, position.speed))
+    == [(2, cell(b, 0), 1), (3, cell(a, 0), 1)]
+}
+
 test "the newest id isn't given again" {
   var sim = straight_road(10)
   id = if each(true, false) { sim.arrive(car([road])) } else { sim.place(car([road]), 0) }

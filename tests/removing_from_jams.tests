@@ -1,5 +1,5 @@
-import traffic { Jam, JamEvent, JamId, JamRule, Simulation, VehicleId }
-import ./helpers { car, cell, park, run }
+import traffic { Jam, JamEvent, JamId, JamRule, Simulation, Vehicle, VehicleId }
+import ./helpers { car, cell, park, parked, run }
 import ./layouts { road, straight_road }
 
 // A jam at a red signal, with a car on each of these cells.
@@ -40,6 +40,21 @@ test "the leap from a removed front vehicle is drift in the next tick" {
   expect sim.jams().map(jam => (jam.front, jam.drift)) == [(cell(road, 9), 0)]
   expect next_events(edit sim).is_empty()
   expect sim.jams().map(jam => (jam.front, jam.drift)) == [(cell(road, 7), 2)]
+}
+
+test "towing a long breakdown from a jam's front adds about its length to the drift" {
+  var sim = straight_road(100)
+  broken = sim.place(Vehicle { ..parked([road]), length: 20 }, 50)
+  cars = List.filled_by(5, at => sim.place(car([road]), 30 - at))
+  run(edit sim, 1)
+  [was] = copy sim.jams() else panic("expected one jam")
+  expect (was.vehicles.size, was.front.cell, was.length, was.drift) == (6, 50, 25, 0)
+
+  sim.remove(broken)
+  run(edit sim, 1)
+  [jam] = sim.jams() else panic("expected one jam")
+  expect jam.id == was.id and jam.vehicles == cars
+  expect (jam.front.cell, jam.back.cell, jam.length, jam.drift, jam.peak) == (31, 26, 6, 19, 6)
 }
 
 test "a jam that's left too small ends at once, and the next tick reports that once" {
