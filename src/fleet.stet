@@ -1,5 +1,6 @@
 // Every vehicle that has arrived, as it goes from waiting to traveling to finished, or is removed.
 
+import ./membership { is_among }
 import ./network { Lane, Positive, RoadId }
 import ./occupancy { VehicleId }
 import ./queue { Queue }
@@ -257,7 +258,7 @@ fn Fleet.remove_travelers(edit self, ids: [VehicleId]) {
   proof each_id_names_one_traveler(@travelers, ids)
   if traveling == 0 { return }
   removed = Set.of(ids)
-  @travelers.retain((id, _) => not id.is_among(removed))
+  @travelers.retain((id, _) => not is_among(id, removed))
   @arrived -= traveling
 }
 

@@ -2,6 +2,7 @@
 // join at the back, so a cluster continues the jam that it shares the most vehicles with.
 
 import ./clusters { Cluster, JamRule }
+import ./membership { is_among }
 import ./network { Place }
 import ./occupancy { VehicleId }
 
@@ -136,8 +137,8 @@ internal fn JamTracker.remove_all(edit self, ids: [VehicleId], rule: JamRule) {
   }
 
   removed = Set.of(ids)
-  for at, _ in losses { @jams[at].vehicles.retain(id => not id.is_among(removed)) }
-  for edit event in @unreported { event.jam.vehicles.retain(id => not id.is_among(removed)) }
+  for at, _ in losses { @jams[at].vehicles.retain(id => not is_among(id, removed)) }
+  for edit event in @unreported { event.jam.vehicles.retain(id => not is_among(id, removed)) }
   if not ended.is_empty() { @end_early(ended) }
 }
 

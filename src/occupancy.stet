@@ -6,13 +6,6 @@ import ./network { Network, Place, Positive }
 // Vehicles are numbered from 0, in the order that they arrive.
 pub type VehicleId = distinct Int
 
-// A removal asks this of every traveler, and hashing would double the time to remove just one.
-internal fn VehicleId.is_among(self, ids: Set<VehicleId>) -> Bool {
-  claim result == ids.has(self)
-
-  if ids.size == 1 { ids.key_at(0) == self } else { ids.has(self) }
-}
-
 // Indexed by road, lane and cell.
 type Grid = List<List<List<VehicleId?>>>
 
