@@ -1,7 +1,7 @@
-// Follows jams from tick to tick. A jam's vehicles keep changing, as they leave at the front and
-// join at the back, so a cluster continues the jam that it shares the most vehicles with.
+// Follows jams from tick to tick, and reports when each begins and ends.
 
 import ./clusters { Cluster, JamRule }
+import ./jam_pairing { ClusterIndex, Overlap, Pairing, Seat, Seats }
 import ./membership { is_among }
 import ./network { Place }
 import ./occupancy { VehicleId }
@@ -36,18 +36,10 @@ pub type JamChange = formed | split_from(JamId) | merged_into(JamId) | cleared
 // A jam that has ended is given as it was one tick earlier, less any vehicles removed since.
 pub data JamEvent { change: JamChange, jam: Jam }
 
-// Where a vehicle was in the last tick.
-data Seat { jam: JamId, depth: Int, is_in_loop: Bool }
-
-// What a jam from the last tick has in common with a cluster. `drift` is how far the cluster's
-// front is behind the jam's. It's ambiguous if the vehicles give different answers, or if either
-// goes all the way around a loop, and then it only breaks ties.
-data Overlap { jam: Size, cluster: Size, drift: Int, is_ambiguous: Bool, vehicles: Int = 0 }
-
 internal type JamTracker {
   // Oldest first.
   pub readonly jams: List<Jam> = [],
-  seats: Map<VehicleId, Seat> = Map(),
+  seats: Seats = Map(),
   next_id: Int = 0,
   // The ends of jams that removals have brought about since the last tick.
   unreported: List<JamEvent> = [],
@@ -62,155 +54,37 @@ internal fn JamTracker.update(
   min_vehicles: Size,
   now: Int,
 ) -> List<JamEvent> {
-  // Each jam and cluster gets its closest relative, and its best partner that's still unpaired.
-  var parents = Map<Size, Size>(), heirs = Map<Size, Size>()
-  var pairs = Map<Size, Overlap>(), paired_clusters = Set<Size>()
-  for overlap in @overlaps(clusters) {
-    _ = parents.get_or_insert(overlap.cluster, overlap.jam)
-    _ = heirs.get_or_insert(overlap.jam, overlap.cluster)
-    if pairs.has(overlap.jam) or paired_clusters.has(overlap.cluster) { continue }
-    pairs[overlap.jam] = overlap
-    paired_clusters.add(overlap.cluster)
-  }
+  pairing = Pairing(@seats, clusters)
+  started = @start_jams(clusters, pairing, min_vehicles, now)
+  seats = seat_vehicles(clusters, pairing, started)
+  events = list_events(@jams, pairing, started, replace(edit @unreported, []))
 
-  // The new jams by cluster, oldest first.
-  var current = Map<Size, Jam>(), events = List<JamEvent>()
-  for at, jam in @jams {
-    pair = pairs.get(at) else continue
-    current[pair.cluster] = continued(jam, clusters[pair.cluster])
-  }
-
-  for at, cluster in clusters {
-    if paired_clusters.has(at) or cluster.members.size < min_vehicles { continue }
-    jam = new_jam(JamId(@next_id), cluster, now)
-    @next_id += 1
-    change: JamChange = if parents.get(at) is some(parent) {
-      :split_from(@jams[parent].id)
-    } else {
-      :formed
-    }
-
-    events.push(JamEvent { change, jam })
-    current[at] = jam
-  }
-
-  events.append(replace(edit @unreported, []))
-  for at, jam in @jams {
-    if pairs.has(at) { continue }
-    change: JamChange = if heirs.get(at) is some(heir) {
-      :merged_into(current[heir].id)
-    } else {
-      :cleared
-    }
-
-    events.push(JamEvent { change, jam })
-  }
-
-  // A front that came from another jam has jumped, which isn't drift.
-  pairs.retain((at, pair) => {
-    not pair.is_ambiguous and @first_jam(current[pair.cluster].vehicles) == at
+  @jams = @jams.filter_map(jam => {
+    pair = try pairing.pairs.get(jam.id)
+    continued(jam, clusters[pair.cluster_index], pair, before: @seats, after: seats)
   })
 
-  earlier = replace(edit @jams, [])
-  @remember(current, clusters)
-
-  // So has a front that went to another jam.
-  for at, pair in pairs {
-    if @first_jam(earlier[at].vehicles) is some(heir) and @jams[heir].id == earlier[at].id {
-      @jams[heir].drift += pair.drift
-    }
-  }
-
+  for (_, jam) in started.into_list() { @jams.push(jam) }
+  @seats = seats
   events
 }
 
-// Takes these vehicles out of their jams, and ends any jam that's left too small. The others keep
-// their depths, so the next tick measures drift from the front that the jam still shows.
-internal fn JamTracker.remove_all(edit self, ids: [VehicleId], rule: JamRule) {
-  if ids.is_empty() { return }
-  var losses = Map<Size, Int>(), ended = Set<Size>()
-  for id in ids {
-    seat = @seats.swap_remove(id) else continue
-    at = @position(seat.jam)
-    losses.increment(at)
-    if not rule.can_last(@jams[at].vehicles.size - losses[at]) { ended.add(at) }
+// Returns a new jam for each cluster that continues none, and is large enough to form one.
+fn JamTracker.start_jams(
+  edit self,
+  clusters: [Cluster],
+  pairing: Pairing,
+  min_vehicles: Size,
+  now: Int,
+) -> Map<ClusterIndex, Jam> {
+  var started = Map<ClusterIndex, Jam>()
+  for index, cluster in clusters {
+    if pairing.kept_ids.has(index) or cluster.members.size < min_vehicles { continue }
+    started[index] = new_jam(JamId(@next_id), cluster, now)
+    @next_id += 1
   }
 
-  removed = Set.of(ids)
-  for at, _ in losses { @jams[at].vehicles.retain(id => not is_among(id, removed)) }
-  for edit event in @unreported { event.jam.vehicles.retain(id => not is_among(id, removed)) }
-  if not ended.is_empty() { @end_early(ended) }
-}
-
-// Ends the jams at these positions, to be reported in the order that they were added to `ended`.
-fn JamTracker.end_early(edit self, ended: Set<Size>) {
-  for at in ended {
-    for id in @jams[at].vehicles { @seats.swap_remove(id) }
-    @unreported.push(JamEvent { change: :cleared, jam: @jams[at] })
-    @jams[at].vehicles.clear()
-  }
-
-  @jams.retain(jam => not jam.vehicles.is_empty())
-}
-
-// Returns where a present jam is in `jams`.
-fn JamTracker.position(self, id: JamId) -> Size {
-  @jams.partition_point(jam => Int(jam.id) < Int(id))
-}
-
-// Returns the jam of the first of these vehicles that's in one.
-fn JamTracker.first_jam(self, vehicles: [VehicleId]) -> Size? {
-  @position(@seats[try vehicles.first_where(id => @seats.has(id))].jam)
-}
-
-// Returns the largest overlap first. Ties go to the older jam, and then the cluster further ahead.
-fn JamTracker.overlaps(self, clusters: [Cluster]) -> List<Overlap> {
-  var found = Map<(JamId, Size), Overlap>()
-  for at, cluster in clusters {
-    for member in cluster.members {
-      seat = @seats.get(member.id) else continue
-
-      // Measuring both fronts from a vehicle works across junctions and around rings.
-      drift = seat.depth - member.speed - member.depth
-      is_ambiguous = seat.is_in_loop or cluster.is_loop
-      edit overlap = found.get_or_insert_by((seat.jam, at), () => Overlap {
-        jam: @position(seat.jam),
-        cluster: at,
-        drift,
-        is_ambiguous,
-      })
-
-      overlap.vehicles += 1
-      if drift != overlap.drift {
-        overlap.is_ambiguous = true
-        overlap.drift = shorter_way(overlap.drift, drift)
-      }
-    }
-  }
-
-  found.values().sorted_by(overlap => (-overlap.vehicles, overlap.jam, overlap.drift))
-}
-
-// When a jam on a loop closes up and breaks open elsewhere, the vehicles on either side of the
-// break measure drifts that are a lap apart. The shorter says which part is further ahead.
-fn shorter_way(a: Int, b: Int) -> Int {
-  if (a.abs(), -a) <= (b.abs(), -b) { a } else { b }
-}
-
-fn JamTracker.remember(edit self, take current: Map<Size, Jam>, clusters: [Cluster]) {
-  @jams.clear()
-  @seats.clear()
-  for (at, jam) in current.into_list() {
-    for member in clusters[at].members {
-      @seats[member.id] = Seat {
-        jam: jam.id,
-        depth: member.depth,
-        is_in_loop: clusters[at].is_loop,
-      }
-    }
-
-    @jams.push(jam)
-  }
+  started
 }
 
 fn new_jam(id: JamId, cluster: Cluster, formed_at: Int) -> Jam {
@@ -227,11 +101,93 @@ fn new_jam(id: JamId, cluster: Cluster, formed_at: Int) -> Jam {
   }
 }
 
-fn continued(jam: Jam, cluster: Cluster) -> Jam {
+// Gives a seat to each member of the clusters that continue or start a jam.
+fn seat_vehicles(clusters: [Cluster], pairing: Pairing, started: Map<ClusterIndex, Jam>) -> Seats {
+  var seats = Seats()
+  seats.reserve(clusters.sum(cluster => cluster.members.size))
+  for index, cluster in clusters {
+    jam_id = pairing.kept_ids.get(index) else started.get(index)?.id else continue
+    for member in cluster.members {
+      seats[member.id] = Seat { jam_id, depth: member.depth, is_in_loop: cluster.is_loop }
+    }
+  }
+
+  seats
+}
+
+// Returns this tick's events. `earlier` has the jams of the last tick.
+fn list_events(
+  earlier: [Jam],
+  pairing: Pairing,
+  started: Map<ClusterIndex, Jam>,
+  take unreported: List<JamEvent>,
+) -> List<JamEvent> {
+  var events = started.map((index, jam) => JamEvent { change: pairing.beginning(index), jam })
+  events.append(unreported)
+  for jam in earlier {
+    if pairing.pairs.has(jam.id) { continue }
+    events.push(JamEvent { change: pairing.ending(jam.id), jam })
+  }
+
+  events
+}
+
+// Returns the jam as it goes on in this cluster, given the seats before and after the tick.
+fn continued(jam: Jam, cluster: Cluster, pair: Overlap, before: Seats, after: Seats) -> Jam {
+  measured = new_jam(jam.id, cluster, jam.formed_at)
+
+  // A front that came from another jam or went to one has jumped, which isn't drift.
+  is_drift = not pair.is_ambiguous
+    and first_jam(measured.vehicles, before) == jam.id
+    and first_jam(jam.vehicles, after) == jam.id
+
   Jam {
-    ..new_jam(jam.id, cluster, jam.formed_at),
+    ..measured,
     origin: jam.origin,
-    drift: jam.drift,
+    drift: if is_drift { jam.drift + pair.drift } else { jam.drift },
     peak: max(jam.peak, cluster.members.size),
   }
+}
+
+// Returns the jam of the first of these vehicles that has a seat.
+fn first_jam(vehicles: [VehicleId], seats: Seats) -> JamId? {
+  for id in vehicles {
+    if seats.get(id) is some(seat) { return seat.jam_id }
+  }
+
+  none
+}
+
+// Takes these vehicles out of their jams, and ends any jam that's left too small. The others keep
+// their depths, so the next tick measures drift from the front that the jam still shows.
+internal fn JamTracker.remove_all(edit self, ids: [VehicleId], rule: JamRule) {
+  if ids.is_empty() { return }
+  var losses = Map<Size, Int>(), ended = Set<JamId>()
+  for id in ids {
+    seat = @seats.swap_remove(id) else continue
+    at = @position(seat.jam_id)
+    losses.increment(at)
+    if not rule.can_last(@jams[at].vehicles.size - losses[at]) { ended.add(seat.jam_id) }
+  }
+
+  removed = Set.of(ids)
+  for at, _ in losses { @jams[at].vehicles.retain(id => not is_among(id, removed)) }
+  for edit event in @unreported { event.jam.vehicles.retain(id => not is_among(id, removed)) }
+  if not ended.is_empty() { @end_early(ended) }
+}
+
+// Ends these jams, to be reported in the order that they were added to `ended`.
+fn JamTracker.end_early(edit self, ended: Set<JamId>) {
+  for jam_id in ended {
+    jam = @jams[@position(jam_id)]
+    for id in jam.vehicles { @seats.swap_remove(id) }
+    @unreported.push(JamEvent { change: :cleared, jam })
+  }
+
+  @jams.retain(jam => not is_among(jam.id, ended))
+}
+
+// Returns where a present jam is in `jams`.
+fn JamTracker.position(self, id: JamId) -> Size {
+  @jams.partition_point(jam => Int(jam.id) < Int(id))
 }
