@@ -32,11 +32,15 @@ internal data Cluster {
   is_loop: Bool,
 }
 
-// A vehicle up ahead, and the distance from front to front.
-data Ahead { id: VehicleId, distance: Int }
-
-// The next vehicle along a route. `entered` has the roads that the way from front to front enters.
+// The next vehicle along a route, which is close and crawling. `distance` is from front to front,
+// and `entered` has the roads that the way between them enters.
 data Leader { id: VehicleId, distance: Int, entered: List<RoadId> }
+
+// Has every crawling vehicle, and so every leader.
+type Leaders = Map<VehicleId, Leader?>
+
+// A vehicle is in the cluster that has `head` at its front, and is `depth` cells behind that.
+data Membership { head: VehicleId, depth: Int }
 
 internal fn find_clusters(
   roads: Network,
@@ -44,23 +48,23 @@ internal fn find_clusters(
   fleet: Fleet,
   rule: JamRule,
 ) -> List<Cluster> {
-  var leaders = Map<VehicleId, Leader?>()
+  var leaders = Leaders()
   for id, traveler in fleet.travelers {
     front = occupancy.front(id)
     if is_crawling(traveler, roads.speed_limit(front.lane.road), rule) {
-      leaders[id] = leader(roads, occupancy, front, traveler.route_left(), rule.max_gap)
+      leaders[id] = find_leader(roads, occupancy, fleet, front, traveler.route_left(), rule)
     }
   }
 
   var groups = Map<VehicleId, List<Member>>()
-  for id, head in find_heads(leaders) {
-    member = Member { id, speed: fleet.travelers[id].speed, depth: head.distance }
-    groups.get_or_insert(head.id, []).push(member)
+  for id, membership in find_memberships(leaders) {
+    member = Member { id, speed: fleet.travelers[id].speed, depth: membership.depth }
+    groups.get_or_insert(membership.head, []).push(member)
   }
 
   groups.retain((_, members) => rule.can_last(members.size))
   groups.map((head, members) => {
-    is_loop = leaders[head] is some(next) and leaders.has(next.id)
+    is_loop = leaders[head] is not none
     measure(roads, occupancy, leaders, members.sorted_by(member => member.depth), is_loop)
   })
 }
@@ -70,16 +74,17 @@ fn is_crawling(traveler: Traveler, speed_limit: Size, rule: JamRule) -> Bool {
     and traveler.speed < min(traveler.vehicle.top_speed, speed_limit)
 }
 
-// Returns the next vehicle along the route, if it's close enough.
-fn leader(
+// Returns the next vehicle along the route, if it's close enough and crawling.
+fn find_leader(
   roads: Network,
   occupancy: Occupancy,
+  fleet: Fleet,
   front: Place,
   route: [RoadId],
-  max_gap: Size,
+  rule: JamRule,
 ) -> Leader? {
   var here = front, leg = 0
-  for gap in 0..=max_gap {
+  for gap in 0..=rule.max_gap {
     if here.cell + 1 < roads.cells(here.lane.road) {
       here.cell += 1
     } else {
@@ -90,6 +95,9 @@ fn leader(
 
     id = occupancy.holder(here) else continue
     body = occupancy.body(id)
+    limit = roads.speed_limit(body[body.size - 1].lane.road)
+    if not is_crawling(fleet.travelers[id], limit, rule) { return none }
+
     touched = body.find(here) else panic("a cell's holder covers it")
     var entered = copy route[1..leg + 1]
     entered.append(roads_entered(body[touched..]))
@@ -99,7 +107,8 @@ fn leader(
   none
 }
 
-// Returns how many cells of road these cover, counting those that are side by side as one.
+// Returns the distance along these cells of a vehicle, including both ends. A step sideways adds
+// nothing, but a second lap does, so this can be more than `cells_of_road` would count.
 fn span(body: [Place]) -> Int {
   var cells = 1
   for at in 1..body.size {
@@ -123,37 +132,36 @@ fn roads_entered(body: [Place]) -> List<RoadId> {
   entered
 }
 
-// Follows each crawling vehicle's leaders to the last that's crawling, visiting each vehicle once.
-// A jam all the way around a loop has no real head, so it gets the vehicle where the walk closes.
-fn find_heads(leaders: Map<VehicleId, Leader?>) -> Map<VehicleId, Ahead> {
-  var heads = Map<VehicleId, Ahead>()
+// Follows each crawling vehicle's leaders to the last, visiting each vehicle once. A jam all the
+// way around a loop has no real head, so it gets the vehicle where the walk closes.
+fn find_memberships(leaders: Leaders) -> Map<VehicleId, Membership> {
+  var found = Map<VehicleId, Membership>()
   for start, _ in leaders {
-    var walked = Map<VehicleId, Ahead>(), id = start
-    while not heads.has(id) {
-      if leaders[id] is some(next)
-          and leaders.has(next.id)
-          and next.id != id
-          and not walked.has(next.id) {
-        walked[id] = Ahead { id: next.id, distance: next.distance }
+    // Each vehicle that this walk has passed, with the distance to its leader.
+    var walked = Map<VehicleId, Int>(), id = start
+    while not found.has(id) {
+      if leaders[id] is some(next) and next.id != id and not walked.has(next.id) {
+        walked[id] = next.distance
         id = next.id
       } else {
-        heads[id] = Ahead { id, distance: 0 }
+        found[id] = Membership { head: id, depth: 0 }
       }
     }
 
-    for (follower, next) in reverse walked.into_list() {
-      head = heads[next.id]
-      heads[follower] = Ahead { id: head.id, distance: head.distance + next.distance }
+    var membership = found[id]
+    for (follower, distance) in reverse walked.into_list() {
+      membership.depth += distance
+      found[follower] = membership
     }
   }
 
-  heads
+  found
 }
 
 fn measure(
   roads: Network,
   occupancy: Occupancy,
-  leaders: Map<VehicleId, Leader?>,
+  leaders: Leaders,
   take members: List<Member>,
   is_loop: Bool,
 ) -> Cluster {
