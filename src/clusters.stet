@@ -1,7 +1,7 @@
 // Finds the groups of slow, close vehicles at one moment. jams.stet follows them over time.
 
-import ./driving { choose_exit }
 import ./fleet { Fleet, Traveler }
+import ./forks { choose_exit }
 import ./network { Network, Place, RoadId }
 import ./occupancy { Occupancy, VehicleId }
 

@@ -1,18 +1,17 @@
 // The first three rules: speed up, brake and dawdle. They only read the roads, so every vehicle
 // plans from the same picture. The fourth rule, advancing, waits until the merges are settled.
 
-import ./clearance_rules { enters_only_with_room, is_way_free, next_lane }
-import ./fleet { Fleet, Traveler }
+import ./clearance { has_room }
+import ./clearance_rules { enters_only_with_room }
+import ./forks { choose_exit, must_hold_back }
 import ./giving_way { has_rival }
 import ./merge_rules { bids_truly }
-import ./network { Lane, Link, Network, Place, Positive, RoadId }
-import ./occupancy { Occupancy, VehicleId }
+import ./network { Lane, Place }
 import ./road_rules {
   end_of, follows, junctions_crossed, keeps_to_route, obeys_limits, runs_no_red, skips_no_cell,
 }
-import ./sign { Sign }
-import ./sign_rules { gives_way, nobody_stands_in_room, nobody_stands_on, obeys_signs }
-import ./signal { Signal }
+import ./scene { Driver, Scene }
+import ./sign_rules { gives_way, obeys_signs }
 
 // A bid to cross a merge, which is `distance` free cells ahead.
 internal data Bid { into: Lane, rank: Size, distance: Size }
@@ -29,76 +28,6 @@ internal fn Move.slow_to(edit self, speed: Size) {
   @speed = speed
   @path.truncate(speed)
   if @bid is some(bid) and speed <= bid.distance { @bid = none }
-}
-
-// What a driver can see.
-internal data Scene {
-  network: read Network,
-  occupancy: read Occupancy,
-  fleet: read Fleet,
-  signals: read Map<Lane, Signal>,
-  signs: read Map<Lane, Sign>,
-  now: Size,
-}
-
-internal fn Scene.is_green(self, lane: Lane) -> Bool {
-  claim result == (not @signals.has(lane) or @signals[lane].is_green(@now))
-
-  signal = @signals.get(lane) else return true
-  signal.is_green(@now)
-}
-
-internal fn Scene.speed_of(self, id: VehicleId) -> Size { @fleet.travelers[id].speed }
-
-// Which other vehicles are in a driver's way: all of them, or just those at speed 0.
-internal type Obstacles = everyone | standing
-
-// Says whether the lane has no such obstacle for this vehicle, from one cell up to just before
-// `end`.
-internal fn Scene.is_clear(
-  self,
-  id: VehicleId,
-  from: Place,
-  end: Size,
-  obstacles: Obstacles,
-) -> Bool {
-  claim if obstacles is :everyone {
-    result == every cell in from.cell..end { @occupancy.holds_no_other(from.lane.at(cell), id) }
-  }
-
-  claim if obstacles is :standing and nobody_stands_on(self, id, from.lane, from.cell, end) {
-    result
-  }
-
-  for cell in from.cell..end {
-    other = @occupancy.holder(from.lane.at(cell)) else continue
-    if other != id and (obstacles is :everyone or @speed_of(other) == 0) { return false }
-  }
-
-  true
-}
-
-// `route` is what's left of it, starting with the road that `front` is on.
-internal data Driver {
-  id: VehicleId,
-  length: Positive,
-  front: Place,
-  route: [RoadId],
-  speed: Size,
-  top_speed: Size,
-  caution: Size,
-}
-
-internal fn Driver.new(id: VehicleId, traveler: Traveler, occupancy: Occupancy) -> Driver {
-  Driver {
-    id,
-    length: traveler.vehicle.length,
-    front: occupancy.front(id),
-    route: traveler.route_left(),
-    speed: traveler.speed,
-    top_speed: traveler.vehicle.top_speed,
-    caution: traveler.vehicle.caution,
-  }
 }
 
 internal fn plan(scene: Scene, driver: Driver, hesitates: Bool) -> Move {
@@ -210,65 +139,4 @@ internal fn brake(scene: Scene, driver: Driver, front: Place, speed: Size) -> Mo
 
   move.slow_to(move.path.size)
   move
-}
-
-// Says whether the driver could get clear of a marked road, which is this leg of its route, if it
-// drove onto this lane.
-internal fn has_room(
-  scene: Scene,
-  driver: Driver,
-  entrance: Lane,
-  first_leg: Size,
-  obstacles: Obstacles,
-) -> Bool {
-  spec is_free = is_way_free(
-    scene.network, scene.occupancy, driver.id, driver.route, first_leg, entrance, driver.length,
-  )
-  spec is_open =
-    nobody_stands_in_room(scene, driver.id, driver.route, first_leg, entrance, driver.length)
-  claim if obstacles is :everyone { result == is_free }
-  claim if obstacles is :standing and is_open { result }
-
-  roads = scene.network
-  var lane = entrance, leg = first_leg, needed: Size = driver.length
-  loop {
-    invariant if obstacles is :everyone {
-      is_way_free(roads, scene.occupancy, driver.id, driver.route, leg, lane, needed) == is_free
-    }
-
-    invariant if is_open {
-      nobody_stands_in_room(scene, driver.id, driver.route, leg, lane, needed)
-    }
-
-    var cells: Size = roads.cells(lane.road)
-    if not roads.keeps_clear(lane.road) {
-      cells = min(cells, needed)
-      needed -= cells
-    }
-
-    if not scene.is_clear(driver.id, lane.at(0), cells, obstacles) { return false }
-    leg += 1
-    if needed == 0 or leg == driver.route.size { return true }
-    link = choose_exit(roads, lane, driver.route[leg..]) else return true
-    lane = link.into
-  }
-}
-
-// A vehicle that needs a lower lane stays off the road's last cell. Otherwise it could end up
-// beside one that needs its lane, with neither able to move again.
-internal fn must_hold_back(roads: Network, place: Place, route: [RoadId]) -> Bool {
-  place.cell == roads.cells(place.lane.road) - 1
-    and roads.needed_lane(place.lane, route) < place.lane.index
-}
-
-// Chooses a way from a lane onto the first of the roads ahead. A lane that leads on to the second
-// is best, since it saves a lane change.
-internal fn choose_exit(roads: Network, lane: Lane, ahead: [RoadId]) -> Link? {
-  claim result?.into == next_lane(roads, lane, ahead)
-
-  exits = roads.exits(lane).filter(link => link.into.road == ahead[0])
-  exits.min_by(link => {
-    needs_change = ahead.size > 1 and not roads.leads_to(link.into, ahead[1])
-    (needs_change, link.into.index)
-  })
 }

@@ -3,11 +3,11 @@
 
 part searching
 
-import ./clearance_rules { next_lane }
-import ./driving { Driver, Scene }
+import ./fork_rules { next_lane }
 import ./network { Lane, Link, RoadId }
 import ./occupancy { VehicleId }
 import ./rivals { is_rival }
+import ./scene { Driver, Scene }
 import ./sign_rules {
   Wait, comes_within, has_no_rival, is_rival_of, nobody_stands_beyond, nobody_stands_on,
 }

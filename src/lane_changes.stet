@@ -1,9 +1,10 @@
 // Decides when a vehicle changes lanes. Its front steps sideways onto one free cell and the rest
 // follows in its tracks, so a long vehicle can nose into a queue, even from across a junction.
 
-import ./driving { Driver, Scene, brake, speed_up }
+import ./driving { brake, speed_up }
 import ./fleet { Vehicle }
 import ./network { Place }
+import ./scene { Driver, Scene }
 
 // Returns the cell beside the vehicle's front that it should step onto, if any.
 internal fn choose_change(scene: Scene, driver: Driver, vehicle: Vehicle) -> Place? {

@@ -1,7 +1,10 @@
 // Decides whether one vehicle is a rival, which a driver at a sign has to wait for.
 
-import ./driving { Driver, Scene, choose_exit, has_room, speed_up }
+import ./clearance { has_room }
+import ./driving { speed_up }
+import ./forks { choose_exit }
 import ./network { Link }
+import ./scene { Driver, Scene }
 import ./sign_rules { comes_within, nobody_stands_beyond, nobody_stands_on }
 
 // `link` is the way out of the signed lane, and `ticks` is the gap plus the waiting driver's

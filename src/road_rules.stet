@@ -1,8 +1,9 @@
 // What one vehicle's move has to obey. These are only for claims, and never run.
 
-import ./driving { Move, Scene }
+import ./driving { Move }
 import ./fleet { Traveler }
 import ./network { Network, Place, RoadId }
+import ./scene { Scene }
 
 // Where the front is after this many steps of its path.
 internal spec fn reached(move: Move, steps: Int) -> Place {

@@ -1,10 +1,11 @@
 // When a vehicle may pass a sign. These are only for claims, and never run.
 
-import ./clearance_rules { next_lane }
-import ./driving { Move, Scene }
+import ./driving { Move }
+import ./fork_rules { next_lane }
 import ./network { Lane, RoadId }
 import ./occupancy { VehicleId }
 import ./road_rules { drives_off, is_cell, reached }
+import ./scene { Scene }
 
 // A driver at a sign, whose lane has this rank among the feeders of `into`. `ticks` is the sign's
 // gap plus the driver's caution.

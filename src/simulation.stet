@@ -5,9 +5,10 @@ part lawful_tick, ticking
 import ./advancing { advance }
 import ./clearance_rules { enters_only_with_room }
 import ./clusters { JamRule, find_clusters }
-import ./driving { Driver, Move, Scene, must_hold_back }
+import ./driving { Move }
 import ./fleet { Counts, Fleet, NoSuchVehicle, Traveler, Trip, Vehicle, starts_in }
 import ./flow { Flow }
+import ./forks { must_hold_back }
 import ./jams { Jam, JamEvent, JamTracker }
 import ./lane_changes { choose_change }
 import ./merge_rules { bids_truly, priority_decides }
@@ -16,6 +17,7 @@ import ./network { Lane, LayoutError, Network, Place }
 import ./occupancy { Occupancy, VehicleId }
 import ./passing { paths_are_apart }
 import ./road_rules { is_cell, is_lawful }
+import ./scene { Driver, Scene }
 import ./sign { Sign }
 import ./sign_rules { obeys_signs }
 import ./signal { Signal }
