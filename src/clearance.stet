@@ -16,15 +16,17 @@ internal fn has_room(
   obstacles: Obstacles,
 ) -> Bool {
   spec is_free = is_way_free(
-    scene.network, scene.occupancy, driver.id, driver.route, first_leg, entrance, driver.length,
+    scene.network, scene.occupancy, driver.id, driver.route, first_leg, entrance,
+    driver.vehicle.length,
   )
-  spec is_open =
-    nobody_stands_in_room(scene, driver.id, driver.route, first_leg, entrance, driver.length)
+  spec is_open = nobody_stands_in_room(
+    scene, driver.id, driver.route, first_leg, entrance, driver.vehicle.length,
+  )
   claim if obstacles is :everyone { result == is_free }
   claim if obstacles is :standing and is_open { result }
 
   roads = scene.network
-  var lane = entrance, leg = first_leg, needed: Size = driver.length
+  var lane = entrance, leg = first_leg, needed: Size = driver.vehicle.length
   loop {
     invariant if obstacles is :everyone {
       is_way_free(roads, scene.occupancy, driver.id, driver.route, leg, lane, needed) == is_free

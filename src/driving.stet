@@ -31,16 +31,16 @@ internal fn Move.slow_to(edit self, speed: Size) {
 }
 
 internal fn plan(scene: Scene, driver: Driver, hesitates: Bool) -> Move {
-  claim result.speed <= driver.speed + 1 and result.speed <= driver.top_speed
+  claim result.speed <= driver.speed + 1 and result.speed <= driver.vehicle.top_speed
   claim if hesitates { result.speed <= driver.speed }
   claim every place in result.path { scene.occupancy.is_vacant(place) }
   claim result.start == driver.front and skips_no_cell(scene.network, result)
   claim runs_no_red(scene, result) and obeys_limits(scene.network, result)
   claim bids_truly(scene.network, result)
   claim enters_only_with_room(
-    scene.network, scene.occupancy, driver.id, driver.length, driver.route, result.path,
+    scene.network, scene.occupancy, driver.id, driver.vehicle.length, driver.route, result.path,
   )
-  claim obeys_signs(scene, driver.id, driver.speed, driver.caution, result)
+  claim obeys_signs(scene, driver.id, driver.speed, driver.vehicle.caution, result)
   claim if driver.route.first() == driver.front.lane.road {
     keeps_to_route(scene.network, driver.route, result)
   }
@@ -50,7 +50,7 @@ internal fn plan(scene: Scene, driver: Driver, hesitates: Bool) -> Move {
   move
 }
 
-internal fn speed_up(driver: Driver) -> Size { min(driver.speed + 1, driver.top_speed) }
+internal fn speed_up(driver: Driver) -> Size { min(driver.speed + 1, driver.vehicle.top_speed) }
 
 fn dawdle(edit move: Move) {
   if move.speed > 0 { move.slow_to(move.speed - 1) }
@@ -64,10 +64,10 @@ internal fn brake(scene: Scene, driver: Driver, front: Place, speed: Size) -> Mo
   claim runs_no_red(scene, result) and obeys_limits(scene.network, result)
   claim bids_truly(scene.network, result)
   claim enters_only_with_room(
-    scene.network, scene.occupancy, driver.id, driver.length, driver.route, result.path,
+    scene.network, scene.occupancy, driver.id, driver.vehicle.length, driver.route, result.path,
   )
   claim if speed <= driver.speed + 1 {
-    obeys_signs(scene, driver.id, driver.speed, driver.caution, result)
+    obeys_signs(scene, driver.id, driver.speed, driver.vehicle.caution, result)
   }
 
   claim if driver.route.first() == front.lane.road {
@@ -83,10 +83,10 @@ internal fn brake(scene: Scene, driver: Driver, front: Place, speed: Size) -> Mo
     invariant move.start == front and here == end_of(move) and leg == junctions_crossed(move.path)
     invariant skips_no_cell(roads, move) and obeys_limits(roads, move) and bids_truly(roads, move)
     invariant enters_only_with_room(
-      roads, scene.occupancy, driver.id, driver.length, route, move.path,
+      roads, scene.occupancy, driver.id, driver.vehicle.length, route, move.path,
     )
     invariant if speed <= driver.speed + 1 {
-      obeys_signs(scene, driver.id, driver.speed, driver.caution, Move {
+      obeys_signs(scene, driver.id, driver.speed, driver.vehicle.caution, Move {
         ..move,
         speed: move.path.size,
       })
@@ -121,14 +121,14 @@ internal fn brake(scene: Scene, driver: Driver, front: Place, speed: Size) -> Mo
         // every junction. So a second merge waits for the next tick.
         if move.bid is not none { break }
         if sign is some(posted)
-            and has_rival(scene, driver.id, link, posted.gap() + driver.caution) {
+            and has_rival(scene, driver.id, link, posted.gap() + driver.vehicle.caution) {
           break
         }
 
         move.bid = Bid { into: link.into, rank: link.rank, distance: move.path.size }
       }
 
-      prove gives_way(scene, driver.id, driver.caution, here.lane, link.into)
+      prove gives_way(scene, driver.id, driver.vehicle.caution, here.lane, link.into)
       move.speed = min(move.speed, limit)
       here = link.into.at(0)
     }

@@ -1,4 +1,4 @@
-import ./fleet { Fleet }
+import ./fleet { Fleet, Vehicle }
 import ./network { Network, RoadId }
 import ./occupancy { Occupancy, VehicleId }
 import ./sign { Sign }
@@ -19,15 +19,8 @@ fn Chain.plan(self, speed: Size, blocked_at: Size? = none, hesitates: Bool = fal
   lane = @route[0].lane(0)
   var cells = Occupancy(@roads)
   if blocked_at is some(cell) { cells.advance(VehicleId(9), 1, lane.at(cell)) }
-  driver = Driver {
-    id: VehicleId(0),
-    length: 1,
-    front: lane.at(0),
-    route: @route,
-    speed,
-    top_speed: 5,
-    caution: 0,
-  }
+  vehicle = Vehicle { route: @route, top_speed: 5 }
+  driver = Driver { id: VehicleId(0), vehicle, front: lane.at(0), route: @route, speed }
 
   fleet = Fleet()
   signals = Map<Lane, Signal>()

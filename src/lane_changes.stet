@@ -2,12 +2,11 @@
 // follows in its tracks, so a long vehicle can nose into a queue, even from across a junction.
 
 import ./driving { brake, speed_up }
-import ./fleet { Vehicle }
 import ./network { Place }
 import ./scene { Driver, Scene }
 
 // Returns the cell beside the vehicle's front that it should step onto, if any.
-internal fn choose_change(scene: Scene, driver: Driver, vehicle: Vehicle) -> Place? {
+internal fn choose_change(scene: Scene, driver: Driver) -> Place? {
   claim if result is some(side) {
     scene.occupancy.is_vacant(side)
       and side.cell == driver.front.cell
@@ -15,10 +14,9 @@ internal fn choose_change(scene: Scene, driver: Driver, vehicle: Vehicle) -> Pla
       and (side.lane.index - driver.front.lane.index).abs() == 1
   }
 
-  claim if driver.speed == 0 and vehicle.dawdle == 1.0 { result is none }
+  claim if driver.speed == 0 and driver.vehicle.dawdle == 1.0 { result is none }
 
-  // One that always hesitates can't pull away, so it has broken down.
-  if driver.speed == 0 and vehicle.dawdle == 1.0 { return none }
+  if driver.has_broken_down() { return none }
   lane = driver.front.lane
   if scene.network.lane_count(lane.road) == 1 { return none }
   needed = scene.network.needed_lane(lane, driver.route)
@@ -26,7 +24,7 @@ internal fn choose_change(scene: Scene, driver: Driver, vehicle: Vehicle) -> Pla
     return safe_side(scene, driver.front, if needed > lane.index { 1 } else { -1 })
   }
 
-  if vehicle.overtakes { faster_side(scene, driver) } else { none }
+  if driver.vehicle.overtakes { faster_side(scene, driver) } else { none }
 }
 
 // Returns the side where the vehicle could go fastest, if that beats its own lane.

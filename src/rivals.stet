@@ -44,7 +44,7 @@ fn is_held_up(scene: Scene, other: Driver, link: Link) -> Bool {
   spec front = other.front
   spec is_open = nobody_stands_beyond(scene, other.id, other.route, 0, front.lane, link.into)
   spec end = scene.network.length_of(front.lane.road)
-  claim if is_open and scene.fleet.travelers.get(other.id)?.vehicle.length == other.length {
+  claim if is_open and scene.fleet.travelers.get(other.id)?.vehicle.length == other.vehicle.length {
     not (result and nobody_stands_on(scene, other.id, front.lane, front.cell, end))
   }
 

@@ -1,7 +1,7 @@
 // What a driver knows when it makes a choice: the roads and traffic around it, and its own state.
 
-import ./fleet { Fleet, Traveler }
-import ./network { Lane, Network, Place, Positive, RoadId }
+import ./fleet { Fleet, Traveler, Vehicle }
+import ./network { Lane, Network, Place, RoadId }
 import ./occupancy { Occupancy, VehicleId }
 import ./sign { Sign }
 import ./sign_rules { nobody_stands_on }
@@ -57,22 +57,21 @@ internal fn Scene.is_clear(
 // `route` is what's left of it, starting with the road that `front` is on.
 internal data Driver {
   id: VehicleId,
-  length: Positive,
+  vehicle: read Vehicle,
   front: Place,
   route: [RoadId],
   speed: Size,
-  top_speed: Size,
-  caution: Size,
 }
 
 internal fn Driver.new(id: VehicleId, traveler: Traveler, occupancy: Occupancy) -> Driver {
   Driver {
     id,
-    length: traveler.vehicle.length,
+    vehicle: traveler.vehicle,
     front: occupancy.front(id),
     route: traveler.route_left(),
     speed: traveler.speed,
-    top_speed: traveler.vehicle.top_speed,
-    caution: traveler.vehicle.caution,
   }
 }
+
+// A vehicle that always hesitates can't pull away once it has stopped.
+internal fn Driver.has_broken_down(self) -> Bool { @speed == 0 and @vehicle.dawdle == 1.0 }

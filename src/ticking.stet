@@ -75,9 +75,8 @@ fn Simulation.change_lanes(edit self) {
       is_unchanged(earlier, @snapshot(), earlier.travelers.key_at(next))
     }
 
-    vehicle = @fleet.travelers.value_at(turn).vehicle
-    if choose_change(@scene(), @driver(turn), vehicle) is some(side) {
-      @occupancy.advance(id, vehicle.length, side)
+    if choose_change(@scene(), @driver(turn)) is some(side) {
+      @occupancy.advance(id, @fleet.travelers.value_at(turn).vehicle.length, side)
     }
   }
 }
