@@ -6,7 +6,7 @@ import ./clearance_rules { enters_only_with_room }
 import ./forks { choose_exit, must_hold_back }
 import ./giving_way { has_rival }
 import ./merge_rules { bids_truly }
-import ./network { Lane, Place }
+import ./network { Lane, Link, Place, is_listed }
 import ./road_rules {
   end_of, follows, junctions_crossed, keeps_to_route, obeys_limits, runs_no_red, skips_no_cell,
 }
@@ -100,36 +100,18 @@ internal fn brake(scene: Scene, driver: Driver, front: Place, speed: Size) -> Mo
       here.cell += 1
       if must_hold_back(roads, here, route[leg..]) { break }
     } else {
-      if not scene.is_green(here.lane) { break }
-
-      sign = scene.signs.get(here.lane)
-
-      // From speed 0, only a front that's already on the last cell gets this far.
-      if sign is some(:stop(_)) and driver.speed > 0 { break }
+      if not may_leave(scene, driver, here.lane) { break }
       leg += 1
       if leg == route.size { return move }
       link = choose_exit(roads, here.lane, route[leg..]) else break
-      limit = roads.speed_limit(link.into.road)
-      if move.path.size >= limit { break }
-      if roads.keeps_clear(link.into.road)
-          and not has_room(scene, driver, link.into, leg, :everyone) {
-        break
-      }
+      if not may_enter(scene, driver, move, link, leg) { break }
+      if must_give_way(scene, driver, here.lane, link) { break }
 
       if link.is_merge {
-        // With two bids each, three vehicles could each outrank the next, and no outcome would obey
-        // every junction. So a second merge waits for the next tick.
-        if move.bid is not none { break }
-        if sign is some(posted)
-            and has_rival(scene, driver.id, link, posted.gap() + driver.vehicle.caution) {
-          break
-        }
-
         move.bid = Bid { into: link.into, rank: link.rank, distance: move.path.size }
       }
 
-      prove gives_way(scene, driver.id, driver.vehicle.caution, here.lane, link.into)
-      move.speed = min(move.speed, limit)
+      move.speed = min(move.speed, roads.speed_limit(link.into.road))
       here = link.into.at(0)
     }
 
@@ -139,4 +121,35 @@ internal fn brake(scene: Scene, driver: Driver, front: Place, speed: Size) -> Mo
 
   move.slow_to(move.path.size)
   move
+}
+
+// Says whether this lane's signal and any stop sign let the driver go past its end.
+fn may_leave(scene: Scene, driver: Driver, lane: Lane) -> Bool {
+  if not scene.is_green(lane) { return false }
+
+  // From speed 0, only a front that's already on the last cell can reach the lane's end.
+  has_stood = driver.speed == 0
+  has_stood or scene.signs.get(lane) is not some(:stop(_))
+}
+
+// Says whether the move so far may go on through this link, onto this leg of the route.
+fn may_enter(scene: Scene, driver: Driver, move: Move, link: Link, leg: Size) -> Bool {
+  road = link.into.road
+  is_too_fast = move.path.size >= scene.network.speed_limit(road)
+
+  // With two bids each, three vehicles could each outrank the next, and no outcome would obey every
+  // junction. So a second merge waits for the next tick.
+  is_second_merge = link.is_merge and move.bid is not none
+  if is_too_fast or is_second_merge { return false }
+  not scene.network.keeps_clear(road) or has_room(scene, driver, link.into, leg, :everyone)
+}
+
+// Says whether this lane has a sign, and the driver has a rival for the link out of it.
+fn must_give_way(scene: Scene, driver: Driver, lane: Lane, link: Link) -> Bool {
+  proved require is_listed(lane, link, scene.network.feeders_of(link.into))
+  claim result or gives_way(scene, driver.id, driver.vehicle.caution, lane, link.into)
+
+  link.is_merge
+    and scene.signs.get(lane) is some(sign)
+    and has_rival(scene, driver.id, link, sign.gap() + driver.vehicle.caution)
 }
