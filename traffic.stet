@@ -3,13 +3,13 @@
 pub module
 
 import ./src/clusters
-import ./src/fleet
 import ./src/jams
 import ./src/network
 import ./src/occupancy
 import ./src/sign
 import ./src/signal
 import ./src/simulation
+import ./src/vehicle
 
 pub type Network = network.Network
 pub type RoadId = network.RoadId
@@ -21,12 +21,12 @@ pub type Signal = signal.Signal
 pub type Cycle = signal.Cycle
 pub type Sign = sign.Sign
 
-pub type Vehicle = fleet.Vehicle
+pub type Vehicle = vehicle.Vehicle
 pub type VehicleId = occupancy.VehicleId
-pub type Chance = fleet.Chance
-pub type Trip = fleet.Trip
-pub type Counts = fleet.Counts
-pub type NoSuchVehicle = fleet.NoSuchVehicle
+pub type Chance = vehicle.Chance
+pub type Trip = vehicle.Trip
+pub type Counts = vehicle.Counts
+pub type NoSuchVehicle = vehicle.NoSuchVehicle
 
 pub type Simulation = simulation.Simulation
 pub type Position = simulation.Position

@@ -1,4 +1,4 @@
-import ./fleet { Vehicle }
+import ./vehicle { Vehicle }
 
 // Stands a vehicle on each list of cells, all bound for the same road next.
 fn clusters_of(roads: Network, next: RoadId, bodies: [List<Place>]) -> List<Cluster> {

@@ -1,8 +1,9 @@
-import ./fleet { Fleet, Vehicle }
+import ./fleet { Fleet }
 import ./network { Network, RoadId }
 import ./occupancy { Occupancy, VehicleId }
 import ./sign { Sign }
 import ./signal { Signal }
+import ./vehicle { Vehicle }
 
 // Single-lane roads, each joined to the next.
 type Chain { roads: Network, route: List<RoadId> }

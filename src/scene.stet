@@ -1,11 +1,12 @@
 // What a driver knows when it makes a choice: the roads and traffic around it, and its own state.
 
-import ./fleet { Fleet, Traveler, Vehicle }
+import ./fleet { Fleet, Traveler }
 import ./network { Lane, Network, Place, RoadId }
 import ./occupancy { Occupancy, VehicleId }
 import ./sign { Sign }
 import ./sign_rules { nobody_stands_on }
 import ./signal { Signal }
+import ./vehicle { Vehicle }
 
 // What a driver can see.
 internal data Scene {

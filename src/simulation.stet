@@ -6,7 +6,7 @@ import ./advancing { advance }
 import ./clearance_rules { enters_only_with_room }
 import ./clusters { JamRule, find_clusters }
 import ./driving { Move }
-import ./fleet { Counts, Fleet, NoSuchVehicle, Traveler, Trip, Vehicle, starts_in }
+import ./fleet { Fleet, Traveler, starts_in }
 import ./flow { Flow }
 import ./forks { must_hold_back }
 import ./jams { Jam, JamEvent, JamTracker }
@@ -25,6 +25,7 @@ import ./tick_rules {
   Snapshot, has_advanced, has_moved, is_unchanged, is_unused, only_lanes_changed,
   settled_moves_can_be_driven, stays_on_route, took_turn,
 }
+import ./vehicle { Counts, NoSuchVehicle, Trip, Vehicle }
 
 pub type Simulation {
   network: Network,
