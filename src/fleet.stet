@@ -27,6 +27,7 @@ internal type Fleet {
   pub readonly next_id: Int = 0,
   pub readonly arrived: Int = 0,
   waiting: Map<VehicleId, Arrival> = Map(),
+  // A lane gets one when a vehicle first arrives there, and keeps it even once it has emptied.
   queues: Map<Lane, Queue> = Map(),
   // In the order that they got on the road.
   pub readonly travelers: Map<VehicleId, Traveler> = Map(),
@@ -55,7 +56,7 @@ internal spec fn starts_in(vehicle: Vehicle, lane: Lane) -> Bool {
   vehicle.route.first() == lane.road and vehicle.lane == lane.index
 }
 
-internal spec fn Fleet.has_queue(self, lane: Lane) -> Bool { @queues.has(lane) }
+internal spec fn Fleet.has_had_arrivals(self, lane: Lane) -> Bool { @queues.has(lane) }
 
 internal spec fn Fleet.is_waiting(self, id: VehicleId) -> Bool { @waiting.has(id) }
 
@@ -100,7 +101,7 @@ internal fn Fleet.lanes_with_queues(self) -> List<Lane> {
 
 // Starts the first vehicle in a lane's queue. Driving onto the first cell is a move of one cell.
 internal fn Fleet.admit(edit self, lane: Lane, now: Int) -> VehicleId {
-  claim (old self).has_queue(lane) and not (old @travelers).has(result)
+  claim (old self).has_had_arrivals(lane) and not (old @travelers).has(result)
   claim (old self).is_waiting(result)
   claim every id, arrival in old @waiting { arrival.lane != lane or Int(result) <= Int(id) }
   claim every id: VehicleId {
@@ -132,8 +133,8 @@ internal fn Fleet.add_standing(edit self, take vehicle: Vehicle, now: Int) -> Ve
   id
 }
 
+// The `proved require` makes each caller show that it overwrites nobody.
 fn add_new(edit travelers: Map<VehicleId, Traveler>, id: VehicleId, take traveler: Traveler) {
-  require not travelers.has(id)
   proved require not travelers.has(id)
 
   travelers[id] = traveler

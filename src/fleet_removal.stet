@@ -35,7 +35,7 @@ internal fn Fleet.remove_all(edit self, ids: [VehicleId]) fails NoSuchVehicle {
     @has_all_but(ids, old self) and @arrived == old @arrived - ids.size
   }
 
-  claim every lane: Lane { @has_queue(lane) == (old self).has_queue(lane) }
+  claim every lane: Lane { @has_had_arrivals(lane) == (old self).has_had_arrivals(lane) }
 
   @check_removals(ids)
   @remove_waiting(ids)
@@ -60,12 +60,12 @@ fn Fleet.remove_waiting(edit self, ids: [VehicleId]) {
   proved require are_distinct(ids)
   claim @arrived == old @arrived - ids.count(id => (old @waiting).has(id))
   claim waits_without(@waiting, ids, old @waiting)
-  claim every lane: Lane { @has_queue(lane) == (old self).has_queue(lane) }
+  claim every lane: Lane { @has_had_arrivals(lane) == (old self).has_had_arrivals(lane) }
 
   for at, id in ids {
     invariant @arrived == old @arrived - ids[..at].count(done => (old @waiting).has(done))
     invariant waits_without(@waiting, ids[..at], old @waiting)
-    invariant every lane: Lane { @has_queue(lane) == (old self).has_queue(lane) }
+    invariant every lane: Lane { @has_had_arrivals(lane) == (old self).has_had_arrivals(lane) }
 
     arrival = @waiting.swap_remove(id) else continue
     @queues[arrival.lane].remove(id)

@@ -42,7 +42,7 @@ pub type Simulation {
   // Every traveler has cells, on its route, and nobody else has any.
   claim Snapshot { occupancy: @occupancy, travelers: @fleet.travelers }.is_in_order(@network)
   claim every lane: Lane {
-    if @fleet.has_queue(lane) { is_cell(@network, lane.at(0)) }
+    if @fleet.has_had_arrivals(lane) { is_cell(@network, lane.at(0)) }
   }
   claim every pub method { identical(@network, old @network) }
   claim every pub method except [set_signal] { identical(@signals, old @signals) }
