@@ -1,7 +1,7 @@
 // Looks back from a merge for the rivals of a driver at a sign. Nothing is kept between looks,
 // since each change of lane can alter the answer.
 
-part searching
+part giving_way_proofs
 
 import ./fork_rules { next_lane }
 import ./network { Lane, Link, RoadId }

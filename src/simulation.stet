@@ -5,6 +5,7 @@ part lawful_tick, ticking
 import ./advancing { advance }
 import ./clearance_rules { enters_only_with_room }
 import ./clusters { JamRule, find_clusters }
+import ./collision_proofs { paths_are_apart }
 import ./driving { Move }
 import ./fleet { Fleet, Traveler, starts_in }
 import ./flow { Flow }
@@ -15,7 +16,6 @@ import ./merge_rules { bids_truly, priority_decides }
 import ./merges { settle_merges, settling_obeys_priority }
 import ./network { Lane, LayoutError, Network, Place }
 import ./occupancy { Occupancy, VehicleId }
-import ./passing { paths_are_apart }
 import ./road_rules { is_cell, is_lawful }
 import ./scene { Driver, Scene }
 import ./sign { Sign }

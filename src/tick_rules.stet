@@ -1,11 +1,11 @@
 // What a tick does to all the vehicles. These are only for claims, and never run.
 
+import ./collision_proofs { paths_are_apart, settled_paths_are_apart, starts_are_apart }
 import ./driving { Move }
 import ./fleet { Traveler, starts_in }
 import ./merge_rules { priority_decides, stops_before }
 import ./network { Lane, Network, Place }
 import ./occupancy { Occupancy, VehicleId, trail }
-import ./passing { paths_are_apart, settled_paths_are_apart, starts_are_apart }
 import ./road_rules { drives_off, is_cell, junctions_crossed, keeps_to_route, skips_no_cell }
 
 // The traveling vehicles at one moment.
