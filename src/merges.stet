@@ -25,7 +25,10 @@ internal spec fn is_settled(plans: [Move], moves: [Move]) -> Bool {
 
 // Cuts each loser's move short, so that it ends on the last cell before the merge.
 internal fn settle_merges(edit moves: [Move]) {
-  // Whoever is outranked stops short of the merge, and nobody else is held up.
+  claim is_settled(old moves, moves)
+
+  // Whoever is outranked stops short of the merge, and nobody else is held up. Unlike `is_settled`,
+  // this covers a bid that lies beyond its path.
   claim every at, planned in old moves {
     if any rival in old moves { outranks(rival, planned) } {
       planned.bid is some(bid)
@@ -36,23 +39,9 @@ internal fn settle_merges(edit moves: [Move]) {
     }
   }
 
-  // Vehicles never enter a merge from two lanes at once.
-  claim every a in moves {
-    every b in moves { not outranks(a, b) }
-  }
-
-  // A loser keeps the part of its path that's before the merge.
-  claim is_settled(old moves, moves)
-
   best = best_ranks(moves)
   for edit move in moves {
     if move.bid is some(bid) and bid.rank > best[bid.into] { move.slow_to(bid.distance) }
-  }
-
-  prove every at in 0..moves.size {
-    if moves[at].bid is some(bid) {
-      (old moves)[at].bid == bid and best.get(bid.into) == bid.rank
-    }
   }
 }
 

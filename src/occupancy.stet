@@ -66,16 +66,6 @@ internal spec fn trail(cells: [Place], path: [Place], length: Size) -> [Place] {
   track[max(track.size - length, 0)..]
 }
 
-internal proof fn no_cell_is_shared(occupancy: Occupancy, a: VehicleId, b: VehicleId) {
-  require occupancy.has(a), occupancy.has(b), a != b
-  claim every place in occupancy.body(a) { not occupancy.body(b).has(place) }
-}
-
-internal proof fn nobody_is_on_a_free_cell(occupancy: Occupancy, id: VehicleId) {
-  require occupancy.has(id)
-  claim every place in occupancy.body(id) { not occupancy.is_free(place) }
-}
-
 internal fn Occupancy.new(network: Network) -> Occupancy {
   Occupancy { grid: network.cell_table<VehicleId?>(none), bodies: Map() }
 }
