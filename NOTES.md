@@ -18,69 +18,50 @@ None.
 12. A vehicle that always hesitates, once at speed 0, keeps just the same cells until it's removed.
 
 ## Other rules
-Entering and finishing
-- Each lane has its own queue, first come, first served. A vehicle enters at speed 1, in a tick when the first cell is free after the lane changes and nobody drives onto it. So a lane takes at most about one vehicle every two ticks.
-- A vehicle finishes, and all its cells are freed, when its front drives off the end of any lane of its last road, however long it is. A signal there still applies.
-- Entering takes a tick, so the shortest waiting time is 1, or 0 for a vehicle that was placed.
+These add to what SPEC.md and README.md say.
 
-Removing
-- A waiting or traveling vehicle can be removed between ticks, and any other id is refused. Its cells are free at once. It makes no trip, and flow counts keep just what it has driven.
-- Removing a list acts as removing each in turn, which also gives the order in which the jams that it ends are reported. If one would be refused, the list is refused for the first such id.
-- A removed vehicle comes off the count that arrived, so that count can fall, and be less than the number of ids given.
-- Everyone else keeps their id, cells, speed and times, and their order on the road or in their queue.
-- Its jam stops listing it at once. The jam's front, back, length, peak and drift stay as they were until the next tick, and it doesn't split before then.
-- A jam that's left with fewer than two vehicles ends at once, or with none if `min_vehicles` is 0 or 1. The next tick reports it as cleared, less any vehicle that has been removed by then. A vehicle that remains is in no jam until then, so a jam that forms around it gets a new id.
-- The next tick measures drift from the front that the jam still shows, so the leap from a removed front vehicle counts. A jam that went all the way around a loop still counts as one before that tick.
+Entering and finishing
+- Each lane has its own queue, first come, first served. A vehicle enters at speed 1, in a tick when the first cell is free after the lane changes and nobody drives onto it. So a lane takes at most about one vehicle every two ticks, and the shortest waiting time is 1, or 0 for a vehicle that was placed.
+- A vehicle finishes when its front drives off the end of any lane of its last road. A signal there still applies.
 
 Junctions
-- A move is no longer than the speed limit of any road that the front touches in it.
 - A vehicle crosses at most one merge in a tick, and brakes for a second. Junctions with one feeder don't count.
-- Only a vehicle that would cross a merge in this tick, after dawdling, wants it. Without a sign, nobody gives way to one that's further off.
-- Priority is strict, so a busy main road can hold up a side road for as long as it stays busy.
-- Lanes that cross at a junction don't conflict. If lane 0 feeds lane 1 and lane 1 feeds lane 0, two vehicles side by side can swap lanes in one tick, as on a flyover.
-- A loop of roads that fills up stays gridlocked.
+- A vehicle wants a merge only if it would cross it in this tick, after braking and dawdling. Among those, priority is strict, so even without a sign a busy main road can hold up a side road for as long as it stays busy.
 - If a lane feeds several lanes of the next road, a vehicle takes the lowest that leads on along its route, or else the lowest.
+- A vehicle's *way* is the one that it would drive along its route with no change of lane, through any further junctions. It ends with its route, or with a lane that doesn't lead on. That lane's last cell is on the way, even for a vehicle that would wait before it for a lower lane.
+- Room for a marked road and rivals at a sign are both judged with braking: after the lane changes, and before anyone dawdles or advances. A vehicle that either one holds doesn't want the merge, and may overtake as it would at a red signal.
 
 Roads marked `keep_clear`
-- A front drives onto one only if its way across that road, and as many cells beyond as its `length`, hold no other vehicle. Its own tail doesn't count. That's judged with braking: after the lane changes, and before anyone advances.
-- Its way is the one that it would drive along its route with no change of lane, through any further junctions. Cells of another marked road must be free too, but don't count toward its length. It needs no room past the end of its route, or of a lane that doesn't lead on. That lane's last cell is on the way, even for a vehicle that would wait before it for a lower lane. Signals, speed limits and priority play no part.
+- The room that a vehicle needs lies along its way, and it needs none past the way's end. Cells of another marked road must be free too, but don't count toward its length. Its own tail, signals, speed limits and priority play no part.
 - Each lap of a marked ring is another marked road. So crossing the seam needs the whole ring free of others, and two vehicles with laps to go lock it.
-- Without room, it brakes as for a red signal at the end of the lane before, and so may overtake into a lane that has room. It doesn't want the merge, so one of lower priority that has room may go.
-- Entering from a queue, placing and stepping sideways need no such room.
 
 Signs
-- At either kind of sign, a front doesn't cross into the next lane while it has a rival for that lane. Another traveling vehicle, whose way is as for marked roads, is a rival if all of these hold:
+- At either kind of sign, a front doesn't cross into the next lane while it has a rival for that lane. Another traveling vehicle is a rival if all of these hold:
   1. Its way enters that lane, and the first time is from a feeder of higher priority than the signed lane.
   2. Its front has at most its pace times the gap to advance to that lane's first cell, with the waiting driver's caution added to the gap. Its pace is the least of its speed plus one, its top speed and the limit where its front is.
   3. It would pass no signal that's red for this tick, up to and including that merge.
   4. It would pass no sign before that merge. One at the merge itself doesn't matter.
   5. No other vehicle at speed 0 is on its way to that merge, or in the room that it needs for a marked road up to and including the merge. Any cell of such a vehicle counts, and it may be the waiting one. The rival's own tail doesn't count.
-- That's judged with braking, before dawdling. A vehicle with a rival brakes as for a red signal, may overtake as it would there, and doesn't want the merge.
 - At a stop sign, a front also leaves the lane only if it's on the last cell at speed 0 after the lane changes, even with no merge or at the end of its route. So one that's placed there, or steps there sideways at speed 0, may go at once.
-- A vehicle that weighs another lane judges its rivals there with everyone where they are at its turn, itself included.
-- A lane's sign and its signal both apply. Signs don't prevent entering from a queue, placing or stepping sideways, and queues at them are jams by the usual rule.
-- A driver may step sideways around a sign, even in front of its rival.
 
 Lane changes
-- Vehicles choose in the order that they got on the road, and each sees the changes before it. Those that entered in one tick are in order of arrival.
-- A vehicle with a dawdle of exactly 1 doesn't change lanes at speed 0, even for its route. While it's moving, it changes like any other.
+- Vehicles choose in the order that they got on the road, and each sees the changes before it. Those that entered in one tick are in order of arrival. One that weighs another lane judges its rivals there with everyone where they are at its turn, itself included.
 - The front steps sideways and the rest follows its track, so a long vehicle is in both lanes for a while. The step isn't counted in speeds or flows.
 - Nobody steps in front of a vehicle on the same road that would reach that cell at its present speed. A lane change doesn't look back through a junction, or a ring's seam, so one that's still behind it brakes, even to a dead stop.
-- A vehicle heads for the nearest lane that leads to its next road as soon as it can, and for the lower of two as near. It overtakes on either side, but only into such lanes, prefers the higher of two as fast, and doesn't move back unless that's faster.
-- A vehicle that needs a lower lane waits before the road's last cell, so that two can't block each other for good. So it can't be placed on that cell, even on an empty road, and a route is refused if it goes on from a one-cell road that has a lane that doesn't go its way.
+- A vehicle heads for the lane that its route needs as soon as it can. It overtakes on either side, prefers the higher of two lanes that are as fast, and doesn't move back unless that's faster.
+- A vehicle that needs a lower lane waits before the road's last cell, so that two can't block each other for good. For the same reason, a route is refused if it goes on from a one-cell road that has a lane that doesn't go its way.
 
 Jams
 - A jam follows lanes back through junctions, and may branch at a merge. Queues side by side are separate jams, unless a merge or a vehicle in both lanes links them. Waiting vehicles aren't in jams.
-- A vehicle at its top speed or the speed limit isn't in a jam, however slow that is.
-- Only speeds and gaps count, so vehicles that are just pulling away can be a jam.
-- From tick to tick, a jam's id goes with the most shared vehicles. Ties go to the older jam, and then to the part further ahead, by the shortest way that the shared vehicles measure, or the backward of two as short. A split or a merge can make its front jump. So can vehicles that pass from one jam to another, which has no event if both go on.
-- A split or a merge names the other jam that shares the most vehicles, with the same ties.
+- Only speeds and gaps count, so a queue at a sign can be a jam, and so can vehicles that are just pulling away.
+- From tick to tick, a jam's id goes with the most shared vehicles. Ties go to the older jam, and then to the part further ahead, by the shortest way that the shared vehicles measure, or the backward of two as short. A split or a merge names the other jam that shares the most vehicles, with the same ties.
+- A split or a merge can make a jam's front jump. So can vehicles that pass from one jam to another, which has no event if both go on. A jam that goes all the way around a loop has an arbitrary front.
 - A jam's length counts each cell of road once, on the way from its back to its front through its vehicles and the gaps between them. Cells side by side are one cell of road, however often that way passes them.
 - Its back and the order of its vehicles go by the distance to its front along such a way, where a cell of road that's passed again counts again.
-- A jam's drift in a tick is measured from its kept vehicles, which are those in it both before and after. The tick adds nothing if any of these holds:
+- A jam's drift in a tick is measured from its kept vehicles, which are those in it both before and after. Any leap of its front counts, but the tick adds nothing if any of these holds:
   - A vehicle that's listed ahead of all the kept ones after the tick was in another jam before it.
   - A vehicle that was listed ahead of all the kept ones before the tick is in another jam after it.
   - The jam goes all the way around a loop, before or after the tick, so that each of its vehicles is close behind one of them.
   - The kept vehicles give different answers.
-- A leap of a jam's front that involves no other jam counts as drift, as when several vehicles join it or pull away at once.
-- A jam has cleared when none of its vehicles is in a jam. One that goes all the way around a loop has an arbitrary front.
+- After a removal, a jam doesn't split until the next tick. That tick measures drift from the front that the jam still shows, so the leap from a removed front vehicle counts. A jam that went all the way around a loop still counts as one before that tick.
+- A jam has cleared when none of its vehicles is in a jam. A removal clears it at once if that leaves it with fewer than two, or with none if `min_vehicles` is 0 or 1. A vehicle that remains is in no jam until the next tick, so a jam that forms around it gets a new id. The jams that a list of removals ends are reported in the order that it ends them.

@@ -101,7 +101,7 @@ Build a `Network`, start a `Simulation` on it, and then add vehicles and run tic
 | `sim.set_signal(lane, signal)` | Sets the signal at a lane's end to `:green`, `:red` or `:timed(cycle)`, at any time. |
 | `sim.set_sign(lane, sign)` | Sets or replaces the sign at a lane's end with `:give_way(gap)` or `:stop(gap)`, or removes it with `none`, at any time. The gap is in ticks, and at least 1. A lane's sign and signal both apply. |
 | `sim.arrive(vehicle)` | Queues a vehicle at the start of its route, and returns its id. A `Vehicle` has a `route` of roads, and optionally a starting `lane` (0), `length` (1), `top_speed` (no limit), `dawdle` chance (0.25), `overtakes` (true) and `caution` (0), the ticks that it adds to each sign's gap. |
-| `sim.place(vehicle, cell)` | Stands a vehicle directly on its first road, with its front on that cell. On the road's last cell, it fails with the `LayoutError` `:too_late_to_change_lanes(place)` if its route needs a lower lane, since it could block a neighbor for good. The lane that it needs is the nearest that leads to its next road, or the lower of two as near. Any other refusal comes first. |
+| `sim.place(vehicle, cell)` | Stands a vehicle directly on its first road, with its front on that cell. On the road's last cell, it fails with the `LayoutError` `:too_late_to_change_lanes(place)` if its route needs a lower lane, even on an empty road, since it could block a neighbor for good. The lane that it needs is the nearest that leads to its next road, or the lower of two as near. Any other refusal comes first. |
 | `sim.remove(id)` | Takes away a waiting or traveling vehicle at once, between ticks. For any other id, it fails with `NoSuchVehicle { id }`. |
 | `sim.remove_all(ids)` | Acts as removing each in turn, and is far faster for many traveling vehicles. If one would be refused, as a repeated id is, it fails with the first such id and removes nobody. |
 | `sim.tick(random)` | Runs a tick, asking you for one number from 0 up to 1 for each traveling vehicle. Returns the `trips` that finished, and `jam_events` for the jams that began or ended. These aren't kept. |
