@@ -80,12 +80,12 @@ To watch stop-and-go waves on a ring road, run `stet build demo/main.stet -o tmp
 
 Stet's prover has checked these rules for every network and any random numbers:
 - No two vehicles share a cell or pass through each other, and none is lost or counted twice.
-- Priority decides each merge, and the loser stops short of it.
-- Nobody speeds, runs a red signal, drives past a sign that they should wait at or leaves their route.
+- When two would cross a merge in the same tick, priority decides, and the loser stops short of it.
+- Nobody speeds, runs a red signal, drives forward past a sign that they should wait at or leaves their route.
 - Nobody drives forward onto a road that's marked `keep_clear` without room to get clear of it.
 - A breakdown stays where it is, a removed vehicle never gets back on the road, and a refused call changes nothing.
 
-It's only tested that vehicles go when they can, and that they dawdle and change lanes when they should. Trip times, flow counts and everything about jams are only tested too. [What's proved and what's tested](#whats-proved-and-whats-tested) says just where each proof stops.
+It's only tested that vehicles enter from their queues just as you described them, that they go when they can, and that they dawdle and change lanes when they should. Trip times, flow counts and everything about jams are only tested too, and it isn't proved that a call never panics. [What's proved and what's tested](#whats-proved-and-whats-tested) says just where each proof stops.
 
 Nothing guarantees that traffic keeps moving on a network with loops. **A loop that fills up locks for good,** and long vehicles can lock both the [two-way street](#a-crossroads) and the [roundabout](#signs-and-a-roundabout) below.
 
