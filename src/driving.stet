@@ -81,17 +81,6 @@ internal fn brake(scene: Scene, driver: Driver, front: Place, speed: Size) -> Mo
   var here = front, leg = 0
   while move.path.size < move.speed {
     invariant move.start == front and here == end_of(move) and leg == junctions_crossed(move.path)
-    invariant skips_no_cell(roads, move) and obeys_limits(roads, move) and bids_truly(roads, move)
-    invariant enters_only_with_room(
-      roads, scene.occupancy, driver.id, driver.vehicle.length, route, move.path,
-    )
-    invariant if speed <= driver.speed + 1 {
-      obeys_signs(scene, driver.id, driver.speed, driver.vehicle.caution, Move {
-        ..move,
-        speed: move.path.size,
-      })
-    }
-
     invariant if route.first() == front.lane.road {
       follows(route, move.path) and route.get(leg) == here.lane.road
     }

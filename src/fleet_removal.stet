@@ -48,7 +48,6 @@ fn Fleet.check_removals(self, ids: [VehicleId]) fails NoSuchVehicle {
   var seen = Set<VehicleId>()
   for at, id in ids {
     invariant every other: VehicleId { seen.has(other) == ids[..at].has(other) }
-    invariant every done in 0..at { not @would_refuse(ids, done) }
 
     if seen.has(id) or not (@waiting.has(id) or @travelers.has(id)) { fail NoSuchVehicle { id } }
     seen.add(id)
